@@ -1,0 +1,4 @@
+# captionlog
+
+A log for live captions that switches between two disks when one hesitates, and stitches one
+transcript together after a crash.
