@@ -1,0 +1,103 @@
+// The bytes of one write, and how to find the whole ones on a disk that also holds torn ones.
+//
+//   0   magic
+//   4   CRC-32C of everything from byte 8 on
+//   8   this write's stamp: session, era, end
+//   32  the stamp of the write that it follows
+//   56  the payload's size
+//   64  the payload, which never holds the byte 0xff
+//
+// Numbers are little-endian, and take 8 bytes from byte 8 on.
+
+must only panic explicitly
+
+import crc
+
+pub const header_size = 64
+
+const start_byte: u8 = 0xff
+const magic: [u8; 4] = [start_byte, 'C', 'L', '1']
+const checksum_at = 4
+const stamp_at = 8
+const previous_at = 32
+const size_at = 56
+
+// Names a write. Stamps compare field by field, and a write that was made later has a greater one.
+// A session is one opening of the log, and `end` counts the records up to the end of this write.
+pub data Stamp { session: Size, era: Size, end: Size }
+
+pub Stamp is Ordered
+
+// What the first write of all follows.
+pub const origin = Stamp { session: 0, era: 0, end: 0 }
+
+// A write's place in history. It holds the records `previous.end..stamp.end`, and `previous` was
+// already durable when it was made.
+pub data Link { previous: Stamp, stamp: Stamp }
+
+pub data Frame { link: Link, payload: [u8] }
+
+pub fn encode(link: Link, payload: [u8]) -> List<u8> {
+  var bytes = List<u8>()
+  bytes.reserve_exact(header_size + payload.size)
+  bytes.extend(magic)
+  bytes.put_le32(0)
+  put_stamp(edit bytes, link.stamp)
+  put_stamp(edit bytes, link.previous)
+  bytes.put_le_i64(payload.size)
+  bytes.extend(payload)
+  bytes.store_le32(checksum_at, crc.crc32c(0, bytes[stamp_at..]))
+  bytes
+}
+
+// Returns a disk's whole frames in the order that they landed. Whatever lies between them is taken
+// for a torn write. If a record that mattered was there, the merge will miss it and say so.
+pub fn scan(disk: [u8]) -> List<Frame> {
+  var frames = List<Frame>(), rest = disk
+  while rest.find(start_byte) is some(at) {
+    decreases rest.size
+
+    if decode(rest[at..]) is some(frame) {
+      rest = rest[at + header_size + frame.payload.size..]
+      frames.push(frame)
+    } else {
+      rest = rest[at + 1..]
+    }
+  }
+
+  frames
+}
+
+fn decode(bytes: [u8]) -> Frame? {
+  claim if result is some(frame) { header_size + frame.payload.size <= bytes.size }
+
+  if bytes.size < header_size or not bytes.starts_with(magic) { return none }
+  size = try size_from(bytes, size_at)
+  if size > bytes.size - header_size { return none }
+  payload = bytes[header_size..header_size + size]
+
+  // A torn frame's size can reach over many later frames. This test stops at the first of them,
+  // where the checksum wouldn't, so it keeps a scan's time linear.
+  if payload.has(start_byte) { return none }
+  checksum = crc.crc32c(0, bytes[stamp_at..header_size + size])
+  if checksum != bytes.load_le32(checksum_at) { return none }
+
+  previous = try stamp_from(bytes[previous_at..])
+  Frame { link: Link { previous, stamp: try stamp_from(bytes[stamp_at..]) }, payload }
+}
+
+fn put_stamp(edit bytes: List<u8>, stamp: Stamp) {
+  bytes.put_le_i64(stamp.session)
+  bytes.put_le_i64(stamp.era)
+  bytes.put_le_i64(stamp.end)
+}
+
+fn stamp_from(bytes: [u8]) -> Stamp? {
+  Stamp {
+    session: try size_from(bytes, 0),
+    era: try size_from(bytes, 8),
+    end: try size_from(bytes, 16),
+  }
+}
+
+fn size_from(bytes: [u8], at: Int) -> Size? { Size.of(try bytes.le_i64(at)) }
