@@ -1,0 +1,79 @@
+// Picks one history out of the frames on both disks.
+//
+// Each frame names the durable one that it follows, so together they form a tree. The history is
+// the path from the root to the newest frame. A stalled write that a later era replaced is on a
+// side branch, whenever it landed and whatever it holds.
+
+must only panic explicitly
+
+import ../format/frame { Frame, Stamp, origin }
+
+// A write that was once durable, since a later one follows it, is on neither disk.
+pub data Missing { stamp: Stamp }
+
+// Returns the history's frames, oldest first.
+pub fn stitch(take frames: List<Frame>) -> List<Frame> fails Missing {
+  claim if is_intact(old frames) { succeeds }
+  claim if succeeds { is_unbroken(result) }
+  claim if succeeds {
+    every kept in result { (old frames).has(kept) }
+  }
+
+  claim if succeeds {
+    every found in old frames { found.link.stamp <= tip(result) }
+  }
+
+  frames.sort_with((a, b) => a.link.stamp < b.link.stamp)
+  path_to_last(frames)
+}
+
+fn path_to_last(sorted: [Frame]) -> List<Frame> fails Missing {
+  proved require every i in 0..sorted.size {
+    every j in 0..i { sorted[j].link.stamp <= sorted[i].link.stamp }
+  }
+
+  claim if is_intact(sorted) { succeeds }
+  claim if succeeds { is_unbroken(result) and tip(result) == tip(sorted) }
+  claim if succeeds {
+    every kept in result { sorted.has(kept) }
+  }
+
+  var wanted = tip(sorted), path = List<Frame>()
+  for at, found in reverse sorted {
+    invariant wanted == if path.last() is some(oldest) { oldest.link.previous } else { tip(sorted) }
+    invariant path.size == 0 or path[0].link.stamp == tip(sorted)
+    invariant every i in 1..path.size { path[i - 1].link.previous == path[i].link.stamp }
+    invariant if is_intact(sorted) {
+      wanted == origin or any i in 0..at { sorted[i].link.stamp == wanted }
+    }
+
+    if found.link.stamp == wanted {
+      path.push(found)
+      wanted = found.link.previous
+    }
+  }
+
+  if wanted != origin { fail Missing { stamp: wanted } }
+  path.reverse()
+  path
+}
+
+// The stamp that a history's next write has to follow.
+pub fn tip(history: [Frame]) -> Stamp {
+  if history.last() is some(newest) { newest.link.stamp } else { origin }
+}
+
+// Each frame starts where the one before it ends, so no record is skipped or repeated.
+spec fn is_unbroken(history: [Frame]) -> Bool {
+  (history.size == 0 or history[0].link.previous == origin)
+    and every i in 1..history.size { history[i].link.previous == history[i - 1].link.stamp }
+}
+
+// No frame has lost the older one that it follows. Stalls and crashes can't make this false.
+spec fn is_intact(frames: [Frame]) -> Bool {
+  every child in frames {
+    child.link.previous < child.link.stamp
+      and (child.link.previous == origin
+        or any parent in frames { parent.link.stamp == child.link.previous })
+  }
+}
