@@ -1,0 +1,27 @@
+fn patience_after(delays: [Duration]) -> Duration {
+  var pace = Pace.new()
+  for delay in delays { pace.learn(delay, Options {}) }
+  pace.patience(Options {})
+}
+
+fn steady(delay: Duration, writes: Size = 50) -> List<Duration> { List.filled(writes, delay) }
+
+test "a steady disk gets twice its delay, within the limits" {
+  expect patience_after([]) == 500ms
+  expect patience_after(steady(100us)) == 10ms
+  expect patience_after(steady(20ms)) == 40ms
+  expect patience_after(steady(2s)) == 500ms
+}
+
+test "an uneven disk's slow writes aren't overdue" {
+  expect patience_after(List.filled_by(60, i => if i % 3 == 0 { 70ms } else { 10ms })) > 70ms
+}
+
+test "one long stall teaches little, and is soon forgotten" {
+  expect patience_after(steady(20ms) + [1h]) < 100ms
+  expect patience_after(steady(20ms) + [1h] + steady(20ms, 20)) < 45ms
+}
+
+test "a disk that slows down for good is learned in five writes" {
+  expect patience_after(steady(5ms) + steady(200ms, 5)) > 200ms
+}
