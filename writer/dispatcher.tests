@@ -1,0 +1,69 @@
+import ../format/frame { origin }
+
+fn at(elapsed: Duration) -> MonotonicTime { MonotonicTime.distant_past() + elapsed }
+
+fn Dispatcher.poll(edit self, elapsed: Duration) -> Order? {
+  @next_order(at(elapsed), @record_count)
+}
+
+fn Dispatcher.order(edit self, elapsed: Duration) -> Order { @poll(elapsed) else panic("no order") }
+
+fn summary(order: Order) -> Text {
+  "{order.link.previous.end}..{order.link.stamp.end} to {order.disk.name} in era {order.link.stamp.era}"
+}
+
+// Both disks answer at once, so a write is overdue after the least patience, which is 10 ms.
+fn opened(limits: Options = Options {}) -> Dispatcher {
+  var dispatcher = Dispatcher.new(origin, 0, limits)
+  openings = [dispatcher.order(0s), dispatcher.order(0s)]
+  for opening in openings { dispatcher.finish(opening, at(0s)) }
+  dispatcher
+}
+
+test "records wait for the opening, and go to the disk that finished it first" {
+  var dispatcher = Dispatcher.new(Stamp { session: 0, era: 4, end: 7 }, 900, Options {})
+  dispatcher.add_record()
+  expect summary(dispatcher.order(0s)) == "7..7 to a in era 5"
+  opening = dispatcher.order(0s)
+  expect dispatcher.poll(1h) is none
+  dispatcher.finish(opening, at(1h))
+  expect summary(dispatcher.order(1h)) == "7..8 to b in era 5"
+}
+
+test "an overdue write is reissued in a new era, with what came since" {
+  var dispatcher = opened()
+  dispatcher.add_record()
+  stalled = dispatcher.order(0s)
+  dispatcher.add_record()
+  expect dispatcher.deadline() == at(10ms) and dispatcher.poll(9999us) is none
+
+  reissued = dispatcher.order(10ms)
+  expect summary(reissued) == "0..2 to b in era 2" and dispatcher.durable.end == 0
+  dispatcher.finish(reissued, at(11ms))
+  dispatcher.finish(stalled, at(5s))
+  expect dispatcher.durable == reissued.link.stamp and dispatcher.active == :b
+}
+
+test "with both disks stalled, the first to wake takes over" {
+  var dispatcher = opened()
+  dispatcher.add_record()
+  stalled = dispatcher.order(0s)
+  dispatcher.add_record()
+  _ = dispatcher.order(10ms)
+  expect dispatcher.deadline() is none and dispatcher.poll(1s) is none
+
+  dispatcher.finish(stalled, at(2s))
+  expect dispatcher.durable.end == 1
+  expect summary(dispatcher.order(2s)) == "1..2 to a in era 3"
+}
+
+test "a write that's reported twice doesn't acknowledge the next one" {
+  var dispatcher = opened()
+  dispatcher.add_record()
+  first = dispatcher.order(0s)
+  dispatcher.finish(first, at(1ms))
+  dispatcher.add_record()
+  _ = dispatcher.order(1ms)
+  dispatcher.finish(first, at(2ms))
+  expect dispatcher.durable.end == 1 and not dispatcher.is_idle(:a)
+}
