@@ -8,13 +8,14 @@ import ./merge
 import ./transcript { Transcript }
 
 // Damage that no stall or crash can cause. The numbers count records from the start of the log.
-pub type Damaged = missing_write(Size) | invalid_write(Size)
+pub type Damaged = missing_write(Size) | invalid_write(Size) | shrunk
 
 pub Damaged is Shown {
   fn text(self) -> Text {
     match self {
       :missing_write(end) => "the write that ends after {end} records is on neither disk"
       :invalid_write(end) => "the write that ends after {end} records wasn't made by this log"
+      :shrunk => "the disks hold fewer bytes than they once did"
     }
   }
 }

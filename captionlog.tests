@@ -1,0 +1,133 @@
+// These tests land each write by hand, to set up exact races.
+
+fn at(elapsed: Duration) -> MonotonicTime { MonotonicTime.distant_past() + elapsed }
+
+type Disks { a: List<u8> = [], b: List<u8> = [] }
+
+fn Disks.land(edit self, write: Write) {
+  if write.disk == :a { @a.extend(write.bytes) } else { @b.extend(write.bytes) }
+}
+
+fn Disks.flush(edit self, edit log: CaptionLog, elapsed: Duration = 0s) {
+  while log.next_write(at(elapsed)) is some(write) {
+    @land(write)
+    log.confirm(write, at(elapsed))
+  }
+}
+
+fn Disks.reopen(edit self, options: Options = Options {}) -> CaptionLog {
+  var log = open(@a, @b, options).0
+  @flush(edit log)
+  log
+}
+
+fn Disks.text(self) -> Text { recover(@a, @b).lines().join(" ") }
+
+fn CaptionLog.stall(edit self) -> Write { @next_write(at(0s)) else panic("no write") }
+
+test "a caption is acknowledged when its write is confirmed, and not before" {
+  var disks = Disks {}, log = disks.reopen()
+  receipt = log.add("hello")
+  write = log.stall()
+  disks.land(write)
+  expect not log.is_acknowledged(receipt)
+  log.confirm(write, at(8ms))
+  expect log.is_acknowledged(receipt) and disks.text() == "hello"
+  expect log.usual_delay(:a) == 1ms and log.usual_delay(:b) is none
+}
+
+test "only a line that exists can be corrected" {
+  var disks = Disks {}, log = disks.reopen()
+  log.add("one")
+  expect log.correct(each(-1, 1), "no") fails NoSuchLine { .. }
+  expect log.correct(0, "won") == Receipt { line: 0, record: 1 }
+}
+
+test "a stalled correction that lands late doesn't undo a newer one" {
+  var disks = Disks {}, log = disks.reopen()
+  log.add("first")
+  disks.flush(edit log)
+  log.correct(0, "second")
+  late = log.stall()
+  log.correct(0, "third")
+  disks.flush(edit log, 10ms)
+  expect log.acknowledged() == 3 and log.era() == 2 and log.active_disk() == :b
+
+  disks.land(late)
+  expect disks.text() == "third" and recover(disks.a, disks.b).record_count() == 3
+}
+
+test "a write that outlives a crash doesn't override or extend the next session" {
+  var disks = Disks {}, crashed = disks.reopen()
+  crashed.add("kept")
+  disks.flush(edit crashed)
+  crashed.add("ghost")
+  crashed.correct(0, "haunted")
+  late = crashed.stall()
+
+  var log = disks.reopen()
+  expect log.add("new") == Receipt { line: 1, record: 1 } and log.era() == 2
+  disks.flush(edit log)
+  disks.land(late)
+  expect disks.text() == "kept new"
+}
+
+test "the opening of a session that left no trace can land at any time" {
+  var disks = Disks {}, first = disks.reopen()
+  first.add("slow")
+  slow = first.stall()
+  var second = open(disks.a, disks.b).0
+  openings = [second.stall(), second.stall()]
+
+  is_slow_in_time = each(false, true)
+  if is_slow_in_time { disks.land(slow) }
+  var third = disks.reopen()
+  third.add("new")
+  disks.flush(edit third)
+
+  for opening in openings { disks.land(opening) }
+  if not is_slow_in_time { disks.land(slow) }
+  expect disks.text() == if is_slow_in_time { "slow new" } else { "new" }
+}
+
+test "a caption that recovery happens to find is acknowledged only once it's there to stay" {
+  var disks = Disks {}, first = disks.reopen()
+  receipt = first.add("slow")
+  slow = first.stall()
+  var second = open(disks.a, disks.b).0
+  opening_without_it = second.stall()
+  disks.land(slow)
+
+  var third = open(disks.a, disks.b).0
+  expect third.record_count() == 1
+  has_written = each(false, true)
+  if has_written { disks.flush(edit third) }
+  disks.land(opening_without_it)
+  expect third.is_acknowledged(receipt) == has_written
+  expect disks.text() == if has_written { "slow" } else { "" }
+}
+
+test "a failed write can be appended again" {
+  var disks = Disks {}, log = disks.reopen()
+  log.add("once")
+  write = log.stall()
+  disks.a.extend(write.bytes[..each(0..=write.bytes.size)])
+  disks.land(write)
+  expect disks.text() == "once"
+}
+
+test "a burst is split into batches, and a caption may be larger than one" {
+  var disks = Disks {}, log = disks.reopen(Options { batch_bytes: 8 })
+  for text in ["one", "two", "a much longer one", "", "é\n"] { log.add(text) }
+  disks.flush(edit log)
+  expect frame.scan(disks.a).map(found => found.link.stamp.end) == [0, 2, 3, 5]
+  expect disks.text() == "one two a much longer one  é\n"
+}
+
+test "disks that have lost bytes can be read, but not written to" {
+  var disks = Disks { b: List.filled(1000, u8(0)) }, log = disks.reopen()
+  log.add("still here")
+  disks.flush(edit log)
+  expect recover(disks.a, []).lines() == ["still here"]
+  expect open(disks.a, []) fails :shrunk
+}
