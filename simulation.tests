@@ -1,0 +1,50 @@
+// Types a line every so often, and returns the longest that one waited.
+fn Simulation.type_lines(edit self, count: Size, gap: Duration = 1s) -> ignorable Duration {
+  var longest = 0s
+  for _ in 0..count {
+    @log.add("line {@log.line_count}")
+    longest = max(longest, @commit())
+    @run_for(gap)
+  }
+
+  longest
+}
+
+fn Simulation.active(self) -> DiskId { @log.active_disk() else panic("the log isn't open") }
+
+test "calm disks never cause a switch, and their delay is learned" (seed: u64) {
+  profile = DiskProfile { delay: 40ms, jitter: 20ms }
+  var studio = Simulation.new(seed, profile, profile)
+  studio.type_lines(100)
+  expect studio.log.era() == 1
+  expect studio.log.usual_delay(studio.active()) is some(usual) and 40ms <= usual <= 60ms
+}
+
+// A write takes at most 6 ms. So it's overdue after 12 ms, and its reissue takes 6 more.
+test "a pause of seconds costs a caption milliseconds" (seed: u64) {
+  var studio = Simulation.new(seed)
+  studio.type_lines(20)
+  for pauses in 1..=4 {
+    studio.pause(studio.active(), 8s)
+    expect studio.type_lines(20) <= 18ms
+    expect studio.log.era() == 1 + pauses
+  }
+
+  expect studio.crash().lines().join(",") == List.filled_by(100, n => "line {n}").join(",")
+}
+
+test "a log opens promptly while one disk is paused" {
+  var studio = Simulation.new()
+  studio.pause(each(DiskId.all), 1h)
+  expect studio.type_lines(5) <= 12ms
+}
+
+test "with both disks paused, a caption waits only for the first to wake" {
+  var studio = Simulation.new()
+  studio.type_lines(20)
+  first = each(DiskId.all)
+  studio.pause(first, 2s)
+  studio.pause(first.other(), 9s)
+  expect 2s <= studio.type_lines(1) <= 2s + 6ms
+  expect studio.type_lines(5) <= 6ms
+}
