@@ -99,7 +99,7 @@ pub fn CaptionLog.next_write(edit self, now: MonotonicTime) -> Write? {
   }
 
   order = try @dispatcher.next_order(now, reach)
-  @backlog.mark_sent()
+  @backlog.mark_sent(order.link.stamp.end)
   bytes = frame.encode(order.link, @backlog.outstanding())
   Write { disk: order.disk, bytes, link: order.link }
 }

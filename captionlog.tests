@@ -36,6 +36,17 @@ test "a caption is acknowledged when its write is confirmed, and not before" {
   expect log.usual_delay(:a) == 1ms and log.usual_delay(:b) is none
 }
 
+test "a caption that's typed before the log is open stays out of the opening write" {
+  var disks = Disks {}, log = open([], []).0
+  log.add("eager")
+  opening = log.stall()
+  disks.land(opening)
+  expect disks.text() == ""
+  log.confirm(opening, at(0s))
+  disks.flush(edit log)
+  expect disks.text() == "eager"
+}
+
 test "only a line that exists can be corrected" {
   var disks = Disks {}, log = disks.reopen()
   log.add("one")

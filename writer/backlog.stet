@@ -38,8 +38,8 @@ pub fn Backlog.push(edit self, next: Record, end: Size, batch_bytes: Size) {
 // Where the next write should end.
 pub fn Backlog.reach(self) -> Size { @batches.get(@first_unsent())?.end else @sent }
 
-// Notes that a write ends at `reach()`. Its last batch takes no more records.
-pub fn Backlog.mark_sent(edit self) { @sent = @reach() }
+// Notes that a write ends after `end` records. Its last batch takes no more records.
+pub fn Backlog.mark_sent(edit self, end: Size) { @sent = end }
 
 // The records that have been sent, and aren't acknowledged.
 pub fn Backlog.outstanding(self) -> [u8] { @bytes[@start_of(@spent)..@start_of(@first_unsent())] }
