@@ -129,6 +129,9 @@ pub fn CaptionLog.is_acknowledged(self, receipt: Receipt) -> Bool {
 // How many captions and corrections there are, with those that were recovered.
 pub fn CaptionLog.record_count(self) -> Size { @dispatcher.record_count }
 
+// How many records have been sent to both disks since the log was opened.
+pub fn CaptionLog.rewritten(self) -> Size { @dispatcher.rewritten }
+
 // A new log is in era 1, and each switch or reopening starts the next.
 pub fn CaptionLog.era(self) -> Size { @dispatcher.newest.era }
 

@@ -48,3 +48,33 @@ test "with both disks paused, a caption waits only for the first to wake" {
   expect 2s <= studio.type_lines(1) <= 2s + 6ms
   expect studio.type_lines(5) <= 6ms
 }
+
+test "disks that stall all the time still get only a small share twice" (seed: u64) {
+  profile = DiskProfile { stall_chance: 0.5, stall: 800ms }
+  var studio = Simulation.new(seed, profile, profile, Options { rewrite_grace: 2 })
+  studio.type_lines(200)
+  copies = DiskId.all.sum(disk => studio.contents(disk).find_all_bytes("line ").size)
+  expect copies == 200 + studio.log.rewritten()
+  expect 10 <= studio.log.rewritten() <= 20 + 2 + 1
+}
+
+test "a show goes on through stalls and crashes, and keeps what was acknowledged" (seed: u64) {
+  profile = DiskProfile { stall_chance: 0.2, stall: 300ms }
+  var studio = Simulation.new(seed, profile, profile), safe = List<Text>(), typed = List<Text>()
+  for session in 0..12 {
+    for number in 0..10 {
+      typed.push("{session}.{number}")
+      studio.log.add("{session}.{number}")
+      studio.run_for(3ms)
+    }
+
+    if studio.log.acknowledged() > safe.size { safe = typed[..studio.log.acknowledged()] }
+    typed = studio.crash().lines().map(line => Text(line))
+    expect typed.first_items(safe.size) == safe
+  }
+
+  studio.log.add("the end")
+  studio.commit()
+  studio.run_for(1h)
+  expect studio.crash().lines().join(",") == (typed + ["the end"]).join(",")
+}

@@ -30,6 +30,8 @@ pub type Dispatcher {
   // The finished write that reaches furthest, and the write that was started last.
   pub readonly durable: Stamp,
   pub readonly newest: Stamp,
+  // How many records this session has sent to both disks.
+  pub readonly rewritten: Size,
   finished: ProofOnly<List<Link>>,
 }
   claim @recovered <= @durable.end <= @newest.end <= @record_count
@@ -37,6 +39,13 @@ pub type Dispatcher {
     if lane.flight is some(flight) {
       flight.link.previous.end <= @durable.end and flight.link.stamp.end <= @newest.end
     }
+  }
+
+  // Records that were sent and aren't acknowledged are under way on the active disk.
+  claim if @durable.end < @newest.end {
+    @active is some(disk)
+      and @lanes[Int(disk)].flight is some(flight)
+      and flight.link.stamp == @newest
   }
 
   // Every acknowledged record was recovered, or is in a write that a disk has finished.
@@ -60,6 +69,7 @@ pub fn Dispatcher.new(tip: Stamp, session: Size, limits: Options) -> Dispatcher 
     record_count: tip.end,
     durable: tip,
     newest: Stamp { session, era: next_era(tip), end: tip.end },
+    rewritten: 0,
     finished: proof_only([]),
   }
 }
@@ -77,6 +87,9 @@ pub fn Dispatcher.next_order(edit self, now: MonotonicTime, reach: Size) -> Orde
     order.link.previous == @durable and (old self).is_idle(order.disk)
   }
 
+  // No record waits while the active disk is free.
+  claim if @durable.end < @record_count and @active is some(active) { not @is_idle(active) }
+
   // Each switch starts an era, and happens exactly when the deadline has passed.
   claim (@active != old @active) == ((old self).deadline() is some(due) and now >= due)
   claim @newest.era == old @newest.era + Int(@active != old @active)
@@ -84,25 +97,63 @@ pub fn Dispatcher.next_order(edit self, now: MonotonicTime, reach: Size) -> Orde
     result is some(order) and order.disk == @active and order.link.stamp.end == reach
   }
 
-  active = @active else return @next_opening(now)
-  if @deadline() is some(due) and now >= due {
-    @active = active.other()
-    @newest = Stamp { ..@newest, era: next_era(@newest), end: reach }
-    return @start(active.other(), now)
+  // Each record that's sent again is counted, and that needs room in the share, or a dead disk.
+  spec outstanding = old @newest.end - old @durable.end
+  claim @rewritten == old @rewritten + if result is none { 0 } else { outstanding }
+  claim if @rewritten > old @rewritten and not (old self).is_within_share() {
+    (old self).blocked_since() is some(since) and now >= since + @limits.give_up_after
   }
 
-  if @durable.end == @record_count or not @is_idle(active) { return none }
-  @newest.end = reach
-  @start(active, now)
+  disk = try @next_disk(now)
+  if @active is some(active) {
+    if disk != active {
+      @active = disk
+      @newest.era = next_era(@newest)
+      reissued = @newest.end - @durable.end
+      @rewritten = Size.of(@rewritten + reissued) else panic("no record is reissued twice")
+    }
+
+    @newest.end = reach
+  }
+
+  link = Link { previous: @durable, stamp: @newest }
+  @lanes[Int(disk)].flight = Flight { link, started: now }
+  Order { disk, link }
+}
+
+// A session opens with one empty write, which goes to both disks, and the first to finish it
+// becomes the active disk. No record may go out before then: only a durable write makes sure that
+// no later session will get the same number.
+fn Dispatcher.next_disk(self, now: MonotonicTime) -> DiskId? {
+  active = @active else return DiskId.all.first_where(disk => @is_idle(disk))
+  if @deadline() is some(due) and now >= due { return active.other() }
+  if @durable.end < @record_count and @is_idle(active) { active } else { none }
 }
 
 // When to switch disks, unless a write finishes first. It's none if a switch wouldn't help.
 pub fn Dispatcher.deadline(self) -> MonotonicTime? {
+  // While the other disk is free, no record waits on a stalled one for long.
+  spec longest = if @is_within_share() { @limits.max_patience } else { @limits.give_up_after }
+  claim if @blocked_since() is some(since) and (@is_idle(:a) or @is_idle(:b)) {
+    result is some(due) and since + @limits.min_patience <= due <= since + longest
+  }
+
   active = try @active
   lane = @lanes[Int(active)]
   flight = try lane.flight
   if @durable.end == @record_count or not @is_idle(active.other()) { return none }
-  flight.started + lane.pace.patience(@limits)
+  is_affordable = @durable.end == @newest.end or @is_within_share()
+  flight.started + if is_affordable { lane.pace.patience(@limits) } else { @limits.give_up_after }
+}
+
+// This looks only at past reissues, so that a stall in a first burst is bypassed like any other.
+// The share can therefore be exceeded by one write's records.
+fn Dispatcher.is_within_share(self) -> Bool {
+  spec added = @record_count - @recovered
+  claim result == ((@rewritten - @limits.rewrite_grace) * 100 <= @limits.rewrite_percent * added)
+
+  share = (@record_count - @recovered) * @limits.rewrite_percent / 100
+  @rewritten <= @limits.rewrite_grace + share
 }
 
 // Notes that a write is durable. An order that isn't under way is ignored.
@@ -124,24 +175,16 @@ pub fn Dispatcher.finish(edit self, order: Order, now: MonotonicTime) {
   @finished = proof_only(@finished + [order.link])
 }
 
-// A session opens with one empty write, which goes to both disks, and the first to finish it
-// becomes the active disk. No record may go out before then: only a durable write makes sure that
-// no later session will get the same number.
-fn Dispatcher.next_opening(edit self, now: MonotonicTime) -> Order? {
-  disk: DiskId = if @is_idle(:a) { :a } else { :b }
-  if @is_idle(disk) { @start(disk, now) } else { none }
-}
-
-fn Dispatcher.start(edit self, disk: DiskId, now: MonotonicTime) -> Order {
-  link = Link { previous: @durable, stamp: @newest }
-  @lanes[Int(disk)].flight = Flight { link, started: now }
-  Order { disk, link }
-}
-
 fn Dispatcher.is_idle(self, disk: DiskId) -> Bool { @lanes[Int(disk)].flight is none }
 
 spec fn Dispatcher.is_under_way(self, order: Order) -> Bool {
   @lanes[Int(order.disk)].flight is some(flight) and flight.link == order.link
+}
+
+// If records are waiting on the active disk, when its write began.
+spec fn Dispatcher.blocked_since(self) -> MonotonicTime? {
+  if @durable.end == @record_count { return none }
+  @lanes[Int(try @active)].flight?.started
 }
 
 fn next_era(stamp: Stamp) -> Size { Size.of(stamp.era + 1) else panic("no log has 2^56 eras") }

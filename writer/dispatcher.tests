@@ -67,3 +67,42 @@ test "a write that's reported twice doesn't acknowledge the next one" {
   dispatcher.finish(first, at(2ms))
   expect dispatcher.durable.end == 1 and not dispatcher.is_idle(:a)
 }
+
+// Returns a dispatcher that has reissued its only record, and now has a second one stalled.
+fn over_its_share() -> Dispatcher {
+  var dispatcher = opened(Options { rewrite_grace: 0 })
+  dispatcher.add_record()
+  orders = [dispatcher.order(0s), dispatcher.order(10ms)]
+  for order in orders { dispatcher.finish(order, at(10ms)) }
+  dispatcher.add_record()
+  _ = dispatcher.order(1s)
+  dispatcher
+}
+
+test "past its share, a log waits until new records have made room" {
+  var dispatcher = over_its_share()
+  for _ in 2..10 {
+    expect dispatcher.poll(2s) is none
+    dispatcher.add_record()
+  }
+
+  expect summary(dispatcher.order(2s)) == "1..10 to a in era 3" and dispatcher.rewritten == 2
+}
+
+test "past its share, a log still leaves a dead disk" {
+  var dispatcher = over_its_share()
+  expect dispatcher.deadline() == at(31s)
+  expect summary(dispatcher.order(31s)) == "1..2 to a in era 3"
+}
+
+test "a switch that rewrites nothing needs no room in the share" {
+  var dispatcher = opened(Options { rewrite_grace: 0 })
+  dispatcher.add_record()
+  slow = dispatcher.order(0s)
+  _ = dispatcher.order(10ms)
+  dispatcher.finish(slow, at(11ms))
+  expect dispatcher.deadline() is none
+
+  dispatcher.add_record()
+  expect summary(dispatcher.order(20ms)) == "1..2 to a in era 3" and dispatcher.rewritten == 1
+}

@@ -1,0 +1,124 @@
+// Checks the rules in NOTES.md against a plain list of what was typed, while an adversary lands,
+// tears and confirms writes in any order, and holds them back across any number of crashes.
+import captionlog { CaptionLog, Options, Transcript, Write }
+import random
+
+// Each text is unique, so it can be looked for on a disk without knowing the format.
+data Typed { corrects: Size?, text: Text }
+
+unique type World {
+  rng: random.Rng,
+  options: Options,
+  log: CaptionLog,
+  now: MonotonicTime = MonotonicTime.distant_past(),
+  disks: [List<u8>; 2] = [[], []],
+  // The bytes of every write that was asked for, and of those that landed whole.
+  issued: List<u8> = [],
+  whole: List<u8> = [],
+  under_way: List<Write> = [],
+  unconfirmed: List<Write> = [],
+  // The history as this session knows it, as each crashed one did, and all that was acknowledged.
+  typed: List<Typed> = [],
+  past: List<List<Typed>> = [],
+  promised: List<Typed> = [],
+}
+
+fn records_of(transcript: Transcript) -> List<Typed> {
+  List.filled_by(transcript.record_count(), number => {
+    match transcript.record(number) else panic("no record {number}") {
+      :caption(text) => Typed { corrects: none, text }
+      :correction(line, text) => Typed { corrects: line, text }
+    }
+  })
+}
+
+fn plain_lines(records: [Typed]) -> List<Text> {
+  var lines = List<Text>()
+  for typed in records {
+    if typed.corrects is some(line) { lines[line] = typed.text } else { lines.push(typed.text) }
+  }
+
+  lines
+}
+
+fn is_prefix(part: [Typed], all: [Typed]) -> Bool { all.first_items(part.size) == part }
+
+// Mostly takes the newest write, so that the log gets on while a few writes grow very old.
+fn pick(edit writes: List<Write>, edit rng: random.Rng) -> Write? {
+  if writes.is_empty() { return none }
+  writes.remove(if rng.chance(0.7) { writes.size - 1 } else { rng.below(writes.size) })
+}
+
+fn World.type_record(edit self, text: Str) {
+  lines = plain_lines(@typed).size
+  corrects: Size? = if lines > 0 and @rng.chance(0.4) { @rng.below(lines) } else { none }
+  receipt = if corrects is some(line) { @log.correct(line, text) } else { @log.add(text) }
+  expect receipt.record == @typed.size and receipt.line == (corrects else lines)
+  @typed.push(Typed { corrects, text })
+}
+
+fn World.land(edit self) {
+  write = pick(edit @under_way, edit @rng) else return
+  @disks[Int(write.disk)].extend(write.bytes)
+  @whole.extend(write.bytes)
+  @unconfirmed.push(write)
+}
+
+// The write stays under way, as it would if its caller tried it again.
+fn World.tear(edit self) {
+  write = @rng.choice(@under_way) else return
+  @disks[Int(write.disk)].extend(write.bytes[..@rng.below(write.bytes.size)])
+}
+
+fn World.crash(edit self) {
+  (log, transcript) = captionlog.open(@disks[0], @disks[1], @options)
+  @log = log
+  @past.push(replace(edit @typed, records_of(transcript)))
+}
+
+fn World.act(edit self, step: Int, crash_chance: F64) {
+  if @rng.chance(crash_chance) { @crash() }
+  match @rng.below(12) {
+    0..=2 => @type_record("<typed at {step}>")
+    3..=5 => @land()
+    6..=8 => if pick(edit @unconfirmed, edit @rng) is some(write) { @log.confirm(write, @now) }
+    9 => @tear()
+    else => @now = max(@now, @log.deadline() else @now)
+  }
+
+  while @log.next_write(@now) is some(write) {
+    @issued.extend(write.bytes)
+    @under_way.push(write)
+  }
+}
+
+fn World.check(edit self) {
+  // Rule 3.
+  for number in @promised.size..@log.acknowledged() {
+    expect @whole.contains(@typed[number].text)
+    @promised.push(@typed[number])
+  }
+
+  // Rules 1 and 6, for a crash at this moment.
+  transcript = captionlog.recover(@disks[0], @disks[1])
+  found = records_of(transcript)
+  expect is_prefix(@promised, found)
+  expect is_prefix(found, @typed) or @past.any(history => is_prefix(found, history))
+  expect transcript.lines().join("\n") == plain_lines(found).join("\n")
+
+  // Rule 2: once this session is on a disk, no earlier one adds or changes anything.
+  if @log.active_disk() is not none { expect is_prefix(found, @typed) }
+}
+
+test "the rules hold after every step, whatever lands when" (seed: u64) {
+  var rng = random.new(seed)
+  options = Options { batch_bytes: [0, 30, 1000][rng.below(3)] }
+  crash_chance = [0.005, 0.03, 0.2][rng.below(3)]
+  var world = World { rng, options, log: captionlog.open([], [], options).0 }
+  for step in 0..250 {
+    world.act(step, crash_chance)
+    world.check()
+  }
+
+  expect world.typed.all(typed => world.issued.find_all_bytes(typed.text).size <= 2)
+}
