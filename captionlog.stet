@@ -49,15 +49,8 @@ pub fn recover(disk_a: [u8], disk_b: [u8]) -> Transcript fails Damaged {
 pub fn open(disk_a: [u8], disk_b: [u8], options: Options = Options {}) -> (CaptionLog, Transcript)
     fails Damaged {
   found = recovery.recover(disk_a, disk_b)
-
-  // Disks only grow, so their size makes a session's number greater than that of any session which
-  // saw less, even one whose writes are all still stalled. Sessions that saw the same bytes share a
-  // number, but make the same opening write, and only the last of them can get past it.
-  session = disk_a.size + disk_b.size
-  if found.tip != frame.origin and session <= found.tip.session { fail Damaged.shrunk }
-
   log = CaptionLog {
-    dispatcher: Dispatcher.new(found.tip, session, options),
+    dispatcher: Dispatcher.new(found.tip, options),
     backlog: Backlog.new(found.tip.end),
     batch_bytes: options.batch_bytes,
     line_count: found.transcript.line_count(),

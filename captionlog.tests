@@ -135,10 +135,12 @@ test "a burst is split into batches, and a caption may be larger than one" {
   expect disks.text() == "one two a much longer one  é\n"
 }
 
-test "disks that have lost bytes can be read, but not written to" {
-  var disks = Disks { b: List.filled(1000, u8(0)) }, log = disks.reopen()
-  log.add("still here")
-  disks.flush(edit log)
-  expect recover(disks.a, []).lines() == ["still here"]
-  expect open(disks.a, []) fails :shrunk
+test "a log won't open over a hole" {
+  var disks = Disks {}, log = disks.reopen()
+  for text in ["rots", "survives"] {
+    log.add(text)
+    disks.flush(edit log)
+  }
+
+  expect open(disks.a.replace("rots", "rats"), disks.b) fails :missing_write(1)
 }

@@ -8,14 +8,13 @@ import ./merge
 import ./transcript { Transcript }
 
 // Damage that no stall or crash can cause. The numbers count records from the start of the log.
-pub type Damaged = missing_write(Size) | invalid_write(Size) | shrunk
+pub type Damaged = missing_write(Size) | invalid_write(Size)
 
 pub Damaged is Shown {
   fn text(self) -> Text {
     match self {
       :missing_write(end) => "the write that ends after {end} records is on neither disk"
       :invalid_write(end) => "the write that ends after {end} records wasn't made by this log"
-      :shrunk => "the disks hold fewer bytes than they once did"
     }
   }
 }
@@ -30,7 +29,10 @@ pub fn recover(disk_a: [u8], disk_b: [u8]) -> Recovered fails Damaged {
 
   var found = transcript.empty()
   for write in history {
-    if not replay(edit found, write) { fail Damaged.invalid_write(write.link.stamp.end) }
+    stamp = write.link.stamp
+    if not stamp.is_plausible() or not replay(edit found, write) {
+      fail Damaged.invalid_write(stamp.end)
+    }
   }
 
   Recovered { transcript: found, tip: merge.tip(history) }

@@ -32,3 +32,8 @@ test "a write that contradicts itself is refused" {
   unended = frame.encode(Link { previous: origin, stamp: stamp(1, 0) }, "no end")
   expect recover(unended, []) fails :invalid_write(0)
 }
+
+test "a write that leaves no number for the next session or era is refused" {
+  last = each(Stamp { ..origin, session: 1 << 56 }, Stamp { ..origin, era: 1 << 56 })
+  expect recover(written(origin, last, []), []) fails :invalid_write(0)
+}

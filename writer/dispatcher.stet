@@ -60,7 +60,7 @@ pub fn DiskId.other(self) -> DiskId {
 }
 
 // Starts a session, and a new era, after the recovered history's last write.
-pub fn Dispatcher.new(tip: Stamp, session: Size, limits: Options) -> Dispatcher {
+pub fn Dispatcher.new(tip: Stamp, limits: Options) -> Dispatcher {
   Dispatcher {
     limits,
     lanes: [Lane {}, Lane {}],
@@ -68,10 +68,25 @@ pub fn Dispatcher.new(tip: Stamp, session: Size, limits: Options) -> Dispatcher 
     recovered: tip.end,
     record_count: tip.end,
     durable: tip,
-    newest: Stamp { session, era: next_era(tip), end: tip.end },
+    newest: opening_after(tip),
     rewritten: 0,
     finished: proof_only([]),
   }
+}
+
+// A session whose opening was durable is seen by every later one, which takes a higher number. One
+// that died sooner may share its number with the next, but it made only its opening.
+fn opening_after(tip: Stamp) -> Stamp {
+  Stamp { session: successor(tip.session), era: successor(tip.era), end: tip.end }
+}
+
+// A new session outranks both kinds of late write: any from a session that it has seen, and the
+// opening of one that it hasn't, which must have recovered no more than this one did.
+pub proof fn late_writes_are_older(tip: Stamp, other: Stamp) {
+  require tip.is_plausible(), other.is_plausible()
+
+  claim if other.session <= tip.session { other < opening_after(tip) }
+  claim if other < tip { opening_after(other) < opening_after(tip) }
 }
 
 pub fn Dispatcher.add_record(edit self) { @record_count += 1 }
@@ -82,9 +97,9 @@ pub fn Dispatcher.usual_delay(self, disk: DiskId) -> Duration? { @lanes[Int(disk
 pub fn Dispatcher.next_order(edit self, now: MonotonicTime, reach: Size) -> Order? {
   require @newest.end <= reach <= @record_count
 
-  claim @durable == old @durable
+  claim @durable == old @durable and @newest >= old @newest
   claim if result is some(order) {
-    order.link.previous == @durable and (old self).is_idle(order.disk)
+    order.link == Link { previous: @durable, stamp: @newest } and (old self).is_idle(order.disk)
   }
 
   // No record waits while the active disk is free.
@@ -108,7 +123,7 @@ pub fn Dispatcher.next_order(edit self, now: MonotonicTime, reach: Size) -> Orde
   if @active is some(active) {
     if disk != active {
       @active = disk
-      @newest.era = next_era(@newest)
+      @newest.era = successor(@newest.era)
       reissued = @newest.end - @durable.end
       @rewritten = Size.of(@rewritten + reissued) else panic("no record is reissued twice")
     }
@@ -187,4 +202,4 @@ spec fn Dispatcher.blocked_since(self) -> MonotonicTime? {
   @lanes[Int(try @active)].flight?.started
 }
 
-fn next_era(stamp: Stamp) -> Size { Size.of(stamp.era + 1) else panic("no log has 2^56 eras") }
+fn successor(number: Size) -> Size { Size.of(number + 1) else panic("no log has 2^56 eras") }

@@ -14,14 +14,14 @@ fn summary(order: Order) -> Text {
 
 // Both disks answer at once, so a write is overdue after the least patience, which is 10 ms.
 fn opened(limits: Options = Options {}) -> Dispatcher {
-  var dispatcher = Dispatcher.new(origin, 0, limits)
+  var dispatcher = Dispatcher.new(origin, limits)
   openings = [dispatcher.order(0s), dispatcher.order(0s)]
   for opening in openings { dispatcher.finish(opening, at(0s)) }
   dispatcher
 }
 
 test "records wait for the opening, and go to the disk that finished it first" {
-  var dispatcher = Dispatcher.new(Stamp { session: 0, era: 4, end: 7 }, 900, Options {})
+  var dispatcher = Dispatcher.new(Stamp { session: 0, era: 4, end: 7 }, Options {})
   dispatcher.add_record()
   expect summary(dispatcher.order(0s)) == "7..7 to a in era 5"
   opening = dispatcher.order(0s)
