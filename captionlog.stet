@@ -61,6 +61,8 @@ pub fn open(disk_a: [u8], disk_b: [u8], options: Options = Options {}) -> (Capti
 
 // Adds a line to the transcript.
 pub fn CaptionLog.add(edit self, text: Str) -> ignorable Receipt {
+  claim not @is_acknowledged(result) and result.line == old @line_count
+
   receipt = Receipt { line: @line_count, record: @push(:caption(text)) }
   @line_count += 1
   receipt
@@ -75,7 +77,7 @@ pub NoSuchLine is Shown {
 // Gives a line new text. The line needn't be acknowledged yet.
 pub fn CaptionLog.correct(edit self, line: Int, text: Str) -> ignorable Receipt fails NoSuchLine {
   claim fails == not (0 <= line < old @line_count)
-  claim if fails { identical(self, old self) }
+  claim if fails { identical(self, old self) } else { not @is_acknowledged(result) }
 
   if line < 0 or line >= @line_count { fail NoSuchLine { line } }
   Receipt { line, record: @push(:correction(line, text)) }
@@ -100,6 +102,12 @@ pub fn CaptionLog.next_write(edit self, now: MonotonicTime) -> Write? {
 // Reports that a write is durable, however late. Reporting it again does no harm. If a write fails,
 // don't confirm it, but append all its bytes again until that works. The log sees only a stall.
 pub fn CaptionLog.confirm(edit self, write: Write, now: MonotonicTime) {
+  // It acknowledges nothing past this write, and the write leaves no gap before it.
+  claim if @dispatcher.durable != old @dispatcher.durable {
+    @acknowledged() == write.link.stamp.end
+      and write.link.previous.end <= old @dispatcher.durable.end
+  }
+
   @dispatcher.finish(Order { disk: write.disk, link: write.link }, now)
   @backlog.release(@dispatcher.durable.end)
 }
@@ -136,7 +144,8 @@ pub fn CaptionLog.usual_delay(self, disk: DiskId) -> Duration? { @dispatcher.usu
 
 // Returns the record's number.
 fn CaptionLog.push(edit self, next: Record) -> Size {
-  claim @acknowledged() == (old self).acknowledged() and result >= @acknowledged()
+  claim @acknowledged() == (old self).acknowledged()
+  claim result == (old self).record_count() and @record_count() == result + 1
 
   number = @record_count()
   @dispatcher.add_record()

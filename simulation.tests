@@ -78,3 +78,18 @@ test "a show goes on through stalls and crashes, and keeps what was acknowledged
   studio.run_for(1h)
   expect studio.crash().lines().join(",") == (typed + ["the end"]).join(",")
 }
+
+test "a pause in the middle of a flood rewrites one batch, and delays it little" {
+  var studio = Simulation.new(options: Options { batch_bytes: 1000 })
+  studio.type_lines(20)
+  for number in 0..10_000 { studio.log.add(number.zero_pad(9)) }
+  studio.run_for(250ms)
+  studio.pause(studio.active(), 10s)
+
+  // That's 100 writes of at most 6 ms, and one wait for an overdue write.
+  expect 250ms + studio.commit() <= 612ms
+  expect studio.log.rewritten() == 100 and studio.log.era() == 2
+  studio.run_for(1m)
+  lines = studio.crash().lines().map(line => line.to_int())
+  expect lines[20..] == List.filled_by(10_000, number => some(number))
+}

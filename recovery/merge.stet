@@ -60,6 +60,8 @@ fn path_to_last(sorted: [Frame]) -> List<Frame> fails Missing {
 
 // The stamp that a history's next write has to follow.
 pub fn tip(history: [Frame]) -> Stamp {
+  claim result == if history.size == 0 { origin } else { history[history.size - 1].link.stamp }
+
   if history.last() is some(newest) { newest.link.stamp } else { origin }
 }
 
