@@ -16,3 +16,12 @@
 4. One stalled disk doesn't hold up my captions, unless rule 5 forbids the switch.
 5. Only a small share of records is ever written twice, and none is written three times.
 6. Recovery never shows words that nobody typed.
+
+## Other rules
+- A correction replaces a whole line, and the last one wins. One for a line that doesn't exist is refused.
+- A caption is any text, even an empty one or one with line breaks. The log limits neither its size
+  nor how many records wait while both disks are stalled.
+- A caption that wasn't acknowledged may or may not be recovered, but never without those before it.
+- Opening a log starts a new era, and appends an empty write to both disks. Until one is confirmed,
+  no caption is written and `acknowledged()` is 0. From then on, all that was recovered is there to stay.
+- The log stays on a disk until a write there is overdue, even if the other disk is usually faster.

@@ -61,6 +61,8 @@ pub fn DiskId.other(self) -> DiskId {
 
 // Starts a session, and a new era, after the recovered history's last write.
 pub fn Dispatcher.new(tip: Stamp, limits: Options) -> Dispatcher {
+  claim result.newest == opening_after(tip) and result.durable == tip and result.active is none
+
   Dispatcher {
     limits,
     lanes: [Lane {}, Lane {}],
@@ -97,7 +99,8 @@ pub fn Dispatcher.usual_delay(self, disk: DiskId) -> Duration? { @lanes[Int(disk
 pub fn Dispatcher.next_order(edit self, now: MonotonicTime, reach: Size) -> Order? {
   require @newest.end <= reach <= @record_count
 
-  claim @durable == old @durable and @newest >= old @newest
+  claim @durable == old @durable
+  claim @newest >= old @newest and @newest.session == old @newest.session
   claim if result is some(order) {
     order.link == Link { previous: @durable, stamp: @newest } and (old self).is_idle(order.disk)
   }
