@@ -42,6 +42,8 @@ fn path_to_last(sorted: [Frame]) -> List<Frame> fails Missing {
   for at, found in reverse sorted {
     invariant wanted == if path.last() is some(oldest) { oldest.link.previous } else { tip(sorted) }
     invariant path.size == 0 or path[0].link.stamp == tip(sorted)
+
+    // The path is unbroken, newest first, and the frame that it wants next is still to come.
     invariant every i in 1..path.size { path[i - 1].link.previous == path[i].link.stamp }
     invariant if is_intact(sorted) {
       wanted == origin or any i in 0..at { sorted[i].link.stamp == wanted }
