@@ -144,3 +144,33 @@ test "a log won't open over a hole" {
 
   expect open(disks.a.replace("rots", "rats"), disks.b) fails :missing_write(1)
 }
+
+test "by default, a write takes no more records once it has 64 KiB" {
+  var disks = Disks {}, log = disks.reopen()
+  for _ in 0..150 { log.add("x".repeat(1023)) }  // With its end byte, each is 1 KiB.
+  disks.flush(edit log)
+  expect frame.scan(disks.a).map(found => found.link.stamp.end) == [0, 64, 128, 150]
+}
+
+test "by default, the share is 32 records and a tenth, and past it a stall lasts 30 seconds" {
+  var disks = Disks {}, log = disks.reopen(), written_twice = 0
+  for added in 1..=200 {
+    // Every caption's first write stalls for a second.
+    start = added * 1m
+    log.add("line")
+    stalled = log.next_write(at(start)) else panic("no write")
+    disks.flush(edit log, start + 1s)
+    if log.acknowledged() == added {
+      written_twice += 1
+    } else {
+      expect log.deadline() == at(start + 30s)
+    }
+
+    // The last reissue takes it one past the share.
+    expect written_twice == min(added, 32 + added / 10 + 1)
+    disks.land(stalled)
+    log.confirm(stalled, at(start + 1s))
+  }
+
+  expect (disks.a + disks.b).find_all_bytes("line").size == 200 + 53
+}

@@ -93,3 +93,65 @@ test "a pause in the middle of a flood rewrites one batch, and delays it little"
   lines = studio.crash().lines().map(line => line.to_int())
   expect lines[20..] == List.filled_by(10_000, number => some(number))
 }
+
+// Crashes during a write, and tells what became of it from the disk alone.
+fn fate_of_a_write(seed: u64) -> Fate {
+  profile = DiskProfile { delay: 4ms, jitter: 0s }
+  var studio = Simulation.new(seed, profile, profile)
+  studio.type_lines(1)
+  studio.log.add("interrupted ".repeat(20))
+  studio.run_for(1ms)
+  write = studio.pending[0].write
+  start = studio.contents(write.disk).size
+
+  found = studio.crash()
+  left = copy studio.contents(write.disk)[start..]
+  expect found.line_count() == 1 + Int(left == write.bytes)
+
+  // A late write lands just when it would have without the crash.
+  studio.run_for(3ms - 1us)
+  expect studio.contents(write.disk)[start..] == left
+  studio.run_for(1us)
+  if studio.contents(write.disk)[start..] != left {
+    expect left.is_empty() and studio.contents(write.disk)[start..] == write.bytes
+    return :still_coming
+  }
+
+  if left.is_empty() { return :lost }
+  if left == write.bytes { return :landed }
+  if write.bytes.starts_with(left) { return :cut_short }
+  expect left.size == write.bytes.size
+  for at, byte in left { expect byte == write.bytes[at] or byte == 0 }
+  :holed
+}
+
+test "a crash loses, lands, cuts, holes and delays writes, about as often as each other" {
+  fates = List.filled_by(500, seed => fate_of_a_write(u64(seed)))
+  for fate in [Fate.lost, :landed, :cut_short, :holed, :still_coming] {
+    expect 70 <= fates.count(found => found == fate) <= 130
+  }
+}
+
+test "a profile's delay, jitter and stalls all show in how long a write takes" {
+  profile = DiskProfile { delay: 40ms, jitter: 20ms, stall_chance: 0.25, stall: 2s }
+  never_switch = Options { min_patience: 1h, max_patience: 1h, give_up_after: 1h }
+  var studio = Simulation.new(0, profile, profile, never_switch)
+  studio.type_lines(1)
+  waits = List.filled_by(400, _ => studio.type_lines(1))
+  expect waits.all(wait => 40ms <= wait <= 60ms or 2040ms <= wait <= 2060ms)
+  expect waits.any(wait => wait < 42ms) and waits.any(wait => 58ms < wait <= 60ms)
+  expect 70 <= waits.count(wait => wait > 2s) <= 130
+}
+
+test "each disk has its own profile, and a crash keeps the options" {
+  slow = DiskProfile { delay: 9ms, jitter: 0s }
+  fast = DiskProfile { delay: 1ms, jitter: 0s }
+  var studio = Simulation.new(0, slow, fast, Options { min_patience: 70ms })
+  _ = studio.crash()
+  expect studio.type_lines(1) == 2ms and studio.active() == :b
+
+  // The shorter pause doesn't end the longer one.
+  studio.pause(:b, 1h)
+  studio.pause(:b, 1ms)
+  expect studio.type_lines(1) == 70ms + 9ms
+}
