@@ -12,9 +12,8 @@ unique type World {
   log: CaptionLog,
   now: MonotonicTime = MonotonicTime.distant_past(),
   disks: [List<u8>; 2] = [[], []],
-  // The bytes of every write that was asked for, and of those that landed whole.
-  issued: List<u8> = [],
-  whole: List<u8> = [],
+  // Every write that was asked for, those that have yet to land, and those that have landed.
+  issued: List<Write> = [],
   under_way: List<Write> = [],
   unconfirmed: List<Write> = [],
   // The history as this session knows it, as each crashed one did, and all that was acknowledged.
@@ -60,14 +59,30 @@ fn World.type_record(edit self, text: Str) {
 fn World.land(edit self) {
   write = pick(edit @under_way, edit @rng) else return
   @disks[Int(write.disk)].extend(write.bytes)
-  @whole.extend(write.bytes)
   @unconfirmed.push(write)
 }
 
 // The write stays under way, as it would if its caller tried it again.
 fn World.tear(edit self) {
   write = @rng.choice(@under_way) else return
-  @disks[Int(write.disk)].extend(write.bytes[..@rng.below(write.bytes.size)])
+  @disks[Int(write.disk)].extend(torn(write.bytes, edit @rng))
+}
+
+// A disk can save a write's sectors in any order. Those that it missed hold what they did before.
+type Tear = cut_short | headless | zeroed | erased | garbled
+
+fn torn(bytes: [u8], edit rng: random.Rng) -> List<u8> {
+  start = rng.below(bytes.size)
+  end = rng.between(start + 1, bytes.size)
+  hole: List<u8> = match Tear.all[rng.below(Tear.all.size)] {
+    :cut_short => return bytes[..start]
+    :headless => return bytes[start + 1..]
+    :zeroed => List.filled(end - start, u8(0))
+    :erased => List.filled(end - start, u8(0xff))
+    :garbled => List.filled_by(end - start, _ => u8(rng.below(256)))
+  }
+
+  concat([bytes[..start], hole, bytes[end..]])
 }
 
 fn World.crash(edit self) {
@@ -87,15 +102,26 @@ fn World.act(edit self, step: Int, crash_chance: F64) {
   }
 
   while @log.next_write(@now) is some(write) {
-    @issued.extend(write.bytes)
+    @issued.push(write)
     @under_way.push(write)
   }
+}
+
+// This looks at the disks, since a tear can leave a write whole, as when it zeroes some zeros.
+fn World.is_durable(self, typed: Typed) -> Bool {
+  @issued.any(write => {
+    write.bytes.contains(typed.text) and @disks[Int(write.disk)].contains(write.bytes)
+  })
+}
+
+fn World.times_written(self, typed: Typed) -> Int {
+  @issued.sum(write => write.bytes.find_all_bytes(typed.text).size)
 }
 
 fn World.check(edit self) {
   // Rule 3.
   for number in @promised.size..@log.acknowledged() {
-    expect @whole.contains(@typed[number].text)
+    expect @is_durable(@typed[number])
     @promised.push(@typed[number])
   }
 
@@ -120,5 +146,5 @@ test "the rules hold after every step, whatever lands when" (seed: u64) {
     world.check()
   }
 
-  expect world.typed.all(typed => world.issued.find_all_bytes(typed.text).size <= 2)
+  expect world.typed.all(typed => world.times_written(typed) <= 2)
 }
