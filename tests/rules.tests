@@ -2,6 +2,7 @@
 // tears and confirms writes in any order, and holds them back across any number of crashes.
 import captionlog { CaptionLog, Options, Transcript, Write }
 import random
+import ./referee { Referee }
 
 // Each text is unique, so it can be looked for on a disk without knowing the format.
 data Typed { corrects: Size?, text: Text }
@@ -10,6 +11,7 @@ unique type World {
   rng: random.Rng,
   options: Options,
   log: CaptionLog,
+  referee: Referee,
   now: MonotonicTime = MonotonicTime.distant_past(),
   disks: [List<u8>; 2] = [[], []],
   // Every write that was asked for, those that have yet to land, and those that have landed.
@@ -54,6 +56,7 @@ fn World.type_record(edit self, text: Str) {
   receipt = if corrects is some(line) { @log.correct(line, text) } else { @log.add(text) }
   expect receipt.record == @typed.size and receipt.line == (corrects else lines)
   @typed.push(Typed { corrects, text })
+  @referee.see_record(text)
 }
 
 fn World.land(edit self) {
@@ -85,9 +88,25 @@ fn torn(bytes: [u8], edit rng: random.Rng) -> List<u8> {
   concat([bytes[..start], hole, bytes[end..]])
 }
 
+fn World.confirm(edit self) {
+  write = pick(edit @unconfirmed, edit @rng) else return
+  @log.confirm(write, @now)
+  @referee.see_confirmation(write)
+  if @rng.chance(0.1) { @unconfirmed.insert(0, write) }
+}
+
+// Mostly waits for the deadline. But time also passes without the log's say, in case that's wrong.
+fn World.wait(edit self) {
+  @now = match @rng.below(4) {
+    0 => @now + [1ms, 100ms, 1s][@rng.below(3)]
+    else => max(@now, @log.deadline() else @now)
+  }
+}
+
 fn World.crash(edit self) {
   (log, transcript) = captionlog.open(@disks[0], @disks[1], @options)
   @log = log
+  @referee = Referee.new(@options)
   @past.push(replace(edit @typed, records_of(transcript)))
 }
 
@@ -96,12 +115,13 @@ fn World.act(edit self, step: Int, crash_chance: F64) {
   match @rng.below(12) {
     0..=2 => @type_record("<typed at {step}>")
     3..=5 => @land()
-    6..=8 => if pick(edit @unconfirmed, edit @rng) is some(write) { @log.confirm(write, @now) }
+    6..=8 => @confirm()
     9 => @tear()
-    else => @now = max(@now, @log.deadline() else @now)
+    else => @wait()
   }
 
   while @log.next_write(@now) is some(write) {
+    @referee.see_write(write, @now)
     @issued.push(write)
     @under_way.push(write)
   }
@@ -134,17 +154,35 @@ fn World.check(edit self) {
 
   // Rule 2: once this session is on a disk, no earlier one adds or changes anything.
   if @log.active_disk() is not none { expect is_prefix(found, @typed) }
+
+  // Rules 4 and 5.
+  @referee.check(@log, @now)
 }
 
-test "the rules hold after every step, whatever lands when" (seed: u64) {
-  var rng = random.new(seed)
-  options = Options { batch_bytes: [0, 30, 1000][rng.below(3)] }
-  crash_chance = [0.005, 0.03, 0.2][rng.below(3)]
-  var world = World { rng, options, log: captionlog.open([], [], options).0 }
-  for step in 0..250 {
+fn play(seed: u64, options: Options, crash_chance: F64, steps: Size) -> World {
+  (log, _) = captionlog.open([], [], options)
+  var world = World { rng: random.new(seed), options, log, referee: Referee.new(options) }
+  for step in 0..steps {
     world.act(step, crash_chance)
     world.check()
   }
 
   expect world.typed.all(typed => world.times_written(typed) <= 2)
+  world
+}
+
+test "the rules hold after every step, whatever lands when" (seed: u64) {
+  var rng = random.new(seed)
+  options = Options {
+    batch_bytes: [0, 30, 1000][rng.below(3)],
+    rewrite_grace: [0, 2, 32][rng.below(3)],
+    rewrite_percent: [0, 10, 50, 100][rng.below(4)],
+  }
+
+  _ = play(seed +% 1, options, [0.005, 0.03, 0.2][rng.below(3)], 250)
+}
+
+test "the adversary gets a log to reissue, to wait out a stall and to give up on a disk" {
+  referee = play(1, Options { rewrite_grace: 2 }, 0.0, 800).referee
+  expect referee.reissued_in_share > 0 and referee.held_back > 0 and referee.reissued_past_share > 0
 }

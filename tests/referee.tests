@@ -1,0 +1,83 @@
+// Judges rules 4 and 5 for one session, from just what its caller sees: the texts that were typed,
+// the bytes that the log asked for, and when each write began and was confirmed.
+import captionlog { CaptionLog, Options, Write }
+
+type Tally { text: Text, writes: Size = 0, is_confirmed: Bool = false }
+type Flight { bytes: List<u8>, started: MonotonicTime }
+
+pub type Referee {
+  options: Options,
+  tallies: List<Tally> = [],
+  flights: [Flight?; 2] = [none, none],
+  // How often each case of the rules came up.
+  pub readonly reissued_in_share: Size = 0,
+  pub readonly reissued_past_share: Size = 0,
+  pub readonly held_back: Size = 0,
+}
+
+pub fn Referee.new(options: Options) -> Referee { Referee { options } }
+
+// No text may be part of another.
+pub fn Referee.see_record(edit self, text: Str) { @tallies.push(Tally { text }) }
+
+pub fn Referee.see_write(edit self, write: Write, now: MonotonicTime) {
+  expect @flights[Int(write.disk)] is none
+
+  // Rule 5: a record goes out again only from a stalled write, and only if the share allows it.
+  if @tallies.any(tally => tally.writes > 0 and write.bytes.contains(tally.text)) {
+    stalled = @flights[1 - Int(write.disk)] else panic("a reissue with no write under way")
+    if @is_within_share() {
+      expect now - stalled.started >= @options.min_patience
+      @reissued_in_share += 1
+    } else {
+      expect now - stalled.started >= @options.give_up_after
+      @reissued_past_share += 1
+    }
+  }
+
+  @flights[Int(write.disk)] = Flight { bytes: write.bytes, started: now }
+  for edit tally in @tallies {
+    if not write.bytes.contains(tally.text) { continue }
+    tally.writes += 1
+    expect tally.writes <= 2 and not tally.is_confirmed
+  }
+}
+
+// The write may be an earlier session's, or be confirmed already.
+pub fn Referee.see_confirmation(edit self, write: Write) {
+  flight = @flights[Int(write.disk)] else return
+  if flight.bytes != write.bytes { return }
+  @flights[Int(write.disk)] = none
+  for edit tally in @tallies {
+    if write.bytes.contains(tally.text) { tally.is_confirmed = true }
+  }
+}
+
+// Call this once the log has no more writes to start.
+pub fn Referee.check(edit self, log: CaptionLog, now: MonotonicTime) {
+  waiting = @tallies.filter(tally => not tally.is_confirmed)
+  expect log.rewritten() == @written_twice()
+  if log.active_disk() is not none {
+    expect log.record_count() - log.acknowledged() == waiting.size
+  }
+
+  busy = @flights.filter_map(flight => flight?.started)
+  if waiting.is_empty() or busy.size == 2 {
+    expect log.deadline() is none
+    return
+  }
+
+  // Rule 4: a record waits, and a disk is free. So the log has to ask to be woken in time.
+  [started] = busy else panic("a record waits while both disks are free")
+  due = log.deadline() else panic("a record waits on one disk, with no deadline")
+  may_switch = @is_within_share() or waiting.all(tally => tally.writes == 0)
+  expect now < due
+  expect due - started <= if may_switch { @options.max_patience } else { @options.give_up_after }
+  if now - started >= @options.max_patience { @held_back += 1 }
+}
+
+fn Referee.written_twice(self) -> Size { @tallies.count(tally => tally.writes == 2) }
+
+fn Referee.is_within_share(self) -> Bool {
+  (@written_twice() - @options.rewrite_grace) * 100 <= @options.rewrite_percent * @tallies.size
+}
