@@ -32,3 +32,14 @@ test "a frame with any one bit wrong is skipped" {
 test "a frame is found among any rubbish" (before: List<u8>, after: List<u8>) {
   expect payloads(before + encode(sample_link, "here") + after) == ["here"]
 }
+
+test "a payload with a frame's first byte is refused, even if its checksum is right" {
+  expect scan(encode(sample_link, ['a', 0xff, 'b'])).is_empty()
+}
+
+// If each header's payload were checksummed, that would come to a terabyte.
+test "torn headers that each reach over megabytes are skipped quickly" {
+  filler = List.filled(10_000_000, u8('x'))
+  headers = encode(sample_link, filler)[..header_size].repeat(100_000)
+  expect payloads(concat([headers, encode(sample_link, "found"), filler])) == ["found"]
+}
