@@ -174,3 +174,13 @@ test "by default, the share is 32 records and a tenth, and past it a stall lasts
 
   expect (disks.a + disks.b).find_all_bytes("line").size == 200 + 53
 }
+
+// Disks outlive the code. The checksum is from a separate CRC-32C.
+test "a write's bytes, worked by hand" {
+  var disks = Disks {}, log = disks.reopen()
+  log.add("Hi")
+  log.correct(0, "Ho")
+  numbers = [1, 1, 2, 0, 0, 0, 9].flat_map(number => concat([[u8(number), 0, 0, 0, 0, 0, 0, 0]]))
+  header = concat([[0xff], "CL1", [0x72, 0xb4, 0x14, 0xd0], numbers])
+  expect log.stall().bytes == concat([header, "Hi", [0xfe, 0xfd], "0 Ho", [0xfe]])
+}

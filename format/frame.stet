@@ -42,6 +42,8 @@ pub data Link { previous: Stamp, stamp: Stamp }
 pub data Frame { link: Link, payload: [u8] }
 
 pub fn encode(link: Link, payload: [u8]) -> List<u8> {
+  claim if not payload.has(start_byte) { spells(result, link, payload) }
+
   var bytes = List<u8>()
   bytes.reserve_exact(header_size + payload.size)
   bytes.extend(magic)
@@ -57,9 +59,27 @@ pub fn encode(link: Link, payload: [u8]) -> List<u8> {
 // Returns a disk's whole frames in the order that they landed. Whatever lies between them is taken
 // for a torn write. If a record that mattered was there, the merge will miss it and say so.
 pub fn scan(disk: [u8]) -> List<Frame> {
+  // It invents no frame, and it misses none unless two overlap.
+  claim every frame in result {
+    any start in 0..disk.size { lies_at(disk, start, frame) }
+  }
+
+  claim has_all_before(result, disk, disk.size)
+
   var frames = List<Frame>(), rest = disk
   while rest.find(start_byte) is some(at) {
+    invariant rest.size <= disk.size and rest == disk[disk.size - rest.size..]
+    invariant every frame in frames {
+      any start in 0..disk.size { lies_at(disk, start, frame) }
+    }
+
+    invariant has_all_before(frames, disk, disk.size - rest.size)
     decreases rest.size
+
+    spec here = disk.size - rest.size + at
+    prove rest[at..] == disk[here..]
+    prove every other: Frame { lies_at(disk, here, other) == lies_at(rest[at..], 0, other) }
+    prove has_all_before(frames, disk, here)
 
     if decode(rest[at..]) is some(frame) {
       rest = rest[at + header_size + frame.payload.size..]
@@ -73,6 +93,11 @@ pub fn scan(disk: [u8]) -> List<Frame> {
 }
 
 fn decode(bytes: [u8]) -> Frame? {
+  claim if result is some(frame) { lies_at(bytes, 0, frame) }
+  claim every frame: Frame {
+    if lies_at(bytes, 0, frame) { result == frame }
+  }
+
   claim if result is some(frame) {
     header_size + frame.payload.size <= bytes.size and not frame.payload.has(start_byte)
   }
@@ -111,3 +136,50 @@ fn stamp_from(bytes: [u8]) -> Stamp? {
 }
 
 fn size_from(bytes: [u8], at: Int) -> Size? { Size.of(try bytes.le_i64(at)) }
+
+// True if these bytes are exactly one frame, laid out as at the top of this file.
+pub spec fn spells(bytes: [u8], link: Link, payload: [u8]) -> Bool {
+  opaque
+
+  claim if result {
+    bytes.size == header_size + payload.size and bytes[0] == start_byte
+  }
+
+  bytes.size >= 64
+    and bytes[..4] == [0xff, 'C', 'L', '1']
+    and bytes.load_le32(4) == crc.crc32c(0, bytes[8..])
+    and has_stamp_at(bytes, 8, link.stamp)
+    and has_stamp_at(bytes, 32, link.previous)
+    and bytes.le_i64(56) == payload.size
+    and bytes[64..] == payload
+    and not payload.has(0xff)
+}
+
+spec fn has_stamp_at(bytes: [u8], at: Size, stamp: Stamp) -> Bool {
+  bytes.le_i64(at) == stamp.session
+    and bytes.le_i64(at + 8) == stamp.era
+    and bytes.le_i64(at + 16) == stamp.end
+}
+
+pub spec fn lies_at(disk: [u8], start: Int, frame: Frame) -> Bool {
+  end = start + header_size + frame.payload.size
+  0 <= start <= end <= disk.size and spells(disk[start..end], frame.link, frame.payload)
+}
+
+// True if this position is inside a frame. Since no write lands over another, a write can only
+// start at such a position if torn bytes before it have passed a checksum by chance.
+pub spec fn is_inside_a_frame(disk: [u8], at: Int) -> Bool {
+  any start in 0..at {
+    any frame: Frame {
+      at < start + header_size + frame.payload.size and lies_at(disk, start, frame)
+    }
+  }
+}
+
+spec fn has_all_before(frames: [Frame], disk: [u8], end: Int) -> Bool {
+  every start in 0..end {
+    every frame: Frame {
+      if lies_at(disk, start, frame) { frames.has(frame) or is_inside_a_frame(disk, start) }
+    }
+  }
+}

@@ -14,8 +14,25 @@ const end_byte: u8 = 0xfe
 // A caption adds a line. A correction gives new text to a line, counted from 0.
 pub type Record = caption(Str) | correction(Size, Str)
 
+pub spec fn text_of(record: Record) -> Str {
+  match record {
+    :caption(text) | :correction(_, text) => text
+  }
+}
+
+pub spec fn bytes_of(record: Record) -> List<u8> {
+  match record {
+    :caption(text) => text.bytes + [0xfe]
+    :correction(line, text) => [0xfd] + decimal(line) + [' '] + text.bytes + [0xfe]
+  }
+}
+
+// The payload that holds exactly these records.
+pub spec fn payload_of(records: [Record]) -> List<u8> { records.flat_map(bytes_of) }
+
 pub fn put(edit payload: List<u8>, record: Record) {
   claim payload.size > old payload.size
+  claim payload == old payload + bytes_of(record)
 
   match record {
     :caption(text) => payload.extend(text)
@@ -33,14 +50,66 @@ pub fn put(edit payload: List<u8>, record: Record) {
 // Returns the first record and the bytes after it, or none if the bytes don't begin with one.
 pub fn split_first(payload: [u8]) -> (Record, [u8])? {
   claim if result is some((_, rest)) { rest.size < payload.size }
+  claim every record: Record {
+    if payload.starts_with(bytes_of(record)) {
+      result is some((found, rest)) and found == record and payload == bytes_of(record) + rest
+    }
+  } by {
+    ends_at_its_end_byte(record)
+  }
 
   end = try payload.find(end_byte)
   (try decode(payload[..end]), payload[end + 1..])
 }
 
 fn decode(bytes: [u8]) -> Record? {
+  claim every record: Record {
+    if bytes + [end_byte] == bytes_of(record) { result == record }
+  } by {
+    if record is :caption(typed) {
+      text_has_no_marks(typed)
+      prove bytes == typed.bytes
+    }
+
+    if record is :correction(number, typed) {
+      number_reads_back(number, 0)
+      prove bytes[1..] == decimal(number) + [' '] + typed.bytes
+      prove bytes[1..].find(' ') == decimal(number).size
+    }
+  }
+
   if bytes.first() != correction_byte { return :caption(try bytes.utf8()) }
   (digits, text) = bytes[1..].cut(' ')
   line = try Size.of(try digits.parse_digits(10))
   :correction(line, try (try text).utf8())
+}
+
+// No text can pass for the start of a frame.
+pub proof fn payload_starts_no_frame(records: [Record]) {
+  claim not payload_of(records).has(0xff)
+
+  if records.last() is some(last) {
+    payload_starts_no_frame(records[..records.size - 1])
+    text_has_no_marks(text_of(last))
+    if last is :correction(line, _) { number_reads_back(line, 0) }
+  }
+}
+
+proof fn text_has_no_marks(text: [u8]) {
+  require is_utf8(text)
+
+  claim every byte in text { byte < 0xfd }
+  decreases text.size
+
+  if text.size > 0 {
+    utf8_rest(text)
+    text_has_no_marks(text[utf8_width(text[0])..])
+  }
+}
+
+proof fn ends_at_its_end_byte(record: Record) {
+  claim bytes_of(record).find(end_byte) == bytes_of(record).size - 1
+
+  text_has_no_marks(text_of(record))
+  if record is :correction(line, _) { number_reads_back(line, 0) }
 }
