@@ -11,12 +11,61 @@ type Entry { start: Size, end: Size, corrects: Size? }
 // the number of each line's newest record.
 pub type Transcript { texts: Text = "", entries: List<Entry> = [], latest: List<Size> = [] }
   claim every number in @latest { number < @entries.size }
+  claim every entry in @entries { entry.start <= entry.end <= @texts.size }
 
-pub fn empty() -> Transcript { Transcript {} }
+// The lines that some records leave: a caption adds one, and a correction replaces one.
+pub spec fn lines_after(records: [Record]) -> List<Str> {
+  claim result.size == records.count(next => next is :caption(_))
+
+  last = records.last() else return []
+  earlier = lines_after(records[..records.size - 1])
+  match last {
+    :caption(text) => earlier + [text]
+    :correction(line, text) if line < earlier.size => earlier.with_item_at(line, text)
+    :correction(_, _) => earlier
+  }
+}
+
+// True if each correction is for a line that came before it.
+pub spec fn is_coherent(records: [Record]) -> Bool {
+  every number, next in records {
+    if next is :correction(line, _) { line < lines_after(records[..number]).size }
+  }
+}
+
+// True if a transcript was made from just these records, in this order. Its methods' claims say
+// what follows from that.
+pub spec fn Transcript.holds(self, records: [Record]) -> Bool {
+  lines = lines_after(records)
+  @entries.size == records.size
+    and @latest.size == lines.size
+    and (every number, entry in @entries { stands_for(entry, @texts, records[number]) })
+    and every line, number in @latest { record.text_of(records[number]) == lines[line] }
+}
+
+spec fn stands_for(entry: Entry, texts: [u8], typed: Record) -> Bool {
+  entry.start <= entry.end <= texts.size
+    and texts[entry.start..entry.end] == record.text_of(typed)
+    and match typed {
+      :caption(_) => entry.corrects is none
+      :correction(line, _) => entry.corrects == line
+    }
+}
+
+pub fn empty() -> Transcript {
+  claim result.holds([])
+
+  Transcript {}
+}
 
 // Returns false for a correction to a line that isn't there. This isn't a method, so that the
 // package's users can't call it.
 pub fn apply(edit transcript: Transcript, next: Record) -> Bool {
+  claim result == not (next is :correction(line, _) and line >= (old transcript).line_count())
+  claim every earlier: List<Record> {
+    if result and (old transcript).holds(earlier) { transcript.holds(earlier + [next]) }
+  }
+
   number = transcript.entries.size
   start = transcript.texts.size
   match next {
@@ -36,18 +85,46 @@ pub fn apply(edit transcript: Transcript, next: Record) -> Bool {
   true
 }
 
-pub fn Transcript.line_count(self) -> Size { @latest.size }
+pub fn Transcript.line_count(self) -> Size {
+  claim every records: List<Record> {
+    if @holds(records) { result == lines_after(records).size }
+  }
+
+  @latest.size
+}
 
 // Captions and corrections each count as a record.
-pub fn Transcript.record_count(self) -> Size { @entries.size }
+pub fn Transcript.record_count(self) -> Size {
+  claim every records: List<Record> {
+    if @holds(records) { result == records.size }
+  }
+
+  @entries.size
+}
 
 // A line's text after its last correction. Lines are counted from 0.
-pub fn Transcript.line(self, line: Int) -> Str? { @text_of(@entries[try @latest.get(line)]) }
+pub fn Transcript.line(self, line: Int) -> Str? {
+  claim every records: List<Record> {
+    if @holds(records) { result == lines_after(records).get(line) }
+  }
 
-pub fn Transcript.lines(self) -> List<Str> { @latest.map(number => @text_of(@entries[number])) }
+  @text_of(@entries[try @latest.get(line)])
+}
+
+pub fn Transcript.lines(self) -> List<Str> {
+  claim every records: List<Record> {
+    if @holds(records) { result == lines_after(records) }
+  }
+
+  @latest.map(number => @text_of(@entries[number]))
+}
 
 // A caption or a correction as it was typed. Records are counted from 0.
 pub fn Transcript.record(self, number: Int) -> Record? {
+  claim every records: List<Record> {
+    if @holds(records) { result == records.get(number) }
+  }
+
   entry = try @entries.get(number)
   text = @text_of(entry)
   if entry.corrects is some(line) { :correction(line, text) } else { :caption(text) }
@@ -55,4 +132,18 @@ pub fn Transcript.record(self, number: Int) -> Record? {
 
 fn Transcript.text_of(self, entry: Entry) -> Str {
   @texts.slice(entry.start, entry.end) else panic("an entry spans a text that was added whole")
+}
+
+// A line reads as its last correction does, whatever comes before it or is done to other lines.
+pub proof fn last_correction_wins(records: [Record], number: Size, line: Size, text: Str) {
+  require is_coherent(records), records.get(number) == Record.correction(line, text)
+  require every later in number + 1..records.size {
+    not (records[later] is :correction(other, _) and other == line)
+  }
+
+  claim lines_after(records).get(line) == text
+
+  if number < records.size - 1 {
+    last_correction_wins(records[..records.size - 1], number, line, text)
+  }
 }
