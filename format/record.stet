@@ -84,6 +84,16 @@ fn decode(bytes: [u8]) -> Record? {
   :correction(line, try (try text).utf8())
 }
 
+pub proof fn payload_splits(records: [Record], start: Int, middle: Int, end: Int) {
+  require 0 <= start <= middle <= end <= records.size
+
+  claim payload_of(records[start..end])
+    == payload_of(records[start..middle]) + payload_of(records[middle..end])
+  claim if middle == start + 1 {
+    payload_of(records[start..middle]) == bytes_of(records[start])
+  }
+}
+
 // No text can pass for the start of a frame.
 pub proof fn payload_starts_no_frame(records: [Record]) {
   claim not payload_of(records).has(0xff)

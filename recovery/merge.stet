@@ -68,7 +68,7 @@ pub fn tip(history: [Frame]) -> Stamp {
 }
 
 // Each frame starts where the one before it ends, so no record is skipped or repeated.
-spec fn is_unbroken(history: [Frame]) -> Bool {
+pub spec fn is_unbroken(history: [Frame]) -> Bool {
   (history.size == 0 or history[0].link.previous == origin)
     and every i in 1..history.size { history[i].link.previous == history[i - 1].link.stamp }
 }

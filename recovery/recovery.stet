@@ -3,7 +3,7 @@
 must only panic explicitly
 
 import ../format/frame { Frame, Stamp }
-import ../format/record
+import ../format/record { Record }
 import ./merge
 import ./transcript { Transcript }
 
@@ -27,26 +27,96 @@ pub fn recover(disk_a: [u8], disk_b: [u8]) -> Recovered fails Damaged {
     fail Damaged.missing_write(missing.stamp.end)
   }
 
+  Recovered { transcript: transcribe(history), tip: merge.tip(history) }
+}
+
+// True if a write's payload is exactly those of the records that its link names.
+pub spec fn carries(write: Frame, records: [Record]) -> Bool {
+  start = write.link.previous.end
+  end = write.link.stamp.end
+  start <= end <= records.size and write.payload == record.payload_of(records[start..end])
+}
+
+// True if a history carries all of these records, from the first to the last.
+spec fn tells(history: [Frame], records: [Record]) -> Bool {
+  merge.is_unbroken(history)
+    and merge.tip(history).end == records.size
+    and transcript.is_coherent(records)
+    and every write in history { write.link.stamp.is_plausible() and carries(write, records) }
+}
+
+fn transcribe(history: [Frame]) -> Transcript fails Damaged {
+  claim every records: List<Record> {
+    if tells(history, records) { succeeds and result.holds(records) }
+  }
+
   var found = transcript.empty()
-  for write in history {
+  for done, write in history {
+    invariant every records: List<Record> {
+      if tells(history, records) { found.holds(records[..merge.tip(history[..done]).end]) }
+    }
+
     stamp = write.link.stamp
     if not stamp.is_plausible() or not replay(edit found, write) {
       fail Damaged.invalid_write(stamp.end)
     }
   }
 
-  Recovered { transcript: found, tip: merge.tip(history) }
+  found
 }
 
 // Returns false unless the write holds exactly the records that its stamp promises.
 fn replay(edit found: Transcript, write: Frame) -> Bool {
+  spec start = write.link.previous.end
+  spec end = write.link.stamp.end
+  claim every records: List<Record> {
+    if goes_on_from(old found, write, records) { result and found.holds(records[..end]) }
+  }
+
   var rest = write.payload
+  spec var number: Int = start
   while record.split_first(rest) is some((next, after)) {
+    invariant every records: List<Record> {
+      if goes_on_from(old found, write, records) {
+        start <= number <= end
+          and found.holds(records[..number])
+          and rest == record.payload_of(records[number..end])
+      }
+    }
+
     decreases rest.size
+
+    prove every records: List<Record> {
+      if goes_on_from(old found, write, records) {
+        number < end
+          and next == records[number]
+          and after == record.payload_of(records[number + 1..end])
+          and records[..number + 1] == records[..number] + [next]
+      }
+    } by {
+      prove number < end
+      record.payload_splits(records, number, number + 1, end)
+    }
 
     if not transcript.apply(edit found, next) { return false }
     rest = after
+    spec number += 1
+  }
+
+  prove every records: List<Record> {
+    if goes_on_from(old found, write, records) { number == end }
+  } by {
+    if number < end {
+      record.payload_splits(records, number, number + 1, end)
+      prove rest.starts_with(record.bytes_of(records[number]))
+    }
   }
 
   rest.is_empty() and found.record_count() == write.link.stamp.end
+}
+
+spec fn goes_on_from(found: Transcript, write: Frame, records: [Record]) -> Bool {
+  transcript.is_coherent(records)
+    and carries(write, records)
+    and found.holds(records[..write.link.previous.end])
 }
