@@ -31,6 +31,16 @@ pub unique type CaptionLog {
   batch_bytes: Size,
   pub readonly line_count: Size,
 }
+  // The backlog and the dispatcher agree, and each write that's under way ends where a batch does.
+  claim @backlog.records.size == @dispatcher.record_count
+  claim @backlog.sent == @dispatcher.newest.end and @backlog.released() == @dispatcher.durable.end
+  claim every disk: DiskId {
+    if @dispatcher.link_on(disk) is some(link) and link.stamp.end > @dispatcher.durable.end {
+      @backlog.is_boundary(link.stamp.end)
+    }
+  }
+
+  claim @line_count == transcript.lines_after(@backlog.records).size
 
 // The line that a caption or a correction is for, and its number among the records. Both are
 // counted from 0. It's safe from a crash once `is_acknowledged` says so.
@@ -51,7 +61,7 @@ pub fn open(disk_a: [u8], disk_b: [u8], options: Options = Options {}) -> (Capti
   found = recovery.recover(disk_a, disk_b)
   log = CaptionLog {
     dispatcher: Dispatcher.new(found.tip, options),
-    backlog: Backlog.new(found.tip.end),
+    backlog: Backlog.new(found.tip.end, proof_only(found.transcript.records())),
     batch_bytes: options.batch_bytes,
     line_count: found.transcript.line_count(),
   }
@@ -62,10 +72,10 @@ pub fn open(disk_a: [u8], disk_b: [u8], options: Options = Options {}) -> (Capti
 // Adds a line to the transcript.
 pub fn CaptionLog.add(edit self, text: Str) -> ignorable Receipt {
   claim not @is_acknowledged(result) and result.line == old @line_count
+  claim @records() == (old self).records() + [:caption(text)]
+  claim result.record == (old self).records().size
 
-  receipt = Receipt { line: @line_count, record: @push(:caption(text)) }
-  @line_count += 1
-  receipt
+  Receipt { line: @line_count, record: @push(:caption(text)) }
 }
 
 pub data NoSuchLine { line: Int }
@@ -78,6 +88,11 @@ pub NoSuchLine is Shown {
 pub fn CaptionLog.correct(edit self, line: Int, text: Str) -> ignorable Receipt fails NoSuchLine {
   claim fails == not (0 <= line < old @line_count)
   claim if fails { identical(self, old self) } else { not @is_acknowledged(result) }
+  claim if succeeds {
+    result.line == line
+      and result.record == (old self).records().size
+      and @records() == (old self).records() + [:correction(result.line, text)]
+  }
 
   if line < 0 or line >= @line_count { fail NoSuchLine { line } }
   Receipt { line, record: @push(:correction(line, text)) }
@@ -88,13 +103,16 @@ pub fn CaptionLog.correct(edit self, line: Int, text: Str) -> ignorable Receipt 
 pub fn CaptionLog.next_write(edit self, now: MonotonicTime) -> Write? {
   claim @acknowledged() == (old self).acknowledged()
 
-  reach = @backlog.reach()
-  if not (@dispatcher.newest.end <= reach <= @record_count()) {
-    panic("the backlog is out of step")
+  // A write is one frame, whose payload is exactly the records that its link names.
+  claim @records() == (old self).records()
+  claim if result is some(write) {
+    named = @records()[write.link.previous.end..write.link.stamp.end]
+    frame.spells(write.bytes, write.link, record.payload_of(named))
   }
 
-  order = try @dispatcher.next_order(now, reach)
+  order = try @dispatcher.next_order(now, @backlog.reach())
   @backlog.mark_sent(order.link.stamp.end)
+  proof record.payload_starts_no_frame(@backlog.records[@backlog.released()..@backlog.sent])
   bytes = frame.encode(order.link, @backlog.outstanding())
   Write { disk: order.disk, bytes, link: order.link }
 }
@@ -142,13 +160,18 @@ pub fn CaptionLog.active_disk(self) -> DiskId? { @dispatcher.active }
 // What the log has learned of a disk. It's none until that disk has answered.
 pub fn CaptionLog.usual_delay(self, disk: DiskId) -> Duration? { @dispatcher.usual_delay(disk) }
 
+// The records that were recovered, and then those that were added, in order.
+pub spec fn CaptionLog.records(self) -> List<Record> { @backlog.records }
+
 // Returns the record's number.
 fn CaptionLog.push(edit self, next: Record) -> Size {
+  claim @records() == (old self).records() + [next]
   claim @acknowledged() == (old self).acknowledged()
   claim result == (old self).record_count() and @record_count() == result + 1
 
   number = @record_count()
   @dispatcher.add_record()
-  @backlog.push(next, @record_count(), @batch_bytes)
+  @backlog.push(next, @dispatcher.record_count, @batch_bytes)
+  if next is :caption(_) { @line_count += 1 }
   number
 }

@@ -23,6 +23,8 @@ pub Damaged is Shown {
 pub data Recovered { transcript: Transcript, tip: Stamp }
 
 pub fn recover(disk_a: [u8], disk_b: [u8]) -> Recovered fails Damaged {
+  claim if succeeds { result.transcript.record_count() == result.tip.end }
+
   history = merge.stitch(frame.scan(disk_a) + frame.scan(disk_b)) catch missing {
     fail Damaged.missing_write(missing.stamp.end)
   }
@@ -46,12 +48,14 @@ spec fn tells(history: [Frame], records: [Record]) -> Bool {
 }
 
 fn transcribe(history: [Frame]) -> Transcript fails Damaged {
+  claim if succeeds { result.record_count() == merge.tip(history).end }
   claim every records: List<Record> {
     if tells(history, records) { succeeds and result.holds(records) }
   }
 
   var found = transcript.empty()
   for done, write in history {
+    invariant found.record_count() == merge.tip(history[..done]).end
     invariant every records: List<Record> {
       if tells(history, records) { found.holds(records[..merge.tip(history[..done]).end]) }
     }

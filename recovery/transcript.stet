@@ -12,6 +12,7 @@ type Entry { start: Size, end: Size, corrects: Size? }
 pub type Transcript { texts: Text = "", entries: List<Entry> = [], latest: List<Size> = [] }
   claim every number in @latest { number < @entries.size }
   claim every entry in @entries { entry.start <= entry.end <= @texts.size }
+  claim @latest.size == @entries.count(entry => entry.corrects is none)
 
 // The lines that some records leave: a caption adds one, and a correction replaces one.
 pub spec fn lines_after(records: [Record]) -> List<Str> {
@@ -41,6 +42,18 @@ pub spec fn Transcript.holds(self, records: [Record]) -> Bool {
     and @latest.size == lines.size
     and (every number, entry in @entries { stands_for(entry, @texts, records[number]) })
     and every line, number in @latest { record.text_of(records[number]) == lines[line] }
+}
+
+pub spec fn Transcript.records(self) -> List<Record> {
+  claim result.size == @entries.size and lines_after(result).size == @latest.size
+  claim every records: List<Record> {
+    if @holds(records) { result == records }
+  }
+
+  @entries.map(entry => {
+    text = @texts.bytes[entry.start..entry.end].utf8() else ""
+    if entry.corrects is some(line) { Record.correction(line, text) } else { Record.caption(text) }
+  })
 }
 
 spec fn stands_for(entry: Entry, texts: [u8], typed: Record) -> Bool {

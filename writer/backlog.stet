@@ -16,45 +16,132 @@ pub type Backlog {
   // How many of the batches are acknowledged, and are waiting to be dropped.
   spent: Size,
   // The number of the first record that no write has taken.
-  sent: Size,
+  pub readonly sent: Size,
+  // Every record since the log began, and the number of the first one that's still in `bytes`.
+  pub readonly records: ProofOnly<List<Record>>,
+  first_kept: ProofOnly<Size>,
 }
   claim @spent <= @batches.size
   claim every batch in @batches { batch.stop <= @bytes.size }
   claim every i in 0..@batches.size {
-    every j in 0..i { @batches[j].stop <= @batches[i].stop }
+    every j in 0..i {
+      @batches[j].stop <= @batches[i].stop and @batches[j].end < @batches[i].end
+    }
   }
 
-pub fn Backlog.new(record_count: Size) -> Backlog {
-  Backlog { bytes: [], batches: [], spent: 0, sent: record_count }
+  // The buffer holds the newest records, and the batches divide all of it between records.
+  claim @first_kept <= @sent <= @records.size
+  claim @bytes == record.payload_of(@records[@first_kept..@records.size])
+  claim (@batches.last()?.end else @first_kept) == @records.size
+  claim every batch in @batches {
+    @first_kept < batch.end <= @records.size
+      and batch.stop == record.payload_of(@records[@first_kept..batch.end]).size
+  }
+
+  claim @is_boundary(@sent)
+
+// The number of a batch's first record.
+spec fn Backlog.first_in(self, index: Int) -> Size { @batches.get(index - 1)?.end else @first_kept }
+
+// How many records are acknowledged.
+pub spec fn Backlog.released(self) -> Size { @first_in(@spent) }
+
+// True if a write could start or end after this many records.
+pub spec fn Backlog.is_boundary(self, count: Int) -> Bool {
+  count == @released() or any index in @spent..@batches.size { @batches[index].end == count }
+}
+
+pub fn Backlog.new(record_count: Size, recovered: ProofOnly<List<Record>>) -> Backlog {
+  proved require recovered.size == record_count
+
+  claim result.records == recovered
+    and result.released() == record_count
+    and result.sent == record_count
+
+  Backlog {
+    bytes: [],
+    batches: [],
+    spent: 0,
+    sent: record_count,
+    records: recovered,
+    first_kept: proof_only(record_count),
+  }
 }
 
 // Adds a record, which brings the log's count of them to `end`.
 pub fn Backlog.push(edit self, next: Record, end: Size, batch_bytes: Size) {
+  proved require end == @records.size + 1
+
+  claim @records == old @records + [next]
+  claim @sent == old @sent and @released() == (old self).released()
+  claim every count in 0..=@sent {
+    if (old self).is_boundary(count) { @is_boundary(count) }
+  }
+
   if @last_batch_has_room(batch_bytes) { @batches.pop() }
+  @records = proof_only(@records + [next])
+  proof record.payload_splits(@records, @first_kept, end - 1, end)
+  proof record.payload_splits(@records, end - 1, end, end)
+  prove every count in @first_kept..end {
+    @records[@first_kept..count] == (old @records)[@first_kept..count]
+  }
+
   record.put(edit @bytes, next)
   @batches.push(Batch { end, stop: @bytes.size })
 }
 
 // Where the next write should end.
-pub fn Backlog.reach(self) -> Size { @batches.get(@first_unsent())?.end else @sent }
+pub fn Backlog.reach(self) -> Size {
+  claim @is_boundary(result) and @sent <= result <= @records.size
+  claim if @sent < @records.size { result > @sent }
+
+  @batches.get(@first_unsent())?.end else @sent
+}
 
 // Notes that a write ends after `end` records. Its last batch takes no more records.
-pub fn Backlog.mark_sent(edit self, end: Size) { @sent = end }
+pub fn Backlog.mark_sent(edit self, end: Size) {
+  proved require @is_boundary(end)
+
+  @sent = end
+}
 
 // The records that have been sent, and aren't acknowledged.
-pub fn Backlog.outstanding(self) -> [u8] { @bytes[@start_of(@spent)..@start_of(@first_unsent())] }
+pub fn Backlog.outstanding(self) -> [u8] {
+  claim result == record.payload_of(@records[@released()..@sent])
+
+  prove @first_in(@first_unsent()) == @sent
+  proof record.payload_splits(@records, @first_kept, @sent, @records.size)
+  proof record.payload_splits(@records, @first_kept, @released(), @sent)
+  @bytes[@start_of(@spent)..@start_of(@first_unsent())]
+}
 
 // Forgets the records before `end`.
 pub fn Backlog.release(edit self, end: Size) {
+  proved require @is_boundary(end) and end <= @sent
+
+  claim @released() == end and @records == old @records and @sent == old @sent
+  claim every count in end..=@sent {
+    if (old self).is_boundary(count) { @is_boundary(count) }
+  }
+
   @spent = @first_past(end)
 
   // Waiting until half the buffer is spent keeps the copying to a constant for each byte.
   dropped = @start_of(@spent)
   if dropped * 2 < @bytes.size { return }
+  prove dropped == record.payload_of(@records[@first_kept..end]).size
+  proof record.payload_splits(@records, @first_kept, end, @records.size)
+  prove every index in @spent..@batches.size {
+    @batches[index].stop - dropped == record.payload_of(@records[end..@batches[index].end]).size
+  } by {
+    record.payload_splits(@records, @first_kept, end, @batches[index].end)
+  }
+
   @bytes.remove_range(0, dropped)
   @batches.remove_range(0, @spent)
   for edit batch in @batches { batch.stop -= dropped }
   @spent = 0
+  @first_kept = proof_only(end)
 }
 
 fn Backlog.last_batch_has_room(self, batch_bytes: Size) -> Bool {
@@ -67,6 +154,7 @@ fn Backlog.first_unsent(self) -> Size { @first_past(@sent) }
 // The index of the first batch that has records from `end` on.
 fn Backlog.first_past(self, end: Size) -> Size {
   claim @spent <= result <= @batches.size
+  claim if @is_boundary(end) { @first_in(result) == end }
 
   var index = @spent
   while index < @batches.size and @batches[index].end <= end { index += 1 }

@@ -1,5 +1,5 @@
 test "a backlog that never empties still gives its memory back" {
-  var backlog = Backlog.new(0)
+  var backlog = Backlog.new(0, proof_only([]))
   backlog.push(:caption("0"), 1, 0)
   for number in 1..1000 {
     backlog.push(:caption("{number}"), number + 1, 0)

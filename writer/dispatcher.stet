@@ -98,6 +98,7 @@ pub fn Dispatcher.usual_delay(self, disk: DiskId) -> Duration? { @lanes[Int(disk
 // Returns the write to start now, if there is one. It ends after `reach` records.
 pub fn Dispatcher.next_order(edit self, now: MonotonicTime, reach: Size) -> Order? {
   require @newest.end <= reach <= @record_count
+  proved require @newest.end < reach <= @record_count or reach == @record_count
 
   claim @durable == old @durable
   claim @newest >= old @newest and @newest.session == old @newest.session
@@ -194,6 +195,9 @@ pub fn Dispatcher.finish(edit self, order: Order, now: MonotonicTime) {
 }
 
 fn Dispatcher.is_idle(self, disk: DiskId) -> Bool { @lanes[Int(disk)].flight is none }
+
+// The write that a disk has under way.
+pub spec fn Dispatcher.link_on(self, disk: DiskId) -> Link? { @lanes[Int(disk)].flight?.link }
 
 spec fn Dispatcher.is_under_way(self, order: Order) -> Bool {
   @lanes[Int(order.disk)].flight is some(flight) and flight.link == order.link
