@@ -67,6 +67,11 @@ pub fn tip(history: [Frame]) -> Stamp {
   if history.last() is some(newest) { newest.link.stamp } else { origin }
 }
 
+pub spec fn is_newest(stamp: Stamp, frames: [Frame]) -> Bool {
+  (stamp == origin or any found in frames { found.link.stamp == stamp })
+    and every found in frames { found.link.stamp <= stamp }
+}
+
 // Each frame starts where the one before it ends, so no record is skipped or repeated.
 pub spec fn is_unbroken(history: [Frame]) -> Bool {
   (history.size == 0 or history[0].link.previous == origin)
@@ -74,7 +79,7 @@ pub spec fn is_unbroken(history: [Frame]) -> Bool {
 }
 
 // No frame has lost the older one that it follows. Stalls and crashes can't make this false.
-spec fn is_intact(frames: [Frame]) -> Bool {
+pub spec fn is_intact(frames: [Frame]) -> Bool {
   every child in frames {
     child.link.previous < child.link.stamp
       and (child.link.previous == origin

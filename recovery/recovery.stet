@@ -4,6 +4,7 @@ must only panic explicitly
 
 import ../format/frame { Frame, Stamp }
 import ../format/record { Record }
+import ./ledger { Ledger, Script, carries, tells }
 import ./merge
 import ./transcript { Transcript }
 
@@ -23,41 +24,43 @@ pub Damaged is Shown {
 pub data Recovered { transcript: Transcript, tip: Stamp }
 
 pub fn recover(disk_a: [u8], disk_b: [u8]) -> Recovered fails Damaged {
+  spec frames = frame.scan(disk_a) + frame.scan(disk_b)
   claim if succeeds { result.transcript.record_count() == result.tip.end }
+  claim if succeeds { merge.is_newest(result.tip, frames) }
+
+  // If the frames are a log's writes, it gets just the records that the newest one's log had.
+  claim every issued: Ledger {
+    if issued.explains(frames) and merge.is_intact(frames) {
+      succeeds and result.transcript.records() == issued.records_at(result.tip)
+    }
+  }
 
   history = merge.stitch(frame.scan(disk_a) + frame.scan(disk_b)) catch missing {
     fail Damaged.missing_write(missing.stamp.end)
   }
 
+  prove every issued: Ledger {
+    if issued.explains(frames) { tells(history, issued.records_at(merge.tip(history))) }
+  } by {
+    ledger.path_tells_its_tip(issued, history)
+  }
+
   Recovered { transcript: transcribe(history), tip: merge.tip(history) }
-}
-
-// True if a write's payload is exactly those of the records that its link names.
-pub spec fn carries(write: Frame, records: [Record]) -> Bool {
-  start = write.link.previous.end
-  end = write.link.stamp.end
-  start <= end <= records.size and write.payload == record.payload_of(records[start..end])
-}
-
-// True if a history carries all of these records, from the first to the last.
-spec fn tells(history: [Frame], records: [Record]) -> Bool {
-  merge.is_unbroken(history)
-    and merge.tip(history).end == records.size
-    and transcript.is_coherent(records)
-    and every write in history { write.link.stamp.is_plausible() and carries(write, records) }
 }
 
 fn transcribe(history: [Frame]) -> Transcript fails Damaged {
   claim if succeeds { result.record_count() == merge.tip(history).end }
-  claim every records: List<Record> {
-    if tells(history, records) { succeeds and result.holds(records) }
+  claim every script: Script {
+    if tells(history, script.records) { succeeds and result.records() == script.records }
   }
 
   var found = transcript.empty()
   for done, write in history {
     invariant found.record_count() == merge.tip(history[..done]).end
-    invariant every records: List<Record> {
-      if tells(history, records) { found.holds(records[..merge.tip(history[..done]).end]) }
+    invariant every script: Script {
+      if tells(history, script.records) {
+        found.records() == script.records[..merge.tip(history[..done]).end]
+      }
     }
 
     stamp = write.link.stamp
@@ -73,33 +76,35 @@ fn transcribe(history: [Frame]) -> Transcript fails Damaged {
 fn replay(edit found: Transcript, write: Frame) -> Bool {
   spec start = write.link.previous.end
   spec end = write.link.stamp.end
-  claim every records: List<Record> {
-    if goes_on_from(old found, write, records) { result and found.holds(records[..end]) }
+  claim every script: Script {
+    if goes_on_from(old found, write, script.records) {
+      result and found.records() == script.records[..end]
+    }
   }
 
   var rest = write.payload
   spec var number: Int = start
   while record.split_first(rest) is some((next, after)) {
-    invariant every records: List<Record> {
-      if goes_on_from(old found, write, records) {
+    invariant every script: Script {
+      if goes_on_from(old found, write, script.records) {
         start <= number <= end
-          and found.holds(records[..number])
-          and rest == record.payload_of(records[number..end])
+          and found.records() == script.records[..number]
+          and rest == record.payload_of(script.records[number..end])
       }
     }
 
     decreases rest.size
 
-    prove every records: List<Record> {
-      if goes_on_from(old found, write, records) {
+    prove every script: Script {
+      if goes_on_from(old found, write, script.records) {
         number < end
-          and next == records[number]
-          and after == record.payload_of(records[number + 1..end])
-          and records[..number + 1] == records[..number] + [next]
+          and next == script.records[number]
+          and after == record.payload_of(script.records[number + 1..end])
+          and script.records[..number + 1] == script.records[..number] + [next]
       }
     } by {
       prove number < end
-      record.payload_splits(records, number, number + 1, end)
+      record.payload_splits(script.records, number, number + 1, end)
     }
 
     if not transcript.apply(edit found, next) { return false }
@@ -107,12 +112,12 @@ fn replay(edit found: Transcript, write: Frame) -> Bool {
     spec number += 1
   }
 
-  prove every records: List<Record> {
-    if goes_on_from(old found, write, records) { number == end }
+  prove every script: Script {
+    if goes_on_from(old found, write, script.records) { number == end }
   } by {
     if number < end {
-      record.payload_splits(records, number, number + 1, end)
-      prove rest.starts_with(record.bytes_of(records[number]))
+      record.payload_splits(script.records, number, number + 1, end)
+      prove rest.starts_with(record.bytes_of(script.records[number]))
     }
   }
 
@@ -122,5 +127,5 @@ fn replay(edit found: Transcript, write: Frame) -> Bool {
 spec fn goes_on_from(found: Transcript, write: Frame, records: [Record]) -> Bool {
   transcript.is_coherent(records)
     and carries(write, records)
-    and found.holds(records[..write.link.previous.end])
+    and found.records() == records[..write.link.previous.end]
 }

@@ -12,7 +12,11 @@ type Entry { start: Size, end: Size, corrects: Size? }
 pub type Transcript { texts: Text = "", entries: List<Entry> = [], latest: List<Size> = [] }
   claim every number in @latest { number < @entries.size }
   claim every entry in @entries { entry.start <= entry.end <= @texts.size }
-  claim @latest.size == @entries.count(entry => entry.corrects is none)
+  claim @latest.size == lines_after(records_in(@entries, @texts)).size
+  claim every line, number in @latest {
+    records = records_in(@entries, @texts)
+    record.text_of(records[number]) == lines_after(records)[line]
+  }
 
 // The lines that some records leave: a caption adds one, and a correction replaces one.
 pub spec fn lines_after(records: [Record]) -> List<Str> {
@@ -34,39 +38,21 @@ pub spec fn is_coherent(records: [Record]) -> Bool {
   }
 }
 
-// True if a transcript was made from just these records, in this order. Its methods' claims say
-// what follows from that.
-pub spec fn Transcript.holds(self, records: [Record]) -> Bool {
-  lines = lines_after(records)
-  @entries.size == records.size
-    and @latest.size == lines.size
-    and (every number, entry in @entries { stands_for(entry, @texts, records[number]) })
-    and every line, number in @latest { record.text_of(records[number]) == lines[line] }
+// The records that a transcript was made from, in order.
+pub spec fn Transcript.records(self) -> List<Record> { records_in(@entries, @texts) }
+
+spec fn records_in(entries: [Entry], texts: [u8]) -> List<Record> {
+  entries.map(entry => record_in(entry, texts))
 }
 
-pub spec fn Transcript.records(self) -> List<Record> {
-  claim result.size == @entries.size and lines_after(result).size == @latest.size
-  claim every records: List<Record> {
-    if @holds(records) { result == records }
-  }
-
-  @entries.map(entry => {
-    text = @texts.bytes[entry.start..entry.end].utf8() else ""
-    if entry.corrects is some(line) { Record.correction(line, text) } else { Record.caption(text) }
-  })
-}
-
-spec fn stands_for(entry: Entry, texts: [u8], typed: Record) -> Bool {
-  entry.start <= entry.end <= texts.size
-    and texts[entry.start..entry.end] == record.text_of(typed)
-    and match typed {
-      :caption(_) => entry.corrects is none
-      :correction(line, _) => entry.corrects == line
-    }
+spec fn record_in(entry: Entry, texts: [u8]) -> Record {
+  end = min(entry.end, texts.size)
+  text = texts[min(entry.start, end)..end].utf8() else ""
+  if entry.corrects is some(line) { :correction(line, text) } else { :caption(text) }
 }
 
 pub fn empty() -> Transcript {
-  claim result.holds([])
+  claim result.records().is_empty()
 
   Transcript {}
 }
@@ -75,9 +61,7 @@ pub fn empty() -> Transcript {
 // package's users can't call it.
 pub fn apply(edit transcript: Transcript, next: Record) -> Bool {
   claim result == not (next is :correction(line, _) and line >= (old transcript).line_count())
-  claim every earlier: List<Record> {
-    if result and (old transcript).holds(earlier) { transcript.holds(earlier + [next]) }
-  }
+  claim transcript.records() == (old transcript).records() + if result { [next] } else { [] }
 
   number = transcript.entries.size
   start = transcript.texts.size
@@ -95,48 +79,44 @@ pub fn apply(edit transcript: Transcript, next: Record) -> Bool {
     }
   }
 
+  prove every entry in old transcript.entries {
+    record_in(entry, transcript.texts) == record_in(entry, old transcript.texts)
+  }
+
+  prove record_in(transcript.entries[number], transcript.texts) == next
+  prove records_in(transcript.entries, transcript.texts) == (old transcript).records() + [next]
   true
 }
 
 pub fn Transcript.line_count(self) -> Size {
-  claim every records: List<Record> {
-    if @holds(records) { result == lines_after(records).size }
-  }
+  claim result == lines_after(@records()).size
 
   @latest.size
 }
 
 // Captions and corrections each count as a record.
 pub fn Transcript.record_count(self) -> Size {
-  claim every records: List<Record> {
-    if @holds(records) { result == records.size }
-  }
+  claim result == @records().size
 
   @entries.size
 }
 
 // A line's text after its last correction. Lines are counted from 0.
 pub fn Transcript.line(self, line: Int) -> Str? {
-  claim every records: List<Record> {
-    if @holds(records) { result == lines_after(records).get(line) }
-  }
+  claim result == lines_after(@records()).get(line)
 
   @text_of(@entries[try @latest.get(line)])
 }
 
 pub fn Transcript.lines(self) -> List<Str> {
-  claim every records: List<Record> {
-    if @holds(records) { result == lines_after(records) }
-  }
+  claim result == lines_after(@records())
 
   @latest.map(number => @text_of(@entries[number]))
 }
 
 // A caption or a correction as it was typed. Records are counted from 0.
 pub fn Transcript.record(self, number: Int) -> Record? {
-  claim every records: List<Record> {
-    if @holds(records) { result == records.get(number) }
-  }
+  claim result == @records().get(number)
 
   entry = try @entries.get(number)
   text = @text_of(entry)

@@ -1,0 +1,98 @@
+// For proofs only: a list of every write that any session has made, and what it stands for. The
+// writer is proved to keep such a list sound (proved.stet), and recovery to follow it.
+
+import ../format/frame { Frame, Link, Stamp, origin }
+import ../format/record { Record }
+import ./merge
+import ./transcript
+
+// `records` is all that the write's log had, from the very first record to the write's last.
+pub spec data Issued { link: Link, records: List<Record> }
+
+pub spec data Ledger { writes: List<Issued> }
+
+// `every records: List<Record>` would only cover the lists that fit in memory.
+pub spec data Script { records: List<Record> }
+
+// A stamp names one write, and a write only adds to the records of the one that it follows.
+pub spec fn Ledger.is_sound(self) -> Bool {
+  every write in @writes {
+    write.link.previous < write.link.stamp
+      and write.link.previous.end <= write.link.stamp.end
+      and write.link.stamp.end == write.records.size
+      and transcript.is_coherent(write.records)
+      and every other in @writes {
+        (other.link.stamp != write.link.stamp or other == write)
+          and (other.link.stamp != write.link.previous or other.records.is_prefix_of(write.records))
+      }
+  }
+}
+
+// The records up to the end of the write that has this stamp.
+pub spec fn Ledger.records_at(self, stamp: Stamp) -> List<Record> {
+  @writes.first_where(write => write.link.stamp == stamp)?.records else []
+}
+
+// True if each of these frames is one of the ledger's writes, and the ledger is sound.
+pub spec fn Ledger.explains(self, frames: [Frame]) -> Bool {
+  opaque
+
+  @is_sound() and every found in frames {
+    found.link.stamp.is_plausible()
+      and any write in @writes { write.link == found.link and carries(found, write.records) }
+  }
+}
+
+// True if a write's payload is exactly those of the records that its link names.
+pub spec fn carries(write: Frame, records: [Record]) -> Bool {
+  start = write.link.previous.end
+  end = write.link.stamp.end
+  start <= end <= records.size and write.payload == record.payload_of(records[start..end])
+}
+
+// True if a history carries all of these records, from the first to the last.
+pub spec fn tells(history: [Frame], records: [Record]) -> Bool {
+  opaque
+
+  merge.is_unbroken(history)
+    and merge.tip(history).end == records.size
+    and transcript.is_coherent(records)
+    and every write in history { write.link.stamp.is_plausible() and carries(write, records) }
+}
+
+// The path to a write holds the records that its log had, whichever sessions wrote them.
+pub proof fn path_tells_its_tip(ledger: Ledger, history: [Frame]) {
+  require ledger.explains(history), merge.is_unbroken(history)
+
+  claim tells(history, ledger.records_at(merge.tip(history)))
+
+  records = ledger.records_at(merge.tip(history))
+  prove every at in 0..history.size { carries(history[at], records) } by {
+    path_only_adds(ledger, history, at)
+    prove carries(history[at], ledger.records_at(history[at].link.stamp))
+    carries_on(history[at], ledger.records_at(history[at].link.stamp), records)
+  }
+}
+
+proof fn path_only_adds(ledger: Ledger, history: [Frame], at: Int) {
+  require ledger.explains(history), merge.is_unbroken(history), 0 <= at < history.size
+  decreases history.size - at
+
+  claim ledger.records_at(history[at].link.stamp)
+    .is_prefix_of(ledger.records_at(merge.tip(history)))
+
+  if at + 1 < history.size {
+    path_only_adds(ledger, history, at + 1)
+    prove ledger.records_at(history[at].link.stamp)
+      .is_prefix_of(ledger.records_at(history[at + 1].link.stamp))
+  }
+}
+
+proof fn carries_on(write: Frame, records: [Record], more: [Record]) {
+  require carries(write, records), records.is_prefix_of(more)
+
+  claim carries(write, more)
+
+  start = write.link.previous.end
+  prove records[start..write.link.stamp.end] == more[start..write.link.stamp.end]
+}
