@@ -26,7 +26,7 @@ pub type Transcript = transcript.Transcript
 
 // It's unique because a copy would give the same numbers to different records.
 pub unique type CaptionLog {
-  dispatcher: Dispatcher,
+  internal readonly dispatcher: Dispatcher,
   backlog: Backlog,
   batch_bytes: Size,
   pub readonly line_count: Size,
@@ -47,7 +47,13 @@ pub unique type CaptionLog {
 pub data Receipt { line: Size, record: Size }
 
 // Bytes to append to a disk.
-pub type Write { pub readonly disk: DiskId, pub readonly bytes: List<u8>, link: Link }
+pub type Write {
+  pub readonly disk: DiskId,
+  pub readonly bytes: List<u8>,
+  internal readonly link: Link,
+}
+  claim @bytes.size >= frame.header_size
+    and frame.spells(@bytes, @link, @bytes[frame.header_size..])
 
 // Merges the contents of both disks into one transcript.
 pub fn recover(disk_a: [u8], disk_b: [u8]) -> Transcript fails Damaged {
@@ -58,6 +64,14 @@ pub fn recover(disk_a: [u8], disk_b: [u8]) -> Transcript fails Damaged {
 // empty. Pass all that's durable on each and nothing that isn't, and stop using any earlier log.
 pub fn open(disk_a: [u8], disk_b: [u8], options: Options = Options {}) -> (CaptionLog, Transcript)
     fails Damaged {
+  claim succeeds == (recovery.recover(disk_a, disk_b) succeeds)
+  claim if succeeds {
+    found = recovery.recover(disk_a, disk_b)
+    result.1 == found.transcript
+      and result.0.records() == found.transcript.records()
+      and result.0.dispatcher == Dispatcher.new(found.tip, options)
+  }
+
   found = recovery.recover(disk_a, disk_b)
   log = CaptionLog {
     dispatcher: Dispatcher.new(found.tip, options),

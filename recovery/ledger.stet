@@ -28,6 +28,14 @@ pub spec fn Ledger.is_sound(self) -> Bool {
   }
 }
 
+pub spec fn Ledger.has(self, stamp: Stamp) -> Bool {
+  any write in @writes { write.link.stamp == stamp }
+}
+
+pub spec fn Ledger.with_write(self, write: Issued) -> Ledger {
+  Ledger { writes: @writes + [write] }
+}
+
 // The records up to the end of the write that has this stamp.
 pub spec fn Ledger.records_at(self, stamp: Stamp) -> List<Record> {
   @writes.first_where(write => write.link.stamp == stamp)?.records else []

@@ -32,13 +32,27 @@ pub type Dispatcher {
   pub readonly newest: Stamp,
   // How many records this session has sent to both disks.
   pub readonly rewritten: Size,
+  pub readonly opening: ProofOnly<Stamp>,
   finished: ProofOnly<List<Link>>,
 }
   claim @recovered <= @durable.end <= @newest.end <= @record_count
   claim every lane in @lanes {
     if lane.flight is some(flight) {
-      flight.link.previous.end <= @durable.end and flight.link.stamp.end <= @newest.end
+      flight.link.previous.end <= @durable.end
+        and flight.link.stamp.end <= @newest.end
+        and @opening <= flight.link.stamp <= @newest
     }
+  }
+
+  claim @durable <= @newest and @opening <= @newest and @opening.session == @newest.session
+  claim @opening.end == @recovered and (@durable >= @opening or @durable.end == @recovered)
+
+  // Only the opening is written until a disk has finished it.
+  claim if @active is none {
+    opening = Link { previous: @durable, stamp: @opening }
+    is_opening(opening)
+      and @newest == @opening
+      and every lane in @lanes { (lane.flight?.link else opening) == opening }
   }
 
   // Records that were sent and aren't acknowledged are under way on the active disk.
@@ -63,6 +77,7 @@ pub fn DiskId.other(self) -> DiskId {
 pub fn Dispatcher.new(tip: Stamp, limits: Options) -> Dispatcher {
   claim result.newest == opening_after(tip) and result.durable == tip and result.active is none
 
+  opening = opening_after(tip)
   Dispatcher {
     limits,
     lanes: [Lane {}, Lane {}],
@@ -70,8 +85,9 @@ pub fn Dispatcher.new(tip: Stamp, limits: Options) -> Dispatcher {
     recovered: tip.end,
     record_count: tip.end,
     durable: tip,
-    newest: opening_after(tip),
+    newest: opening,
     rewritten: 0,
+    opening: proof_only(opening),
     finished: proof_only([]),
   }
 }
@@ -80,6 +96,12 @@ pub fn Dispatcher.new(tip: Stamp, limits: Options) -> Dispatcher {
 // that died sooner may share its number with the next, but it made only its opening.
 fn opening_after(tip: Stamp) -> Stamp {
   Stamp { session: successor(tip.session), era: successor(tip.era), end: tip.end }
+}
+
+pub spec fn is_opening(link: Link) -> Bool {
+  link.stamp.session == link.previous.session + 1
+    and link.stamp.era == link.previous.era + 1
+    and link.stamp.end == link.previous.end
 }
 
 // A new session outranks both kinds of late write: any from a session that it has seen, and the
@@ -105,6 +127,9 @@ pub fn Dispatcher.next_order(edit self, now: MonotonicTime, reach: Size) -> Orde
   claim if result is some(order) {
     order.link == Link { previous: @durable, stamp: @newest } and (old self).is_idle(order.disk)
   }
+
+  // Only the opening's two copies share a stamp.
+  claim (@newest > old @newest) == (result is not none and @active is not none)
 
   // No record waits while the active disk is free.
   claim if @durable.end < @record_count and @active is some(active) { not @is_idle(active) }
