@@ -45,10 +45,11 @@ pub spec fn Ledger.records_at(self, stamp: Stamp) -> List<Record> {
 pub spec fn Ledger.explains(self, frames: [Frame]) -> Bool {
   opaque
 
-  @is_sound() and every found in frames {
-    found.link.stamp.is_plausible()
-      and any write in @writes { write.link == found.link and carries(found, write.records) }
-  }
+  @is_sound() and every found in frames { found.link.stamp.is_plausible() and @lists(found) }
+}
+
+pub spec fn Ledger.lists(self, found: Frame) -> Bool {
+  any write in @writes { write.link == found.link and carries(found, write.records) }
 }
 
 // True if a write's payload is exactly those of the records that its link names.

@@ -1,0 +1,105 @@
+// The bytes of two disks that only append, and what a scan of them finds.
+
+import ../captionlog { DiskId, Write }
+import ../format/frame { Frame, Stamp, origin }
+import ../recovery/ledger { Ledger }
+import ../recovery/merge
+
+pub data Disks { a: List<u8>, b: List<u8> }
+
+pub fn Disks.append(edit self, disk: DiskId, bytes: [u8]) {
+  claim every stamp: Stamp {
+    if (old self).hold(stamp) { @hold(stamp) }
+  } by {
+    frames_stay(old @a, @a, stamp)
+    frames_stay(old @b, @b, stamp)
+  }
+
+  if disk == :a { @a.extend(bytes) } else { @b.extend(bytes) }
+}
+
+// True if all of a write's bytes are on its disk, in one run.
+pub spec fn Disks.have_whole(self, write: Write) -> Bool {
+  disk = if write.disk == :a { @a } else { @b }
+  any start in 0..disk.size { appears_at(disk, write.bytes, start) }
+}
+
+// True if whatever passes for a frame is one of these writes, and no two overlap. That fails if
+// torn bytes pass a checksum by chance, or a log has had 2^55 eras.
+pub spec fn Disks.have_only(self, writes: [Write]) -> Bool {
+  has_only(@a, writes) and has_only(@b, writes)
+}
+
+spec fn has_only(disk: [u8], writes: [Write]) -> Bool {
+  every start in 0..disk.size {
+    every found: Frame {
+      if frame.lies_at(disk, start, found) {
+        found.link.stamp.is_plausible()
+          and not frame.is_inside_a_frame(disk, start)
+          and any write in writes { frame_of(write) == found }
+      }
+    }
+  }
+}
+
+// The frame that a write's bytes spell.
+pub spec fn frame_of(write: Write) -> Frame {
+  claim frame.spells(write.bytes, result.link, result.payload)
+
+  Frame { link: write.link, payload: write.bytes[frame.header_size..] }
+}
+
+// True if the write with this stamp is whole on either disk. The origin needs no write.
+pub spec fn Disks.hold(self, stamp: Stamp) -> Bool {
+  opaque
+
+  stamp == origin or holds(@a, stamp) or holds(@b, stamp)
+}
+
+spec fn holds(disk: [u8], stamp: Stamp) -> Bool {
+  any start in 0..disk.size {
+    any found: Frame {
+      frame.lies_at(disk, start, found) and found.link.stamp == stamp
+    }
+  }
+}
+
+proof fn frames_stay(disk: [u8], longer: [u8], stamp: Stamp) {
+  require disk.is_prefix_of(longer)
+
+  claim if holds(disk, stamp) { holds(longer, stamp) }
+
+  prove every start in 0..disk.size {
+    every found: Frame {
+      if frame.lies_at(disk, start, found) { frame.lies_at(longer, start, found) }
+    }
+  }
+}
+
+pub proof fn whole_write_is_held(disks: Disks, write: Write) {
+  require disks.have_whole(write)
+
+  claim disks.hold(write.link.stamp)
+
+  disk = if write.disk == :a { disks.a } else { disks.b }
+  prove every start in 0..disk.size {
+    if appears_at(disk, write.bytes, start) { frame.lies_at(disk, start, frame_of(write)) }
+  } by {
+    prove disk[start..start + write.bytes.size] == write.bytes
+  }
+}
+
+pub proof fn scan_is_intact(disks: Disks, writes: [Write], issued: Ledger) {
+  require disks.have_only(writes), issued.is_sound()
+  require every write in writes { issued.lists(frame_of(write)) }
+  require every write in issued.writes { disks.hold(write.link.previous) }
+
+  spec frames = frame.scan(disks.a) + frame.scan(disks.b)
+  claim every stamp: Stamp {
+    if disks.hold(stamp) {
+      stamp == origin or any found in frames { found.link.stamp == stamp }
+    }
+  }
+
+  claim issued.explains(frames), merge.is_intact(frames)
+}

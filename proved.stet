@@ -1,0 +1,138 @@
+// The writer's claims and recovery's meet here, in a proof of rules 1, 2, 3 and 6 of NOTES.md.
+//
+// A Studio is a real CaptionLog and two disks. Its methods are all that can happen to them, and the
+// proof covers any number of those, in any order. Nothing runs it. What it assumes is in the
+// `proved require` lines, and what it shows is in the claims of `crash`.
+
+import ./captionlog { CaptionLog, Damaged, DiskId, NoSuchLine, Options, Receipt, Transcript, Write }
+import ./format/record { Record }
+import ./proofs/disks { Disks }
+import ./proofs/protocol { Session }
+import ./recovery/ledger { Ledger }
+
+pub unique type Studio {
+  log: CaptionLog,
+  disks: Disks,
+  // Across all sessions: what was typed, what was acknowledged, and the writes that were asked for.
+  typed: ProofOnly<List<Record>>,
+  acknowledged: ProofOnly<List<Record>>,
+  writes: ProofOnly<List<Write>>,
+  issued: ProofOnly<Ledger>,
+}
+  // Whatever the log calls acknowledged is on that list, and stays there.
+  claim @log.records()[..@log.acknowledged()].is_prefix_of(@acknowledged)
+  claim every receipt: Receipt {
+    if @log.is_acknowledged(receipt) { receipt.record < @acknowledged.size }
+  }
+
+  claim every method { (old @acknowledged).is_prefix_of(@acknowledged) }
+
+  // The rest are what the proof carries from one step to the next.
+  claim session_of(@log).leads(@issued) and session_of(@log).secures(@issued, @acknowledged)
+  claim @disks.hold(session_of(@log).anchor()) and @disks.hold(@log.dispatcher.durable)
+  claim every write in @issued.writes { @disks.hold(write.link.previous) }
+  claim every disk: DiskId {
+    if @log.dispatcher.link_on(disk) is some(link) { @issued.has(link.stamp) }
+  }
+
+  claim every write in @writes { @issued.lists(disks.frame_of(write)) }
+  claim all_in(@log.records(), @typed)
+    and every write in @issued.writes { all_in(write.records, @typed) }
+
+// Kills the log, and opens a new one. Any write that was asked for may still land afterward.
+pub fn Studio.crash(edit self, options: Options) -> Transcript fails Damaged {
+  proved require @disks.have_only(@writes)
+
+  // Rules 1 and 3: all that was ever acknowledged is recovered, in its place.
+  claim succeeds and (old @acknowledged).is_prefix_of(result.records())
+
+  // Rule 2: once a log is open, no earlier write adds a record to its own or changes one.
+  claim if (old @log).active_disk() is not none {
+    succeeds and result.records().is_prefix_of((old @log).records())
+  }
+
+  // Rule 6.
+  claim succeeds and all_in(result.records(), old @typed)
+
+  // Reading the disks without opening a log gives the same.
+  claim succeeds and captionlog.recover(@disks.a, @disks.b) == result
+
+  spec before = session_of(@log)
+  proof disks.scan_is_intact(@disks, @writes, @issued)
+  (log, recovered) = captionlog.open(@disks.a, @disks.b, options)
+  proof protocol.reopening(before, session_of(log), @issued, @acknowledged)
+  @log = log
+  recovered
+}
+
+pub fn Studio.new(options: Options) -> Studio fails Damaged {
+  claim succeeds
+
+  empty = Disks { a: [], b: [] }
+  proof disks.scan_is_intact(empty, [], Ledger { writes: [] })
+  (log, _) = captionlog.open(empty.a, empty.b, options)
+  Studio {
+    log,
+    disks: empty,
+    typed: proof_only([]),
+    acknowledged: proof_only([]),
+    writes: proof_only([]),
+    issued: proof_only(Ledger { writes: [] }),
+  }
+}
+
+// Any bytes at all reach a disk: a write from any session, a piece of one, or noise.
+pub fn Studio.land(edit self, disk: DiskId, bytes: [u8]) { @disks.append(disk, bytes) }
+
+pub fn Studio.add(edit self, text: Str) {
+  spec before = session_of(@log)
+  @log.add(text)
+  @typed = proof_only(@typed + [:caption(text)])
+  proof protocol.adding(before, session_of(@log), :caption(text), @issued, @acknowledged)
+}
+
+pub fn Studio.correct(edit self, line: Int, text: Str) fails NoSuchLine {
+  spec before = session_of(@log)
+  _receipt = @log.correct(line, text)
+  spec next = Record.correction(_receipt.line, text)
+  @typed = proof_only(@typed + [next])
+  proof protocol.adding(before, session_of(@log), next, @issued, @acknowledged)
+}
+
+pub fn Studio.next_write(edit self, now: MonotonicTime) -> Write? {
+  claim @writes == old @writes + if result is some(write) { [write] } else { [] }
+
+  spec before = session_of(@log)
+  write = try @log.next_write(now)
+  proof protocol.writing(before, session_of(@log), @issued, @acknowledged)
+  prove ledger.carries(disks.frame_of(write), session_of(@log).newest_write().records)
+  @writes = proof_only(@writes + [write])
+  @issued = proof_only(@issued.with_write(session_of(@log).newest_write()))
+  write
+}
+
+// The write may be from any session, and may have been confirmed before.
+pub fn Studio.confirm(edit self, write: Write, now: MonotonicTime) {
+  proved require @disks.have_whole(write)
+
+  spec before = session_of(@log)
+  proof disks.whole_write_is_held(@disks, write)
+  @log.confirm(write, now)
+  if @log.active_disk() is none { return }
+  proof protocol.confirming(before, session_of(@log), @issued, @acknowledged)
+  @acknowledged = proof_only(@log.records()[..@log.acknowledged()])
+}
+
+spec fn session_of(log: CaptionLog) -> Session {
+  Session {
+    records: log.records(),
+    is_open: log.dispatcher.active is not none,
+    opening: log.dispatcher.opening,
+    durable: log.dispatcher.durable,
+    newest: log.dispatcher.newest,
+  }
+}
+
+spec fn all_in(records: [Record], typed: [Record]) -> Bool {
+  every next in records { typed.has(next) }
+}
