@@ -117,6 +117,15 @@ pub fn CaptionLog.correct(edit self, line: Int, text: Str) -> ignorable Receipt 
 pub fn CaptionLog.next_write(edit self, now: MonotonicTime) -> Write? {
   claim @acknowledged() == (old self).acknowledged()
 
+  // It returns none only if nothing is held up. Each write is one of those that rule 5 counts.
+  claim if result is some(write) {
+    @dispatcher.ordered == old @dispatcher.ordered + [write.link]
+      and (old @dispatcher).link_on(write.disk) is none
+      and @dispatcher.link_on(write.disk) == write.link
+  } else {
+    @dispatcher.is_prompt_at(now)
+  }
+
   // A write is one frame, whose payload is exactly the records that its link names.
   claim @records() == (old self).records()
   claim if result is some(write) {
@@ -139,6 +148,15 @@ pub fn CaptionLog.confirm(edit self, write: Write, now: MonotonicTime) {
     @acknowledged() == write.link.stamp.end
       and write.link.previous.end <= old @dispatcher.durable.end
   }
+
+  // A write that was under way has its records acknowledged at once, and any other is ignored.
+  claim if (old @dispatcher).link_on(write.disk) == write.link {
+    @acknowledged() == max(old @dispatcher.durable.end, write.link.stamp.end)
+  } else {
+    identical(@dispatcher, old @dispatcher)
+  }
+
+  claim @records() == (old self).records() and @dispatcher.ordered == old @dispatcher.ordered
 
   @dispatcher.finish(Order { disk: write.disk, link: write.link }, now)
   @backlog.release(@dispatcher.durable.end)
@@ -180,6 +198,7 @@ pub spec fn CaptionLog.records(self) -> List<Record> { @backlog.records }
 // Returns the record's number.
 fn CaptionLog.push(edit self, next: Record) -> Size {
   claim @records() == (old self).records() + [next]
+  claim @dispatcher.ordered == old @dispatcher.ordered
   claim @acknowledged() == (old self).acknowledged()
   claim result == (old self).record_count() and @record_count() == result + 1
 

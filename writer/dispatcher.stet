@@ -8,6 +8,7 @@
 must only panic explicitly
 
 import ../format/frame { Link, Stamp }
+import ./copies { copies_of }
 import ./options { Options }
 import ./pace { Pace }
 
@@ -32,7 +33,9 @@ pub type Dispatcher {
   pub readonly newest: Stamp,
   // How many records this session has sent to both disks.
   pub readonly rewritten: Size,
+  // The stamp of this session's first write, all that it has started, and those that have finished.
   pub readonly opening: ProofOnly<Stamp>,
+  pub readonly ordered: ProofOnly<List<Link>>,
   finished: ProofOnly<List<Link>>,
 }
   claim @recovered <= @durable.end <= @newest.end <= @record_count
@@ -65,6 +68,26 @@ pub type Dispatcher {
   // Every acknowledged record was recovered, or is in a write that a disk has finished.
   claim every number in @recovered..@durable.end { is_held(number, @finished) }
 
+  // Rule 5: no record is written three times, none that was recovered is written again, and
+  // `rewritten` is how many were written twice.
+  claim every number: Size {
+    copies_of(number, @ordered) <= if number < @recovered { 0 } else { 2 }
+  }
+  claim @rewritten == copies.written_twice(@ordered, @newest.end)
+
+  // Until a record is acknowledged, its only copies are those under way.
+  claim every number: Size {
+    if number >= @durable.end {
+      copies_of(number, @ordered) == @lanes[0].copies_of(number) + @lanes[1].copies_of(number)
+    }
+  }
+
+  claim every method { @limits == old @limits and @recovered == old @recovered }
+
+spec fn Lane.copies_of(self, number: Int) -> Int {
+  if @flight is some(flight) and number < flight.link.stamp.end { 1 } else { 0 }
+}
+
 spec fn is_held(number: Int, writes: [Link]) -> Bool {
   any write in writes { write.previous.end <= number < write.stamp.end }
 }
@@ -76,6 +99,7 @@ pub fn DiskId.other(self) -> DiskId {
 // Starts a session, and a new era, after the recovered history's last write.
 pub fn Dispatcher.new(tip: Stamp, limits: Options) -> Dispatcher {
   claim result.newest == opening_after(tip) and result.durable == tip and result.active is none
+  claim result.limits == limits and result.ordered.is_empty()
 
   opening = opening_after(tip)
   Dispatcher {
@@ -88,6 +112,7 @@ pub fn Dispatcher.new(tip: Stamp, limits: Options) -> Dispatcher {
     newest: opening,
     rewritten: 0,
     opening: proof_only(opening),
+    ordered: proof_only([]),
     finished: proof_only([]),
   }
 }
@@ -128,6 +153,8 @@ pub fn Dispatcher.next_order(edit self, now: MonotonicTime, reach: Size) -> Orde
     order.link == Link { previous: @durable, stamp: @newest } and (old self).is_idle(order.disk)
   }
 
+  claim @ordered == old @ordered + if result is some(order) { [order.link] } else { [] }
+
   // Only the opening's two copies share a stamp.
   claim (@newest > old @newest) == (result is not none and @active is not none)
 
@@ -162,6 +189,8 @@ pub fn Dispatcher.next_order(edit self, now: MonotonicTime, reach: Size) -> Orde
 
   link = Link { previous: @durable, stamp: @newest }
   @lanes[Int(disk)].flight = Flight { link, started: now }
+  proof copies.one_more_write(@ordered, link, old @newest.end, @newest.end)
+  @ordered = proof_only(@ordered + [link])
   Order { disk, link }
 }
 
@@ -177,9 +206,8 @@ fn Dispatcher.next_disk(self, now: MonotonicTime) -> DiskId? {
 // When to switch disks, unless a write finishes first. It's none if a switch wouldn't help.
 pub fn Dispatcher.deadline(self) -> MonotonicTime? {
   // While the other disk is free, no record waits on a stalled one for long.
-  spec longest = if @is_within_share() { @limits.max_patience } else { @limits.give_up_after }
   claim if @blocked_since() is some(since) and (@is_idle(:a) or @is_idle(:b)) {
-    result is some(due) and since + @limits.min_patience <= due <= since + longest
+    result is some(due) and since + @limits.min_patience <= due <= since + @longest_wait()
   }
 
   active = try @active
@@ -232,6 +260,19 @@ spec fn Dispatcher.is_under_way(self, order: Order) -> Bool {
 spec fn Dispatcher.blocked_since(self) -> MonotonicTime? {
   if @durable.end == @record_count { return none }
   @lanes[Int(try @active)].flight?.started
+}
+
+// How long a write may hold up records while the other disk is free.
+spec fn Dispatcher.longest_wait(self) -> Duration {
+  may_switch = @is_within_share() or @durable.end == @newest.end
+  if may_switch { @limits.max_patience } else { @limits.give_up_after }
+}
+
+// Rule 4: if a record waits, either both disks are busy or the wait hasn't yet been long.
+pub spec fn Dispatcher.is_prompt_at(self, now: MonotonicTime) -> Bool {
+  @durable.end == @record_count
+    or not (@is_idle(:a) or @is_idle(:b))
+    or @blocked_since() is some(since) and now < since + @longest_wait()
 }
 
 fn successor(number: Size) -> Size { Size.of(number + 1) else panic("no log has 2^56 eras") }
