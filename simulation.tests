@@ -155,3 +155,36 @@ test "each disk has its own profile, and a crash keeps the options" {
   studio.pause(:b, 1ms)
   expect studio.type_lines(1) == 70ms + 9ms
 }
+
+expect DiskProfile {} == DiskProfile { delay: 4ms, jitter: 2ms, stall_chance: 0.0, stall: 3s }
+
+test "a pause never hastens a write, or holds up the other disk" {
+  profile = DiskProfile { delay: 4ms, jitter: 0s }
+  var studio = Simulation.new(0, profile, profile)
+  studio.type_lines(1)
+  studio.log.add("under way")
+  studio.run_for(1ms)
+  studio.pause(studio.active(), 1ms)
+  studio.pause(studio.active().other(), 1h)
+  expect studio.commit() == 3ms
+}
+
+test "a run that ends before the deadline doesn't switch disks" {
+  var studio = Simulation.new(options: Options { min_patience: 70ms })
+  studio.type_lines(1)
+  studio.pause(studio.active(), 1h)
+  studio.log.add("stalled")
+  studio.run_for(70ms - 1us)
+  expect studio.log.era() == 1
+  studio.run_for(1us)
+  expect studio.log.era() == 2
+}
+
+test "a crashed log's late write isn't confirmed to the next log" {
+  profile = DiskProfile { delay: 4ms, jitter: 0s }
+  var studio = Simulation.new(u64(each(0..20)), profile, profile)
+  studio.run_for(1ms)
+  _ = studio.crash()
+  studio.run_for(3ms)
+  expect studio.log.active_disk() is none
+}

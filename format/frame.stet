@@ -30,7 +30,12 @@ pub data Stamp { session: Size, era: Size, end: Size }
 pub Stamp is Ordered
 
 // No log lives long enough to use half of these numbers, and one that began there could run out.
-pub fn Stamp.is_plausible(self) -> Bool { @session < 1 << 55 and @era < 1 << 55 }
+pub fn Stamp.is_plausible(self) -> Bool {
+  // proved.stet assumes that stamps are plausible, so a lower limit would quietly weaken it.
+  claim if max(@session, @era) < 36_000_000_000_000_000 { result }
+
+  @session < 1 << 55 and @era < 1 << 55
+}
 
 // What the first write of all follows.
 pub const origin = Stamp { session: 0, era: 0, end: 0 }

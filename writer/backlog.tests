@@ -10,3 +10,16 @@ test "a backlog that never empties still gives its memory back" {
     expect backlog.batches.size - backlog.spent == 1
   }
 }
+
+test "draining a long backlog moves no more bytes than it held" {
+  var backlog = Backlog.new(0, proof_only([])), moved = 0
+  for end in 1..=1000 { backlog.push(:caption("123456789"), end, 0) }
+  for end in 1..=1000 {
+    size = backlog.bytes.size
+    backlog.mark_sent(end)
+    backlog.release(end)
+    if backlog.bytes.size < size { moved += backlog.bytes.size }
+  }
+
+  expect moved <= 10_000 and backlog.bytes.is_empty()
+}

@@ -25,3 +25,6 @@ test "one long stall teaches little, and is soon forgotten" {
 test "a disk that slows down for good is learned in five writes" {
   expect patience_after(steady(5ms) + steady(200ms, 5)) > 200ms
 }
+
+// RFC 6298: the spread starts at half of the first delay, and counts four times.
+expect patience_after([20ms]) == 60ms
