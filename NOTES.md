@@ -1,6 +1,11 @@
 # Notes
 
 ## Open questions
+- **Should a receipt still mean something after its log is reopened?** It's only a pair of numbers. If
+  its caption was lost, the next caption gets the same numbers, and `is_acknowledged` then says yes to
+  the old receipt too. For now a caller has to drop the receipts that are past the recovered
+  transcript. A mend would need an id from the caller for each opening, since two logs that are opened
+  on the same bytes can't tell each other apart.
 - **How small is "a small share", and does it outrank promptness?** The two conflict when stalls are
   frequent. For now the share is 10%, with 32 records of grace, and a log that has passed it waits a
   stall out. After 30 seconds it takes the disk for dead and switches anyway. All three are options.

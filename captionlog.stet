@@ -44,6 +44,9 @@ pub unique type CaptionLog {
 
 // The line that a caption or a correction is for, and its number among the records. Both are
 // counted from 0. It's safe from a crash once `is_acknowledged` says so.
+//
+// A lost record's numbers are used again. So when you reopen a log, drop each receipt whose record
+// isn't below the transcript's `record_count()`.
 pub data Receipt { line: Size, record: Size }
 
 // Bytes to append to a disk.

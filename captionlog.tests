@@ -184,3 +184,12 @@ test "a write's bytes, worked by hand" {
   header = concat([[0xff], "CL1", [0x72, 0xb4, 0x14, 0xd0], numbers])
   expect log.stall().bytes == concat([header, "Hi", [0xfe, 0xfd], "0 Ho", [0xfe]])
 }
+
+// This is the first open question in NOTES.md.
+test "a lost caption's receipt is given out again, so only the transcript shows the loss" {
+  var disks = Disks {}, crashed = disks.reopen()
+  stale = crashed.add("lost")
+  var log = disks.reopen()
+  expect stale.record >= recover(disks.a, disks.b).record_count()
+  expect log.add("other") == stale
+}
