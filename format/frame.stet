@@ -73,18 +73,13 @@ pub fn scan(disk: [u8]) -> List<Frame> {
 
   var frames = List<Frame>(), rest = disk
   while rest.find(start_byte) is some(at) {
+    // `rest` is the end of the disk, and each frame that starts before it has been found.
     invariant rest.size <= disk.size and rest == disk[disk.size - rest.size..]
-    invariant every frame in frames {
-      any start in 0..disk.size { lies_at(disk, start, frame) }
-    }
-
     invariant has_all_before(frames, disk, disk.size - rest.size)
     decreases rest.size
 
     spec here = disk.size - rest.size + at
     prove rest[at..] == disk[here..]
-    prove every other: Frame { lies_at(disk, here, other) == lies_at(rest[at..], 0, other) }
-    prove has_all_before(frames, disk, here)
 
     if decode(rest[at..]) is some(frame) {
       rest = rest[at + header_size + frame.payload.size..]

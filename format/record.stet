@@ -66,16 +66,8 @@ fn decode(bytes: [u8]) -> Record? {
   claim every record: Record {
     if bytes + [end_byte] == bytes_of(record) { result == record }
   } by {
-    if record is :caption(typed) {
-      text_has_no_marks(typed)
-      prove bytes == typed.bytes
-    }
-
-    if record is :correction(number, typed) {
-      number_reads_back(number, 0)
-      prove bytes[1..] == decimal(number) + [' '] + typed.bytes
-      prove bytes[1..].find(' ') == decimal(number).size
-    }
+    if record is :caption(typed) { text_has_no_marks(typed) }
+    if record is :correction(number, _) { number_reads_back(number, 0) }
   }
 
   if bytes.first() != correction_byte { return :caption(try bytes.utf8()) }
@@ -101,7 +93,6 @@ pub proof fn payload_starts_no_frame(records: [Record]) {
   if records.last() is some(last) {
     payload_starts_no_frame(records[..records.size - 1])
     text_has_no_marks(text_of(last))
-    if last is :correction(line, _) { number_reads_back(line, 0) }
   }
 }
 
@@ -111,15 +102,11 @@ proof fn text_has_no_marks(text: [u8]) {
   claim every byte in text { byte < 0xfd }
   decreases text.size
 
-  if text.size > 0 {
-    utf8_rest(text)
-    text_has_no_marks(text[utf8_width(text[0])..])
-  }
+  if text.size > 0 { text_has_no_marks(text[utf8_width(text[0])..]) }
 }
 
 proof fn ends_at_its_end_byte(record: Record) {
   claim bytes_of(record).find(end_byte) == bytes_of(record).size - 1
 
   text_has_no_marks(text_of(record))
-  if record is :correction(line, _) { number_reads_back(line, 0) }
 }

@@ -10,9 +10,6 @@ pub data Disks { a: List<u8>, b: List<u8> }
 pub fn Disks.append(edit self, disk: DiskId, bytes: [u8]) {
   claim every stamp: Stamp {
     if (old self).hold(stamp) { @hold(stamp) }
-  } by {
-    frames_stay(old @a, @a, stamp)
-    frames_stay(old @b, @b, stamp)
   }
 
   if disk == :a { @a.extend(bytes) } else { @b.extend(bytes) }
@@ -64,31 +61,13 @@ spec fn holds(disk: [u8], stamp: Stamp) -> Bool {
   }
 }
 
-proof fn frames_stay(disk: [u8], longer: [u8], stamp: Stamp) {
-  require disk.is_prefix_of(longer)
-
-  claim if holds(disk, stamp) { holds(longer, stamp) }
-
-  prove every start in 0..disk.size {
-    every found: Frame {
-      if frame.lies_at(disk, start, found) { frame.lies_at(longer, start, found) }
-    }
-  }
-}
-
 pub proof fn whole_write_is_held(disks: Disks, write: Write) {
   require disks.have_whole(write)
 
   claim disks.hold(write.link.stamp)
-
-  disk = if write.disk == :a { disks.a } else { disks.b }
-  prove every start in 0..disk.size {
-    if appears_at(disk, write.bytes, start) { frame.lies_at(disk, start, frame_of(write)) }
-  } by {
-    prove disk[start..start + write.bytes.size] == write.bytes
-  }
 }
 
+// The writes that a log makes meet the merge's condition, whichever of them have landed.
 pub proof fn scan_is_intact(disks: Disks, writes: [Write], issued: Ledger) {
   require disks.have_only(writes), issued.is_sound()
   require every write in writes { issued.lists(frame_of(write)) }

@@ -62,6 +62,7 @@ pub spec fn Session.secures(self, issued: Ledger, records: [Record]) -> Bool {
   }
 }
 
+// Each step keeps `leads` and `secures` true. `safe` is all that has been acknowledged.
 pub proof fn adding(before: Session, after: Session, next: Record, issued: Ledger, safe: [Record]) {
   require before.leads(issued), before.secures(issued, safe), after.is_well_formed()
   require after == Session { ..before, records: before.records + [next] }
@@ -83,9 +84,6 @@ pub proof fn writing(before: Session, after: Session, issued: Ledger, safe: [Rec
 
   spec longer = issued.with_write(after.newest_write())
   claim after.leads(longer), after.secures(longer, safe)
-
-  transcript.prefix_is_coherent(after.records, after.newest.end)
-  prove longer.is_sound()
 }
 
 pub proof fn confirming(before: Session, after: Session, issued: Ledger, safe: [Record]) {

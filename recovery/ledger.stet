@@ -78,8 +78,6 @@ pub proof fn path_tells_its_tip(ledger: Ledger, history: [Frame]) {
   records = ledger.records_at(merge.tip(history))
   prove every at in 0..history.size { carries(history[at], records) } by {
     path_only_adds(ledger, history, at)
-    prove carries(history[at], ledger.records_at(history[at].link.stamp))
-    carries_on(history[at], ledger.records_at(history[at].link.stamp), records)
   }
 }
 
@@ -95,13 +93,4 @@ proof fn path_only_adds(ledger: Ledger, history: [Frame], at: Int) {
     prove ledger.records_at(history[at].link.stamp)
       .is_prefix_of(ledger.records_at(history[at + 1].link.stamp))
   }
-}
-
-proof fn carries_on(write: Frame, records: [Record], more: [Record]) {
-  require carries(write, records), records.is_prefix_of(more)
-
-  claim carries(write, more)
-
-  start = write.link.previous.end
-  prove records[start..write.link.stamp.end] == more[start..write.link.stamp.end]
 }

@@ -56,7 +56,6 @@ fn transcribe(history: [Frame]) -> Transcript fails Damaged {
 
   var found = transcript.empty()
   for done, write in history {
-    invariant found.record_count() == merge.tip(history[..done]).end
     invariant every script: Script {
       if tells(history, script.records) {
         found.records() == script.records[..merge.tip(history[..done]).end]

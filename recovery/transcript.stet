@@ -140,9 +140,3 @@ pub proof fn last_correction_wins(records: [Record], number: Size, line: Size, t
     last_correction_wins(records[..records.size - 1], number, line, text)
   }
 }
-
-pub proof fn prefix_is_coherent(records: [Record], count: Int) {
-  require is_coherent(records), 0 <= count <= records.size
-
-  claim is_coherent(records[..count])
-}

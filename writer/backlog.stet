@@ -81,10 +81,6 @@ pub fn Backlog.push(edit self, next: Record, end: Size, batch_bytes: Size) {
   if @last_batch_has_room(batch_bytes) { @batches.pop() }
   @records = proof_only(@records + [next])
   proof record.payload_splits(@records, @first_kept, end - 1, end)
-  proof record.payload_splits(@records, end - 1, end, end)
-  prove every count in @first_kept..end {
-    @records[@first_kept..count] == (old @records)[@first_kept..count]
-  }
 
   record.put(edit @bytes, next)
   @batches.push(Batch { end, stop: @bytes.size })
@@ -109,9 +105,7 @@ pub fn Backlog.mark_sent(edit self, end: Size) {
 pub fn Backlog.outstanding(self) -> [u8] {
   claim result == record.payload_of(@records[@released()..@sent])
 
-  prove @first_in(@first_unsent()) == @sent
   proof record.payload_splits(@records, @first_kept, @sent, @records.size)
-  proof record.payload_splits(@records, @first_kept, @released(), @sent)
   @bytes[@start_of(@spent)..@start_of(@first_unsent())]
 }
 
@@ -129,12 +123,8 @@ pub fn Backlog.release(edit self, end: Size) {
   // Waiting until half the buffer is spent keeps the copying to a constant for each byte.
   dropped = @start_of(@spent)
   if dropped * 2 < @bytes.size { return }
-  prove dropped == record.payload_of(@records[@first_kept..end]).size
-  proof record.payload_splits(@records, @first_kept, end, @records.size)
   prove every index in @spent..@batches.size {
     @batches[index].stop - dropped == record.payload_of(@records[end..@batches[index].end]).size
-  } by {
-    record.payload_splits(@records, @first_kept, end, @batches[index].end)
   }
 
   @bytes.remove_range(0, dropped)
