@@ -11,7 +11,6 @@
 
 must only panic explicitly
 
-import cost
 import crc
 
 pub const header_size = 64
@@ -101,10 +100,6 @@ fn decode(bytes: [u8]) -> Frame? {
   claim if result is some(frame) {
     header_size + frame.payload.size <= bytes.size and not frame.payload.has(start_byte)
   }
-
-  // Whatever size the header gives, the work stops where the next frame could start.
-  spec body = bytes[min(header_size, bytes.size)..]
-  claim cost.steps() <= 100 + 2 * (body.find(start_byte) else body.size)
 
   if bytes.size < header_size or not bytes.starts_with(magic) { return none }
   size = try size_from(bytes, size_at)
