@@ -82,7 +82,14 @@ pub fn Studio.new(options: Options) -> Studio fails Damaged {
 }
 
 // Any bytes at all reach a disk: a write from any session, a piece of one, or noise.
-pub fn Studio.land(edit self, disk: DiskId, bytes: [u8]) { @disks.append(disk, bytes) }
+pub fn Studio.land(edit self, disk: DiskId, bytes: [u8]) {
+  // A write that has landed can be confirmed.
+  claim every write: Write {
+    if write.disk == disk and write.bytes == bytes { @disks.have_whole(write) }
+  }
+
+  @disks.append(disk, bytes)
+}
 
 pub fn Studio.add(edit self, text: Str) {
   spec before = session_of(@log)

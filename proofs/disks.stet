@@ -12,7 +12,13 @@ pub fn Disks.append(edit self, disk: DiskId, bytes: [u8]) {
     if (old self).hold(stamp) { @hold(stamp) }
   }
 
-  if disk == :a { @a.extend(bytes) } else { @b.extend(bytes) }
+  claim every write: Write {
+    if write.disk == disk and write.bytes == bytes { @have_whole(write) }
+  }
+
+  edit contents = if disk == :a { @a } else { @b }
+  contents.extend(bytes)
+  prove appears_at(contents, bytes, contents.size - bytes.size)
 }
 
 // True if all of a write's bytes are on its disk, in one run.
@@ -36,6 +42,18 @@ spec fn has_only(disk: [u8], writes: [Write]) -> Bool {
           and any write in writes { frame_of(write) == found }
       }
     }
+  }
+}
+
+// A disk with a write on it can meet that condition, so a proof that assumes it isn't empty.
+pub proof fn a_lone_write_qualifies(disks: Disks, write: Write) {
+  require disks.a == write.bytes, disks.b.is_empty()
+  require write.link.stamp.is_plausible(), not write.bytes[1..].has(0xff)
+
+  claim disks.have_only([write])
+
+  prove every found: Frame {
+    if frame.lies_at(disks.a, 0, found) { found == frame_of(write) }
   }
 }
 
