@@ -68,31 +68,49 @@ links back. A stalled write that was replaced is off that path, however late it 
 
 ## What's proved
 
-These are about the numbers of records and the stamps of writes.
+[proved.stet](proved.stet) puts the real log on two disks of bytes. Captions, corrections, writes,
+confirmations and crashes come in any order, and any bytes may be appended at any time. At each crash:
 
-- A record is acknowledged only if it and every earlier one was recovered, or is in a confirmed write.
-- Of the whole writes that were found, recovery picks an unbroken line from the start to the newest.
-  It always finds one, unless a write that another follows is missing.
-- Stamps never go back within a session, and each switch starts the next era. A new session's stamp is
-  above those of the sessions that it recovered, and above the opening of any that recovered less.
-- Once the log is open and `next_write` has been called, no record waits while the active disk is
-  free. If only the other disk is free, the log switches at most 500 ms into the stalled write, or
-  30 s if it's over its share.
-- The log reissues records only while those written twice number at most 32 plus 10% of those added
-  since it was opened, or after that 30 s. The last reissue can take it past the share by one write.
+- Recovery succeeds, and its transcript begins with every record that was ever acknowledged, once
+  each, in order, and with the text that was typed ([rules](NOTES.md) 1 and 3).
+- If the crashed log had had a write confirmed, the transcript is the first so many of that log's
+  records. No late write changes one or adds one (rule 2).
+- Every record in the transcript was typed (rule 6).
 
-The figures are the default options, and the proofs cover any others too.
+That proof assumes that the disks only append and lose nothing, that a write is confirmed only when
+it's whole on its disk, and that no log reaches 2^55 eras. It also assumes that whatever passes for a
+write on a disk is one that a log asked for, and overlaps no other. That rests on a 32-bit checksum.
+
+These are proved of the parts, without those assumptions:
+
+- A write's bytes hold exactly the records that its stamps name, and they read back the same.
+- A transcript has a line for each caption, in order, and a line's last correction wins.
+- A write's records are acknowledged as soon as it's confirmed to the log that made it.
+- When `next_write` returns none and a record is waiting, either both disks are busy, or the write in
+  its way is under 500 ms old. That becomes 30 s if a switch would rewrite records and the log is over
+  its share (rule 4). Calling it at the deadline is up to you.
+- A log writes no record three times, and never rewrites one that it recovered. It reissues records
+  only while those written twice number at most 32 plus 10% of those added since it was opened, or
+  after that 30 s (rule 5). So the last reissue can take it past the share by one write, however many
+  records that holds, and so can each stall of 30 s.
+- Stamps never go back within a session, and each switch starts the next era.
+
+The figures are the default options, and the proofs cover any others too. They're about calls that
+return, and not about time or memory.
 
 ## What's only tested
 
-- That the right text gets into each write and comes back from its bytes, that torn writes are
-  skipped, and that corrections apply in order. Spotting a torn write rests on a 32-bit checksum.
-- That the parts together keep the [rules](NOTES.md): every acknowledged caption is recovered once and
-  in order, no late write overrides a newer record, and no record is written three times.
-  tests/rules.tests checks them after each step, as writes land, tear and outlive crashes in any order.
-- How well a disk's delay is learned, and the simulation itself.
+- That the checksum spots torn writes. tests/rules.tests checks all six rules after each step, as
+  writes land, outlive crashes, lose their start or their end, and get holes of zeros, ones or noise.
+- The values of the default options, that writes keep to `batch_bytes`, and that `deadline()`,
+  `rewritten()` and `era()` report the numbers that the proofs are about.
+- That a scan of many torn writes stays quick, and that the log gives back memory without much copying.
+- That recovery refuses a damaged disk with the right failure.
+- How well a disk's delay is learned.
+- The simulation, including that its crashes lose, land, cut, hole and delay writes.
 
-That the waiting records and their count agree is checked on every call of `next_write`.
+Checked at run time, with a panic: that options and disk profiles are in range, that no count
+overflows, and that a transcript's texts start and end between characters.
 
 ## Speed
 
