@@ -185,11 +185,14 @@ test "a write's bytes, worked by hand" {
   expect log.stall().bytes == concat([header, "Hi", [0xfe, 0xfd], "0 Ho", [0xfe]])
 }
 
-// This is the first open question in NOTES.md.
-test "a lost caption's receipt is given out again, so only the transcript shows the loss" {
-  var disks = Disks {}, crashed = disks.reopen()
-  stale = crashed.add("lost")
+test "a lost caption is never acknowledged, though another takes its numbers" {
+  var disks = Disks {}, crashed = open([], []).0
+  if each(false, true) { disks.flush(edit crashed) }
+  lost = crashed.add("lost")
+
   var log = disks.reopen()
-  expect stale.record >= recover(disks.a, disks.b).record_count()
-  expect log.add("other") == stale
+  other = log.add("other")
+  disks.flush(edit log)
+  expect (other.line, other.record) == (lost.line, lost.record) and disks.text() == "other"
+  expect log.is_acknowledged(other) and not log.is_acknowledged(lost)
 }
