@@ -1,6 +1,6 @@
 // Checks the rules in NOTES.md against a plain list of what was typed, while an adversary lands,
 // tears and confirms writes in any order, and holds them back across any number of crashes.
-import captionlog { CaptionLog, Options, Transcript, Write }
+import captionlog { CaptionLog, Options, Receipt, Transcript, Write }
 import random
 import ./referee { Referee }
 
@@ -22,6 +22,8 @@ unique type World {
   typed: List<Typed> = [],
   past: List<List<Typed>> = [],
   promised: List<Typed> = [],
+  // Every session's receipts, and the texts that they were given for.
+  receipts: List<(Receipt, Text)> = [],
 }
 
 fn records_of(transcript: Transcript) -> List<Typed> {
@@ -56,6 +58,7 @@ fn World.type_record(edit self, text: Str) {
   receipt = if corrects is some(line) { @log.correct(line, text) } else { @log.add(text) }
   expect receipt.record == @typed.size and receipt.line == (corrects else lines)
   @typed.push(Typed { corrects, text })
+  @receipts.push((receipt, text))
   @referee.see_record(text)
 }
 
@@ -143,6 +146,11 @@ fn World.check(edit self) {
   for number in @promised.size..@log.acknowledged() {
     expect @is_durable(@typed[number])
     @promised.push(@typed[number])
+  }
+
+  for (receipt, text) in @receipts {
+    is_saved = receipt.record < @log.acknowledged() and @promised[receipt.record].text == text
+    expect @log.is_acknowledged(receipt) == is_saved
   }
 
   // Rules 1 and 6, for a crash at this moment.
