@@ -1,11 +1,6 @@
 # Notes
 
 ## Open questions
-- **Should a receipt still mean something after its log is reopened?** It's only a pair of numbers. If
-  its caption was lost, the next caption gets the same numbers, and `is_acknowledged` then says yes to
-  the old receipt too. For now a caller has to drop the receipts that are past the recovered
-  transcript. A mend would need an id from the caller for each opening, since two logs that are opened
-  on the same bytes can't tell each other apart.
 - **How small is "a small share", and does it outrank promptness?** The two conflict when stalls are
   frequent. For now the share is 10%, with 32 records of grace, and a log that has passed it waits a
   stall out. After 30 seconds it takes the disk for dead and switches anyway. All three are options.
@@ -27,6 +22,9 @@
 - A caption is any text, even an empty one or one with line breaks. The log limits neither its size
   nor how many records wait while both disks are stalled.
 - A caption that wasn't acknowledged may or may not be recovered, but never without those before it.
+- A receipt still works after a reopening. A lost record's is never acknowledged, unless that record
+  and all the lost ones before it are typed again just as they were. For this a log keeps 8 bytes of
+  memory for each record.
 - Opening a log starts a new era, and appends an empty write to both disks. Until one is confirmed,
   no caption is written and `acknowledged()` is 0. From then on, all that was recovered is there to stay.
 - The log stays on a disk until a write there is overdue, even if the other disk is usually faster.

@@ -86,6 +86,8 @@ These are proved of the parts, without those assumptions:
 - A write's bytes hold exactly the records that its stamps name, and they read back the same.
 - A transcript has a line for each caption, in order, and a line's last correction wins.
 - A write's records are acknowledged as soon as it's confirmed to the log that made it.
+- A receipt from any opening of the log is acknowledged exactly when its record and all before it
+  are among the acknowledged ones, as far as a 64-bit hash of them can tell.
 - When `next_write` returns none and a record is waiting, either both disks are busy, or the write in
   its way is under 500 ms old. That becomes 30 s if a switch would rewrite records and the log is over
   its share (rule 4). Calling it at the deadline is up to you.

@@ -16,6 +16,7 @@ import ./recovery/recovery
 import ./recovery/transcript
 import ./writer/backlog { Backlog }
 import ./writer/dispatcher { Dispatcher, Order }
+import ./writer/fingerprint
 import ./writer/options as tuning
 
 pub type Damaged = recovery.Damaged
@@ -29,6 +30,7 @@ pub unique type CaptionLog {
   internal readonly dispatcher: Dispatcher,
   backlog: Backlog,
   batch_bytes: Size,
+  fingerprints: List<u64>,
   pub readonly line_count: Size,
 }
   // The backlog and the dispatcher agree, and each write that's under way ends where a batch does.
@@ -41,13 +43,14 @@ pub unique type CaptionLog {
   }
 
   claim @line_count == transcript.lines_after(@backlog.records).size
+  claim fingerprint.are_for(@fingerprints, @backlog.records)
 
 // The line that a caption or a correction is for, and its number among the records. Both are
 // counted from 0. It's safe from a crash once `is_acknowledged` says so.
 //
-// A lost record's numbers are used again. So when you reopen a log, drop each receipt whose record
-// isn't below the transcript's `record_count()`.
-pub data Receipt { line: Size, record: Size }
+// A lost record's numbers are used again. The fingerprint, a hash of this record and all those
+// before it, lets a reopened log tell the two apart.
+pub data Receipt { line: Size, record: Size, fingerprint: u64 }
 
 // Bytes to append to a disk.
 pub type Write {
@@ -80,6 +83,7 @@ pub fn open(disk_a: [u8], disk_b: [u8], options: Options = Options {}) -> (Capti
     dispatcher: Dispatcher.new(found.tip, options),
     backlog: Backlog.new(found.tip.end, proof_only(found.transcript.records())),
     batch_bytes: options.batch_bytes,
+    fingerprints: fingerprint.all_in(found.transcript),
     line_count: found.transcript.line_count(),
   }
 
@@ -90,9 +94,9 @@ pub fn open(disk_a: [u8], disk_b: [u8], options: Options = Options {}) -> (Capti
 pub fn CaptionLog.add(edit self, text: Str) -> ignorable Receipt {
   claim not @is_acknowledged(result) and result.line == old @line_count
   claim @records() == (old self).records() + [:caption(text)]
-  claim result.record == (old self).records().size
+  claim result.record == (old self).records().size and result.is_for(@records())
 
-  Receipt { line: @line_count, record: @push(:caption(text)) }
+  @push(@line_count, :caption(text))
 }
 
 pub data NoSuchLine { line: Int }
@@ -108,11 +112,12 @@ pub fn CaptionLog.correct(edit self, line: Int, text: Str) -> ignorable Receipt 
   claim if succeeds {
     result.line == line
       and result.record == (old self).records().size
+      and result.is_for(@records())
       and @records() == (old self).records() + [:correction(result.line, text)]
   }
 
   if line < 0 or line >= @line_count { fail NoSuchLine { line } }
-  Receipt { line, record: @push(:correction(line, text)) }
+  @push(line, :correction(line, text))
 }
 
 // Returns a write to start now. Call it until it returns none: after `open`, `add`, `correct` and
@@ -176,8 +181,11 @@ pub fn CaptionLog.acknowledged(self) -> Size {
   if @dispatcher.active is none { 0 } else { @dispatcher.durable.end }
 }
 
+// The receipt may be from before the log was reopened.
 pub fn CaptionLog.is_acknowledged(self, receipt: Receipt) -> Bool {
-  receipt.record < @acknowledged()
+  claim result == receipt.is_for(@records()[..@acknowledged()])
+
+  receipt.record < @acknowledged() and receipt.fingerprint == @fingerprints[receipt.record]
 }
 
 // How many captions and corrections there are, with those that were recovered.
@@ -198,16 +206,23 @@ pub fn CaptionLog.usual_delay(self, disk: DiskId) -> Duration? { @dispatcher.usu
 // The records that were recovered, and then those that were added, in order.
 pub spec fn CaptionLog.records(self) -> List<Record> { @backlog.records }
 
-// Returns the record's number.
-fn CaptionLog.push(edit self, next: Record) -> Size {
+// True if these records begin with the ones that a log had when it gave this receipt, as far as a
+// hash can tell.
+pub spec fn Receipt.is_for(self, records: [Record]) -> Bool {
+  @record < records.size and @fingerprint == fingerprint.of(records[..@record + 1])
+}
+
+fn CaptionLog.push(edit self, line: Size, next: Record) -> Receipt {
   claim @records() == (old self).records() + [next]
   claim @dispatcher.ordered == old @dispatcher.ordered
   claim @acknowledged() == (old self).acknowledged()
-  claim result == (old self).record_count() and @record_count() == result + 1
+  claim result.record == (old self).record_count() and @record_count() == result.record + 1
+  claim result.line == line and result.is_for(@records())
 
   number = @record_count()
   @dispatcher.add_record()
   @backlog.push(next, @dispatcher.record_count, @batch_bytes)
+  fingerprint.push(edit @fingerprints, next)
   if next is :caption(_) { @line_count += 1 }
-  number
+  Receipt { line, record: number, fingerprint: @fingerprints[number] }
 }

@@ -51,7 +51,7 @@ test "only a line that exists can be corrected" {
   var disks = Disks {}, log = disks.reopen()
   log.add("one")
   expect log.correct(each(-1, 1), "no") fails NoSuchLine { .. }
-  expect log.correct(0, "won") == Receipt { line: 0, record: 1 }
+  expect log.correct(0, "won") is Receipt { line: 0, record: 1, .. }
 }
 
 test "a stalled correction that lands late doesn't undo a newer one" {
@@ -77,7 +77,7 @@ test "a write that outlives a crash doesn't override or extend the next session"
   late = crashed.stall()
 
   var log = disks.reopen()
-  expect log.add("new") == Receipt { line: 1, record: 1 } and log.era() == 2
+  expect log.add("new") is Receipt { line: 1, record: 1, .. } and log.era() == 2
   disks.flush(edit log)
   disks.land(late)
   expect disks.text() == "kept new"
@@ -195,4 +195,29 @@ test "a lost caption is never acknowledged, though another takes its numbers" {
   disks.flush(edit log)
   expect (other.line, other.record) == (lost.line, lost.record) and disks.text() == "other"
   expect log.is_acknowledged(other) and not log.is_acknowledged(lost)
+}
+
+// Types two captions, and then the word "same" as a third or as a correction.
+fn CaptionLog.type_three(edit self, first: Str, corrects: Int?) -> Receipt {
+  for text in [first, "second"] { @add(text) }
+  if corrects is some(line) { @correct(line, "same") } else { @add("same") }
+}
+
+test "a lost record's receipt is good again only if it and all before it are typed the same" {
+  var disks = Disks {}, crashed = disks.reopen()
+  lost = crashed.type_three("first", 0)
+
+  first = each("first", "changed")
+  corrects: Int? = each(none, some(0), some(1))
+  var log = disks.reopen()
+  _ = log.type_three(first, corrects)
+  disks.flush(edit log)
+  if each(false, true) { log = disks.reopen() }
+  expect log.is_acknowledged(lost) == (first == "first" and corrects == 0)
+}
+
+// Receipts can outlive the code too. This is XXH64's published hash of "abc".
+test "a receipt's fingerprint doesn't change" {
+  var log = open([], []).0
+  expect log.add("abc").fingerprint == 0x44bc_2cf5_ad77_0999
 }

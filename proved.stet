@@ -22,7 +22,7 @@ pub unique type Studio {
   // Whatever the log calls acknowledged is on that list, and stays there.
   claim @log.records()[..@log.acknowledged()].is_prefix_of(@acknowledged)
   claim every receipt: Receipt {
-    if @log.is_acknowledged(receipt) { receipt.record < @acknowledged.size }
+    if @log.is_acknowledged(receipt) { receipt.is_for(@acknowledged) }
   }
 
   claim every method { (old @acknowledged).is_prefix_of(@acknowledged) }
