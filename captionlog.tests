@@ -127,6 +127,19 @@ test "a failed write can be appended again" {
   expect disks.text() == "once"
 }
 
+test "a caption that quotes a write doesn't become one when its own header is erased" {
+  var disks = Disks {}, log = disks.reopen()
+  log.add("safe")
+  disks.flush(edit log)
+
+  // In this session, the checksum happens to be valid UTF-8.
+  link = Link { previous: frame.origin, stamp: frame.Stamp { session: 15, era: 1, end: 0 } }
+  log.add(frame.encode(link, [])[1..].utf8() else panic("not UTF-8"))
+  disks.a.grow_by(frame.header_size, 0xff)
+  disks.a.extend(log.stall().bytes[frame.header_size..])
+  expect disks.text() == "safe"
+}
+
 test "a burst is split into batches, and a caption may be larger than one" {
   var disks = Disks {}, log = disks.reopen(Options { batch_bytes: 8 })
   for text in ["one", "two", "a much longer one", "", "é\n"] { log.add(text) }
