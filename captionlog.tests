@@ -140,6 +140,26 @@ test "a caption that quotes a write doesn't become one when its own header is er
   expect disks.text() == "safe"
 }
 
+type AsciiNumber = Int where 0 <= it < 128
+
+test "no text completes a header, whatever a tear leaves before it" (numbers: [AsciiNumber; 6]) {
+  link = Link {
+    previous: frame.Stamp { session: numbers[0], era: numbers[1], end: numbers[2] },
+    stamp: frame.Stamp { session: numbers[3], era: numbers[4], end: numbers[5] },
+  }
+
+  header = frame.encode(link, [])
+  for cut in 1..header.size {
+    text = header[cut..].utf8() else continue  // Only some checksums can be typed.
+    var disks = Disks {}, log = disks.reopen()
+    log.add(text)
+    write = log.stall()
+    expect frame.scan(header[..cut] + write.bytes[frame.header_size..]).is_empty()
+    disks.land(write)
+    expect disks.text() == text
+  }
+}
+
 test "a burst is split into batches, and a caption may be larger than one" {
   var disks = Disks {}, log = disks.reopen(Options { batch_bytes: 8 })
   for text in ["one", "two", "a much longer one", "", "é\n"] { log.add(text) }

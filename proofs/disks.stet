@@ -57,6 +57,14 @@ pub proof fn a_lone_write_qualifies(disks: Disks, write: Write) {
   }
 }
 
+// However a write is torn, what was typed in it can neither begin a header nor end one.
+pub proof fn text_makes_no_header(write: Write, disks: Disks, start: Int, found: Frame) {
+  require frame.lies_at(disks.a, start, found)
+
+  claim not frame_of(write).payload.has(disks.a[start])
+  claim not frame_of(write).payload.has(disks.a[start + frame.header_size - 1])
+}
+
 // The frame that a write's bytes spell.
 pub spec fn frame_of(write: Write) -> Frame {
   claim frame.spells(write.bytes, result.link, result.payload)
