@@ -12,6 +12,7 @@ must only panic explicitly
 
 import ./format/frame { Link }
 import ./format/record
+import ./format/zeros
 import ./recovery/recovery
 import ./recovery/transcript
 import ./writer/backlog { Backlog }
@@ -60,6 +61,7 @@ pub type Write {
 }
   claim @bytes.size >= frame.header_size
     and frame.spells(@bytes, @link, @bytes[frame.header_size..])
+  claim not @bytes[frame.header_size..].has(0)
 
 // Merges the contents of both disks into one transcript.
 pub fn recover(disk_a: [u8], disk_b: [u8]) -> Transcript fails Damaged {
@@ -138,13 +140,13 @@ pub fn CaptionLog.next_write(edit self, now: MonotonicTime) -> Write? {
   claim @records() == (old self).records()
   claim if result is some(write) {
     named = @records()[write.link.previous.end..write.link.stamp.end]
-    frame.spells(write.bytes, write.link, record.payload_of(named))
+    zeros.restored(write.bytes[frame.header_size..]) == record.payload_of(named)
   }
 
   order = try @dispatcher.next_order(now, @backlog.reach())
   @backlog.mark_sent(order.link.stamp.end)
-  proof record.payload_starts_no_frame(@backlog.records[@backlog.released()..@backlog.sent])
-  bytes = frame.encode(order.link, @backlog.outstanding())
+  proof record.payload_has_no_marks(@backlog.records[@backlog.released()..@backlog.sent])
+  bytes = frame.encode(order.link, zeros.hide(@backlog.outstanding()))
   Write { disk: order.disk, bytes, link: order.link }
 }
 

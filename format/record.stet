@@ -3,8 +3,8 @@
 //   a caption      TEXT 0xfe
 //   a correction   0xfd LINE ' ' TEXT 0xfe, with LINE in decimal
 //
-// UTF-8 never uses the bytes 0xfd to 0xff. So any text is stored as it is, with no length and no
-// escapes, and can't pass for a record or a frame even when the write around it is torn.
+// UTF-8 never uses the bytes 0xfd to 0xff. So a text needs no length, and can't pass for the end of
+// a record or the start of a frame. zeros.stet keeps it from passing for the rest of a header.
 
 must only panic explicitly
 
@@ -86,12 +86,12 @@ pub proof fn payload_splits(records: [Record], start: Int, middle: Int, end: Int
   }
 }
 
-// No text can pass for the start of a frame.
-pub proof fn payload_starts_no_frame(records: [Record]) {
-  claim not payload_of(records).has(0xff)
+// No text can pass for the start of a frame, or for a hidden zero.
+pub proof fn payload_has_no_marks(records: [Record]) {
+  claim not payload_of(records).has(0xff) and not payload_of(records).has(0xfc)
 
   if records.last() is some(last) {
-    payload_starts_no_frame(records[..records.size - 1])
+    payload_has_no_marks(records[..records.size - 1])
     text_has_no_marks(text_of(last))
   }
 }
@@ -99,7 +99,7 @@ pub proof fn payload_starts_no_frame(records: [Record]) {
 proof fn text_has_no_marks(text: [u8]) {
   require is_utf8(text)
 
-  claim every byte in text { byte < 0xfd }
+  claim every byte in text { byte < 0xfc }
   decreases text.size
 
   if text.size > 0 { text_has_no_marks(text[utf8_width(text[0])..]) }

@@ -3,6 +3,7 @@
 
 import ../format/frame { Frame, Link, Stamp, origin }
 import ../format/record { Record }
+import ../format/zeros
 import ./merge
 import ./transcript
 
@@ -56,7 +57,8 @@ pub spec fn Ledger.lists(self, found: Frame) -> Bool {
 pub spec fn carries(write: Frame, records: [Record]) -> Bool {
   start = write.link.previous.end
   end = write.link.stamp.end
-  start <= end <= records.size and write.payload == record.payload_of(records[start..end])
+  start <= end <= records.size
+    and zeros.restored(write.payload) == record.payload_of(records[start..end])
 }
 
 // True if a history carries all of these records, from the first to the last.

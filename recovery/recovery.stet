@@ -4,6 +4,7 @@ must only panic explicitly
 
 import ../format/frame { Frame, Stamp }
 import ../format/record { Record }
+import ../format/zeros
 import ./ledger { Ledger, Script, carries, tells }
 import ./merge
 import ./transcript { Transcript }
@@ -81,7 +82,8 @@ fn replay(edit found: Transcript, write: Frame) -> Bool {
     }
   }
 
-  var rest = write.payload
+  payload = zeros.restore(write.payload)
+  var rest = payload[..]
   spec var number: Int = start
   while record.split_first(rest) is some((next, after)) {
     invariant every script: Script {

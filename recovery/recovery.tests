@@ -37,3 +37,9 @@ test "a write that leaves no number for the next session or era is refused" {
   last = each(Stamp { ..origin, session: 1 << 56 }, Stamp { ..origin, era: 1 << 56 })
   expect recover(written(origin, last, []), []) fails :invalid_write(0)
 }
+
+test "a zero is read whether it's hidden or, as on older disks, plain" {
+  link = Link { previous: origin, stamp: stamp(1, 1) }
+  disk = frame.encode(link, ['a', u8(each(0, 0xfc)), 'b', 0xfe])
+  expect recover(disk, []).transcript.lines() == ["a\0b"]
+}
