@@ -94,6 +94,21 @@ test "a pause in the middle of a flood rewrites one batch, and delays it little"
   expect lines[20..] == List.filled_by(10_000, number => some(number))
 }
 
+test "a stall during a pasted script rewrites little, and the next stall is bypassed too" {
+  var studio = Simulation.new()
+  studio.type_lines(1)
+  studio.pause(studio.active(), 3s)
+  for _ in 0..1000 {
+    studio.log.add("and the rain should clear by about midnight")
+  }
+
+  studio.run_for(5s)
+  expect studio.log.rewritten() <= 100
+
+  studio.pause(studio.active(), 20s)
+  expect studio.type_lines(1) <= 18ms
+}
+
 // Crashes during a write, and tells what became of it from the disk alone.
 fn fate_of_a_write(seed: u64) -> Fate {
   profile = DiskProfile { delay: 4ms, jitter: 0s }
