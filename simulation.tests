@@ -109,6 +109,23 @@ test "a stall during a pasted script rewrites little, and the next stall is bypa
   expect studio.type_lines(1) <= 18ms
 }
 
+test "bursts and stalls take a log past its share by at most as much again" (seed: u64) {
+  var rng = random.new(seed)
+  options = Options { rewrite_grace: Size(rng.below(50)), rewrite_percent: rng.below(30) }
+  profile = DiskProfile { stall_chance: [0.02, 0.5][rng.below(2)] }
+  var studio = Simulation.new(seed, profile, profile, options)
+  for _ in 0..8 {
+    for _ in 0..1 << rng.below(11) { studio.log.add("line") }
+    studio.run_for([1ms, 20ms, 5s][rng.below(3)])
+    share = options.rewrite_grace + studio.log.record_count() * options.rewrite_percent / 100
+    expect studio.log.rewritten() <= share + max(share, 32)
+  }
+
+  studio.run_for(1h)
+  copies = DiskId.all.sum(disk => studio.contents(disk).find_all_bytes("line").size)
+  expect copies == studio.log.record_count() + studio.log.rewritten()
+}
+
 // Crashes during a write, and tells what became of it from the disk alone.
 fn fate_of_a_write(seed: u64) -> Fate {
   profile = DiskProfile { delay: 4ms, jitter: 0s }
