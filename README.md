@@ -93,8 +93,8 @@ These are proved of the parts, without those assumptions:
   its share (rule 4). Calling it at the deadline is up to you.
 - A log writes no record three times, and never rewrites one that it recovered. It reissues records
   only while those written twice number at most 32 plus 10% of those added since it was opened, or
-  after that 30 s (rule 5). So the last reissue can take it past the share by one write, however many
-  records that holds, and so can each stall of 30 s.
+  after that 30 s (rule 5). One reissue rewrites no more records than that share. So the total
+  stays within twice the share, except that each stall of 30 s can add as much again.
 - Stamps never go back within a session, and each switch starts the next era.
 
 The figures are the default options, and the proofs cover any others too. They're about calls that

@@ -37,6 +37,7 @@ pub unique type CaptionLog {
   // The backlog and the dispatcher agree, and each write that's under way ends where a batch does.
   claim @backlog.records.size == @dispatcher.record_count
   claim @backlog.sent == @dispatcher.newest.end and @backlog.released() == @dispatcher.durable.end
+  claim @backlog.widest <= @dispatcher.batch_records()
   claim every disk: DiskId {
     if @dispatcher.link_on(disk) is some(link) and link.stamp.end > @dispatcher.durable.end {
       @backlog.is_boundary(link.stamp.end)
@@ -223,7 +224,7 @@ fn CaptionLog.push(edit self, line: Size, next: Record) -> Receipt {
 
   number = @record_count()
   @dispatcher.add_record()
-  @backlog.push(next, @dispatcher.record_count, @batch_bytes)
+  @backlog.push(next, @dispatcher.record_count, @batch_bytes, @dispatcher.batch_records())
   fingerprint.push(edit @fingerprints, next)
   if next is :caption(_) { @line_count += 1 }
   Receipt { line, record: number, fingerprint: @fingerprints[number] }

@@ -23,6 +23,9 @@ fn Disks.reopen(edit self, options: Options = Options {}) -> CaptionLog {
 
 fn Disks.text(self) -> Text { recover(@a, @b).lines().join(" ") }
 
+// Where each write on disk a ends, in records.
+fn Disks.ends(self) -> List<Size> { frame.scan(@a).map(found => found.link.stamp.end) }
+
 fn CaptionLog.stall(edit self) -> Write { @next_write(at(0s)) else panic("no write") }
 
 test "a caption is acknowledged when its write is confirmed, and not before" {
@@ -164,7 +167,7 @@ test "a burst is split into batches, and a caption may be larger than one" {
   var disks = Disks {}, log = disks.reopen(Options { batch_bytes: 8 })
   for text in ["one", "two", "a much longer one", "", "é\n"] { log.add(text) }
   disks.flush(edit log)
-  expect frame.scan(disks.a).map(found => found.link.stamp.end) == [0, 2, 3, 5]
+  expect disks.ends() == [0, 2, 3, 5]
   expect disks.text() == "one two a much longer one  é\n"
 }
 
@@ -180,9 +183,23 @@ test "a log won't open over a hole" {
 
 test "by default, a write takes no more records once it has 64 KiB" {
   var disks = Disks {}, log = disks.reopen()
+  for _ in 0..1000 { log.add("") }  // By now, the share allows more than 64 records.
+  disks.flush(edit log)
   for _ in 0..150 { log.add("x".repeat(1023)) }  // With its end byte, each is 1 KiB.
   disks.flush(edit log)
-  expect frame.scan(disks.a).map(found => found.link.stamp.end) == [0, 64, 128, 150]
+  expect disks.ends().last_items(4) == [1000, 1064, 1128, 1150]
+}
+
+test "a write takes no more records than the share, but can always take 32" {
+  var disks = Disks {}, log = disks.reopen()
+  for _ in 0..100 { log.add("") }
+  disks.flush(edit log)
+  expect disks.ends() == [0, 35, 74, 100]
+
+  log = disks.reopen(Options { rewrite_grace: 0, rewrite_percent: 0 })
+  for _ in 0..70 { log.add("") }
+  disks.flush(edit log)
+  expect disks.ends().last_items(4) == [100, 132, 164, 170]
 }
 
 test "by default, the share is 32 records and a tenth, and past it a stall lasts 30 seconds" {

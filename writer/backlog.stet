@@ -19,7 +19,9 @@ pub type Backlog {
   pub readonly sent: Size,
   // Every record since the log began, and the number of the first one that's still in `bytes`.
   pub readonly records: ProofOnly<List<Record>>,
-  first_kept: ProofOnly<Size>,
+  first_kept: Size,
+  // No batch has more records than this.
+  pub readonly widest: ProofOnly<Int>,
 }
   claim @spent <= @batches.size
   claim every batch in @batches { batch.stop <= @bytes.size }
@@ -39,9 +41,10 @@ pub type Backlog {
   }
 
   claim @is_boundary(@sent)
+  claim every index, batch in @batches { batch.end - @first_in(index) <= @widest }
 
 // The number of a batch's first record.
-spec fn Backlog.first_in(self, index: Int) -> Size { @batches.get(index - 1)?.end else @first_kept }
+fn Backlog.first_in(self, index: Size) -> Size { @batches.get(index - 1)?.end else @first_kept }
 
 // How many records are acknowledged.
 pub spec fn Backlog.released(self) -> Size { @first_in(@spent) }
@@ -57,6 +60,7 @@ pub fn Backlog.new(record_count: Size, recovered: ProofOnly<List<Record>>) -> Ba
   claim result.records == recovered
     and result.released() == record_count
     and result.sent == record_count
+    and result.widest == 0
 
   Backlog {
     bytes: [],
@@ -64,21 +68,23 @@ pub fn Backlog.new(record_count: Size, recovered: ProofOnly<List<Record>>) -> Ba
     spent: 0,
     sent: record_count,
     records: recovered,
-    first_kept: proof_only(record_count),
+    first_kept: record_count,
+    widest: proof_only(0),
   }
 }
 
 // Adds a record, which brings the log's count of them to `end`.
-pub fn Backlog.push(edit self, next: Record, end: Size, batch_bytes: Size) {
-  proved require end == @records.size + 1
+pub fn Backlog.push(edit self, next: Record, end: Size, batch_bytes: Size, batch_records: Int) {
+  proved require end == @records.size + 1 and batch_records >= max(@widest, 1)
 
-  claim @records == old @records + [next]
+  claim @records == old @records + [next] and @widest == batch_records
   claim @sent == old @sent and @released() == (old self).released()
   claim every count in 0..=@sent {
     if (old self).is_boundary(count) { @is_boundary(count) }
   }
 
-  if @last_batch_has_room(batch_bytes) { @batches.pop() }
+  if @last_batch_has_room(batch_bytes, batch_records) { @batches.pop() }
+  @widest = proof_only(batch_records)
   @records = proof_only(@records + [next])
   proof record.payload_splits(@records, @first_kept, end - 1, end)
 
@@ -89,7 +95,7 @@ pub fn Backlog.push(edit self, next: Record, end: Size, batch_bytes: Size) {
 // Where the next write should end.
 pub fn Backlog.reach(self) -> Size {
   claim @is_boundary(result) and @sent <= result <= @records.size
-  claim if @sent < @records.size { result > @sent }
+  claim if @sent < @records.size { @sent < result <= @sent + @widest }
 
   @batches.get(@first_unsent())?.end else @sent
 }
@@ -131,12 +137,15 @@ pub fn Backlog.release(edit self, end: Size) {
   @batches.remove_range(0, @spent)
   for edit batch in @batches { batch.stop -= dropped }
   @spent = 0
-  @first_kept = proof_only(end)
+  @first_kept = end
 }
 
-fn Backlog.last_batch_has_room(self, batch_bytes: Size) -> Bool {
+fn Backlog.last_batch_has_room(self, batch_bytes: Size, batch_records: Int) -> Bool {
   last = @batches.size - 1
-  last >= @spent and @batches[last].end > @sent and @bytes.size - @start_of(last) < batch_bytes
+  last >= @spent
+    and @batches[last].end > @sent
+    and @bytes.size - @start_of(last) < batch_bytes
+    and @batches[last].end - @first_in(last) < batch_records
 }
 
 fn Backlog.first_unsent(self) -> Size { @first_past(@sent) }

@@ -12,6 +12,9 @@ import ./copies { copies_of }
 import ./options { Options }
 import ./pace { Pace }
 
+// However small the share, this many records can go in one write, so that a backlog still drains.
+const min_batch_records = 32
+
 pub type DiskId = a | b
 
 // A write that the caller has to make.
@@ -82,6 +85,12 @@ pub type Dispatcher {
     }
   }
 
+  // The records that only the active disk has under way are one batch.
+  claim if @active is some(disk) {
+    elsewhere = max(@durable.end, @link_on(disk.other())?.stamp.end else 0)
+    @newest.end - elsewhere <= @batch_records()
+  }
+
   claim every method { @limits == old @limits and @recovered == old @recovered }
 
 spec fn Lane.copies_of(self, number: Int) -> Int {
@@ -146,6 +155,7 @@ pub fn Dispatcher.usual_delay(self, disk: DiskId) -> Duration? { @lanes[Int(disk
 pub fn Dispatcher.next_order(edit self, now: MonotonicTime, reach: Size) -> Order? {
   require @newest.end <= reach <= @record_count
   proved require @newest.end < reach <= @record_count or reach == @record_count
+  proved require reach - @newest.end <= @batch_records()
 
   claim @durable == old @durable
   claim @newest >= old @newest and @newest.session == old @newest.session
@@ -174,6 +184,9 @@ pub fn Dispatcher.next_order(edit self, now: MonotonicTime, reach: Size) -> Orde
   claim if @rewritten > old @rewritten and not (old self).is_within_share() {
     (old self).blocked_since() is some(since) and now >= since + @limits.give_up_after
   }
+
+  // No one stall rewrites a large part of the log.
+  claim @rewritten - old @rewritten <= max(@share(), 32)
 
   disk = try @next_disk(now)
   if @active is some(active) {
@@ -219,14 +232,21 @@ pub fn Dispatcher.deadline(self) -> MonotonicTime? {
 }
 
 // This looks only at past reissues, so that a stall in a first burst is bypassed like any other.
-// The share can therefore be exceeded by one write's records.
+// The share can therefore be exceeded by one batch.
 fn Dispatcher.is_within_share(self) -> Bool {
   spec added = @record_count - @recovered
   claim result == ((@rewritten - @limits.rewrite_grace) * 100 <= @limits.rewrite_percent * added)
 
-  share = (@record_count - @recovered) * @limits.rewrite_percent / 100
-  @rewritten <= @limits.rewrite_grace + share
+  @rewritten <= @share()
 }
+
+// How many records may have been written twice by now.
+fn Dispatcher.share(self) -> Int {
+  @limits.rewrite_grace + (@record_count - @recovered) * @limits.rewrite_percent / 100
+}
+
+// The most new records that one write may bring, since a stall would have them all written twice.
+pub fn Dispatcher.batch_records(self) -> Int { max(@share(), min_batch_records) }
 
 // Notes that a write is durable. An order that isn't under way is ignored.
 pub fn Dispatcher.finish(edit self, order: Order, now: MonotonicTime) {

@@ -13,7 +13,8 @@ pub data Options {
   batch_bytes: Size = 64 * 1024,
 
   // The log stops reissuing while it has written more records twice than `rewrite_grace`, plus
-  // `rewrite_percent` of those added since it was opened. At 100, it never stops.
+  // `rewrite_percent` of those added since it was opened. At 100, it never stops. A write takes no
+  // more new records than that share either, though it can always take 32.
   rewrite_percent: Percent = 10,
   rewrite_grace: Size = 32,
 
