@@ -39,6 +39,25 @@ test "a log opens promptly while one disk is paused" {
   expect studio.type_lines(5) <= 12ms
 }
 
+test "a disk that was paused as the log opened is left as promptly as any other" {
+  var studio = Simulation.new()
+  studio.pause(:b, 3s)
+  studio.type_lines(10)
+  studio.pause(:a, 1s)
+  studio.type_lines(20)
+  studio.pause(:b, 3s)
+  expect studio.active() == :b
+  expect studio.type_lines(1) <= 18ms
+}
+
+test "a disk that always takes two seconds is said to" {
+  profile = DiskProfile { delay: 2s, jitter: 0s }
+  var studio = Simulation.new(0, profile, profile)
+  studio.type_lines(200, 3s)
+  usual = studio.log.usual_delay(studio.active()) else panic("it has answered")
+  expect 1.9s <= usual <= 2s
+}
+
 test "with both disks paused, a caption waits only for the first to wake" {
   var studio = Simulation.new()
   studio.type_lines(20)
