@@ -28,3 +28,19 @@ test "a disk that slows down for good is learned in five writes" {
 
 // RFC 6298: the spread starts at half of the first delay, and counts four times.
 expect patience_after([20ms]) == 60ms
+
+type Millis = Int where 1 <= it <= 5000
+
+test "one stall teaches little, whenever it comes" (usual_ms: Millis, stall_ms: Millis) {
+  usual = usual_ms * 10us
+  for earlier in 0..5 {
+    delays = steady(usual, earlier) + [usual + stall_ms * 1ms, usual]
+    expect patience_after(delays) <= max(usual * 8, 30ms)
+  }
+}
+
+test "any steady delay is learned, whatever came before" (earlier: List<Millis>, usual_ms: Millis) {
+  var pace = Pace.new()
+  for delay in earlier + List.filled(200, usual_ms) { pace.learn(delay * 1ms, Options {}) }
+  expect pace.usual is some(usual) and (usual - usual_ms * 1ms).abs() <= 10us
+}
