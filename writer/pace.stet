@@ -5,7 +5,12 @@ must only panic explicitly
 import ./options { Options }
 
 // Moving averages of the delay, and of how far a delay strays from it.
-pub type Pace { pub readonly usual: Duration? = none, spread: Duration = 0s }
+pub type Pace {
+  pub readonly usual: Duration? = none,
+  spread: Duration = 0s,
+  // True once they rest on more than one write.
+  is_settled: Bool = false,
+}
 
 pub fn Pace.new() -> Pace { Pace {} }
 
@@ -21,9 +26,12 @@ pub fn Pace.patience(self, limits: Options) -> Duration {
 
 pub fn Pace.learn(edit self, delay: Duration, limits: Options) {
   // A stall counts only as a slow write, or it would teach the log to sit through the next one. A
-  // disk that has slowed down for good still raises its patience with each write.
-  sample = min(delay, @patience(limits) * 2)
-  if @usual is some(usual) {
+  // disk that has slowed down for good still raises its usual delay with each write.
+  sample = min(delay, max(@patience(limits), @usual else 0s) * 2)
+
+  // A first write can't be known for a stall until the next is much quicker. Then it's forgotten.
+  if @usual is some(usual) and (@is_settled or usual <= sample * 2) {
+    @is_settled = true
     @spread += ((sample - usual).abs() - @spread) / 4
     @usual = usual + (sample - usual) / 8
   } else {

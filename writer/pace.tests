@@ -44,3 +44,7 @@ test "any steady delay is learned, whatever came before" (earlier: List<Millis>,
   for delay in earlier + List.filled(200, usual_ms) { pace.learn(delay * 1ms, Options {}) }
   expect pace.usual is some(usual) and (usual - usual_ms * 1ms).abs() <= 10us
 }
+
+test "one quick write doesn't make a disk's usual ones overdue" {
+  expect patience_after(steady(20ms, each(2, 50)) + [1ms]) > 30ms
+}
