@@ -90,7 +90,8 @@ These are proved of the parts, without those assumptions:
   are among the acknowledged ones, as far as a 64-bit hash of them can tell.
 - When `next_write` returns none and a record is waiting, either both disks are busy, or the write in
   its way is under 500 ms old. That becomes 30 s if a switch would rewrite records and the log is over
-  its share (rule 4). Calling it at the deadline is up to you.
+  its share (rule 4). A disk is busy from the call that returns its write to the one that confirms
+  it. Calling `next_write` at the deadline is up to you.
 - A log writes no record three times, and never rewrites one that it recovered. It reissues records
   only while those written twice number at most 32 plus 10% of those added since it was opened, or
   after that 30 s (rule 5). One reissue rewrites no more records than that share. So the total

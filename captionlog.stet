@@ -16,7 +16,7 @@ import ./format/zeros
 import ./recovery/recovery
 import ./recovery/transcript
 import ./writer/backlog { Backlog }
-import ./writer/dispatcher { Dispatcher, Order }
+import ./writer/dispatcher { Dispatcher, Flight, Order }
 import ./writer/fingerprint
 import ./writer/options as tuning
 
@@ -132,9 +132,11 @@ pub fn CaptionLog.next_write(edit self, now: MonotonicTime) -> Write? {
   claim if result is some(write) {
     @dispatcher.ordered == old @dispatcher.ordered + [write.link]
       and (old @dispatcher).link_on(write.disk) is none
-      and @dispatcher.link_on(write.disk) == write.link
+      and @dispatcher.flight_on(write.disk) == Flight { link: write.link, started: now }
+      and @dispatcher.flight_on(write.disk.other())
+        == (old @dispatcher).flight_on(write.disk.other())
   } else {
-    @dispatcher.is_prompt_at(now)
+    @dispatcher.is_prompt_at(now) and identical(@dispatcher, old @dispatcher)
   }
 
   // A write is one frame, whose payload is exactly the records that its link names.
@@ -160,9 +162,13 @@ pub fn CaptionLog.confirm(edit self, write: Write, now: MonotonicTime) {
       and write.link.previous.end <= old @dispatcher.durable.end
   }
 
-  // A write that was under way has its records acknowledged at once, and any other is ignored.
+  // A write that was under way frees its disk, and has its records acknowledged at once. Any other
+  // is ignored.
   claim if (old @dispatcher).link_on(write.disk) == write.link {
     @acknowledged() == max(old @dispatcher.durable.end, write.link.stamp.end)
+      and @dispatcher.flight_on(write.disk) is none
+      and @dispatcher.flight_on(write.disk.other())
+        == (old @dispatcher).flight_on(write.disk.other())
   } else {
     identical(@dispatcher, old @dispatcher)
   }
@@ -218,6 +224,10 @@ pub spec fn Receipt.is_for(self, records: [Record]) -> Bool {
 fn CaptionLog.push(edit self, line: Size, next: Record) -> Receipt {
   claim @records() == (old self).records() + [next]
   claim @dispatcher.ordered == old @dispatcher.ordered
+  claim every disk: DiskId {
+    @dispatcher.flight_on(disk) == (old @dispatcher).flight_on(disk)
+  }
+
   claim @acknowledged() == (old self).acknowledged()
   claim result.record == (old self).record_count() and @record_count() == result.record + 1
   claim result.line == line and result.is_for(@records())

@@ -20,7 +20,9 @@ pub type DiskId = a | b
 // A write that the caller has to make.
 pub data Order { disk: DiskId, link: Link }
 
-type Flight { link: Link, started: MonotonicTime }
+// A write that has been asked for, and not yet confirmed.
+pub data Flight { link: Link, started: MonotonicTime }
+
 type Lane { flight: Flight? = none, pace: Pace = Pace.new() }
 
 pub type Dispatcher {
@@ -270,7 +272,9 @@ pub fn Dispatcher.finish(edit self, order: Order, now: MonotonicTime) {
 fn Dispatcher.is_idle(self, disk: DiskId) -> Bool { @lanes[Int(disk)].flight is none }
 
 // The write that a disk has under way.
-pub spec fn Dispatcher.link_on(self, disk: DiskId) -> Link? { @lanes[Int(disk)].flight?.link }
+pub spec fn Dispatcher.flight_on(self, disk: DiskId) -> Flight? { @lanes[Int(disk)].flight }
+
+pub spec fn Dispatcher.link_on(self, disk: DiskId) -> Link? { @flight_on(disk)?.link }
 
 spec fn Dispatcher.is_under_way(self, order: Order) -> Bool {
   @lanes[Int(order.disk)].flight is some(flight) and flight.link == order.link
