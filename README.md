@@ -75,7 +75,7 @@ confirmations and crashes come in any order, and any bytes may be appended at an
   each, in order, and with the text that was typed ([rules](NOTES.md) 1 and 3).
 - If the crashed log had had a write confirmed, the transcript is the first so many of that log's
   records. No late write changes one or adds one (rule 2).
-- Every record in the transcript was typed (rule 6).
+- No record is in the transcript more often than it was typed (rules 1 and 6).
 
 That proof assumes that the disks only append and lose nothing, that a write is confirmed only when
 it's whole on its disk, and that no log reaches 2^55 eras. It also assumes that whatever passes for a

@@ -51,7 +51,7 @@ pub fn Studio.crash(edit self, options: Options) -> Transcript fails Damaged {
     succeeds and result.records().is_prefix_of((old @log).records())
   }
 
-  // Rule 6.
+  // Rule 6, and rule 1's "exactly once": nothing is invented or repeated.
   claim succeeds and all_in(result.records(), old @typed)
 
   // Reading the disks without opening a log gives the same.
@@ -140,6 +140,9 @@ spec fn session_of(log: CaptionLog) -> Session {
   }
 }
 
+// True if each record was typed at least as often as it appears.
 spec fn all_in(records: [Record], typed: [Record]) -> Bool {
-  every next in records { typed.has(next) }
+  every next: Record {
+    records.count(other => other == next) <= typed.count(other => other == next)
+  }
 }
