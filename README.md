@@ -53,8 +53,9 @@ fn main() {
   `log.deadline()` comes.
 - A write may be torn, or land late, even after a restart. But it must be appended in one run of
   bytes, and never over others. If it fails, append all of it again, and confirm it once that works.
-- Give `open` and `recover` all that's durable on both disks, and use one log at a time. A disk that
-  has lost its newest writes looks just like one that never got them.
+- Give `open` and `recover` all that's durable on both disks, and nothing that isn't, so sync a file
+  before you read it. A disk that has lost its newest writes looks just like one that never got them.
+- Use one log at a time on a pair of disks, and never give it another pair's bytes or writes.
 - A transcript has each line as corrected (`line`, `lines`), and each caption and correction as it was
   typed (`record`).
 - `open` takes `Options`, which [writer/options.stet](writer/options.stet) describes.
@@ -79,11 +80,13 @@ confirmations and crashes come in any order, and any bytes may be appended at an
 
 That proof assumes that the disks only append and lose nothing, that a write is confirmed only when
 it's whole on its disk, and that no log reaches 2^55 eras. It also assumes that whatever passes for a
-write on a disk is one that a log asked for, and overlaps no other. That rests on a 32-bit checksum.
+write on a disk is one that a log asked for, and overlaps no other. That rests on a 32-bit checksum,
+which stops accidents, but not text that was chosen to defeat it.
 
 These are proved of the parts, without those assumptions:
 
 - A write's bytes hold exactly the records that its stamps name, and they read back the same.
+- Typed text can be neither the first nor the last byte of a header, however its write is torn.
 - A transcript has a line for each caption, in order, and a line's last correction wins.
 - A write's records are acknowledged as soon as it's confirmed to the log that made it.
 - A receipt from any opening of the log is acknowledged exactly when its record and all before it
@@ -98,16 +101,18 @@ These are proved of the parts, without those assumptions:
   stays within twice the share, except that each stall of 30 s can add as much again.
 - Stamps never go back within a session, and each switch starts the next era.
 
-The figures are the default options, and the proofs cover any others too. They're about calls that
-return, and not about time or memory.
+The figures are the default options, and the proofs cover any others too, except that one reissue can
+rewrite 32 records even if the share is less. They're about calls that return, and not about time or
+memory.
 
 ## What's only tested
 
 - That the checksum spots torn writes. tests/rules.tests checks all six rules after each step, as
   writes land, outlive crashes, lose their start or their end, and get holes of zeros, ones or noise.
+- That different records get different hashes in their receipts.
 - The values of the default options, that writes keep to `batch_bytes`, and that `deadline()`,
   `rewritten()` and `era()` report the numbers that the proofs are about.
-- That a scan of many torn writes stays quick, and that the log gives back memory without much copying.
+- That a scan of many torn writes stays quick, and that the log reuses its buffer without much copying.
 - That recovery refuses a damaged disk with the right failure.
 - How well a disk's delay is learned.
 - The simulation, including that its crashes lose, land, cut, hole and delay writes.
@@ -121,8 +126,8 @@ From bench/main.stet, with five million records and disks that answer at once:
 
 | Records in a write | To log each | To recover each |
 |-|-|-|
-| 1 | 70 to 150 ns | 45 to 150 ns |
-| 1,000 | 11 ns | 16 ns |
+| 1 | 120 to 170 ns | 100 to 140 ns |
+| 1,000 | 40 to 60 ns | 30 to 40 ns |
 
 It also simulates a day of 43,200 captions, in which one write in 200 stalls for three seconds.
 Without switching, 242 captions wait over 100 ms. With it none does, and 0.6% are written twice.

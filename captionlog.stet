@@ -203,7 +203,8 @@ pub fn CaptionLog.record_count(self) -> Size { @dispatcher.record_count }
 // How many records have been sent to both disks since the log was opened.
 pub fn CaptionLog.rewritten(self) -> Size { @dispatcher.rewritten }
 
-// A new log is in era 1, and each switch or reopening starts the next.
+// A new log is in era 1, and each switch starts the next. A reopened log starts the one after the
+// last that reached a disk, so a crash can set this back.
 pub fn CaptionLog.era(self) -> Size { @dispatcher.newest.era }
 
 // The disk that gets the writes. It's none until one has answered.

@@ -51,7 +51,7 @@ pub fn Simulation.new(
 // What's durable on a disk.
 pub fn Simulation.contents(self, disk: DiskId) -> [u8] { @drives[Int(disk)].bytes }
 
-// From now, nothing lands on a disk for a while.
+// From now, no write finishes on a disk for a while. A crash may still land or tear one.
 pub fn Simulation.pause(edit self, disk: DiskId, length: Duration) {
   until = max(@drives[Int(disk)].paused_until, @elapsed + length)
   @drives[Int(disk)].paused_until = until
