@@ -72,8 +72,10 @@ pub fn scan(disk: [u8]) -> List<Frame> {
 
   var frames = List<Frame>(), rest = disk
   while rest.find(start_byte) is some(at) {
-    // `rest` is the end of the disk, and each frame that starts before it has been found.
+    // `rest` is the end of the disk.
     invariant rest.size <= disk.size and rest == disk[disk.size - rest.size..]
+
+    // Each frame that starts before it has been found.
     invariant has_all_before(frames, disk, disk.size - rest.size)
     decreases rest.size
 

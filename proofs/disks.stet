@@ -51,10 +51,6 @@ pub proof fn a_lone_write_qualifies(disks: Disks, write: Write) {
   require write.link.stamp.is_plausible(), not write.bytes[1..].has(0xff)
 
   claim disks.have_only([write])
-
-  prove every found: Frame {
-    if frame.lies_at(disks.a, 0, found) { found == frame_of(write) }
-  }
 }
 
 // However a write is torn, what was typed in it can neither begin a header nor end one.

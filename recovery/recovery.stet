@@ -104,7 +104,6 @@ fn replay(edit found: Transcript, write: Frame) -> Bool {
           and script.records[..number + 1] == script.records[..number] + [next]
       }
     } by {
-      prove number < end
       record.payload_splits(script.records, number, number + 1, end)
     }
 
@@ -118,7 +117,6 @@ fn replay(edit found: Transcript, write: Frame) -> Bool {
   } by {
     if number < end {
       record.payload_splits(script.records, number, number + 1, end)
-      prove rest.starts_with(record.bytes_of(script.records[number]))
     }
   }
 
