@@ -60,6 +60,11 @@ fn main() {
   typed (`record`).
 - `open` takes `Options`, which [writer/options.stet](writer/options.stet) describes.
 
+## Limits
+
+- Recovery fails if a write that a later one follows has gone bad. But if the newest write rots, that
+  looks like a tear, and the transcript silently ends before it.
+
 ## How it works
 
 Each disk has at most one write under way, and every write starts at the first record that isn't
