@@ -239,3 +239,31 @@ test "a crashed log's late write isn't confirmed to the next log" {
   studio.run_for(3ms)
   expect studio.log.active_disk() is none
 }
+
+const quick_disk = DiskProfile { delay: 4ms, jitter: 2ms }
+const slow_disk = DiskProfile { delay: 150ms, jitter: 40ms }
+
+// Types a line every two seconds, and returns how long each one waited.
+fn Simulation.broadcast(edit self, count: Size) -> ignorable List<Duration> {
+  List.filled_by(count, _ => {
+    @log.add("line {@log.line_count}")
+    wait = @commit()
+    @run_for(max(2s - wait, 0s))
+    wait
+  })
+}
+
+fn Simulation.recovers_every_line(edit self) -> Bool {
+  typed = List.filled_by(@log.line_count, line => "line {line}")
+  @crash().lines().join(",") == typed.join(",")
+}
+
+test "after one hiccup, the log goes back to the quicker disk" (seed: u64) {
+  var studio = Simulation.new(seed, quick_disk, slow_disk)
+  before = studio.broadcast(30)
+  studio.pause(:a, 50ms)
+  waits = before + studio.broadcast(3570)
+  expect waits.count(wait => wait > 100ms) <= 3
+  expect studio.log.rewritten() == 1 and studio.active() == :a and studio.log.era() == 3
+  expect studio.recovers_every_line()
+}
