@@ -4,17 +4,18 @@
 - **Should a log notice another log's disks or writes?** For now it doesn't. One disk from each of two
   shows can recover as a mix of both, and confirming another log's write can acknowledge a caption
   that's on no disk. A mend needs an id from the caller in each write, and so a new disk format.
-- **Should the log go back to a disk that's usually faster?** For now it stays on a disk until a write
-  there is overdue. So one stall of a 5 ms disk can leave it on a 400 ms one for good. Going back would
-  rewrite nothing, but would start eras that no overdue write called for.
 
 ## Rules that must always hold
-1. Every acknowledged caption is recovered exactly once and in order.
+1. However often the log changes disks, every acknowledged caption is recovered exactly once and in
+   order.
 2. A late write from an earlier era never overrides a newer record.
 3. A caption is acknowledged only when it and all earlier ones are durable on at least one disk.
 4. One stalled disk doesn't hold up my captions, unless rule 5 forbids the switch.
 5. Only a small share of records is ever written twice, and none is written three times.
 6. Recovery never shows words that nobody typed.
+7. The next write of new records goes to the other disk if that's free and clearly quicker, unless
+   more than half the share is used. That move starts an era, and never itself writes a record twice.
+   Clearly quicker is a usual delay under half the active disk's, and lower by over `min_patience`.
 
 ## Other rules
 - Captions come from trusted staff, so a 32-bit checksum is enough to spot a torn write.

@@ -1,6 +1,7 @@
-// Judges rules 4 and 5 for one session, from just what its caller sees: the texts that were typed,
-// the bytes that the log asked for, and when each write began and was confirmed.
-import captionlog { CaptionLog, Options, Write }
+// Judges rules 4, 5 and 7 for one session, from just what its caller sees: the texts that were
+// typed, the bytes that the log asked for, when each write began and was confirmed, and the delays
+// that the log reports.
+import captionlog { CaptionLog, DiskId, Options, Write }
 
 type Tally { text: Text, writes: Size = 0, is_confirmed: Bool = false }
 type Flight { bytes: List<u8>, started: MonotonicTime }
@@ -9,19 +10,27 @@ pub type Referee {
   options: Options,
   tallies: List<Tally> = [],
   flights: [Flight?; 2] = [none, none],
+  active: DiskId? = none,
+  switches: Size = 0,
+  first_era: Size,
   // How often each case of the rules came up.
   pub readonly reissued_in_share: Size = 0,
   pub readonly reissued_past_share: Size = 0,
   pub readonly held_back: Size = 0,
+  pub readonly moves: Size = 0,
 }
 
-pub fn Referee.new(options: Options) -> Referee { Referee { options } }
+pub fn Referee.new(options: Options, log: CaptionLog) -> Referee {
+  Referee { options, first_era: log.era() }
+}
 
 // No text may be part of another.
 pub fn Referee.see_record(edit self, text: Str) { @tallies.push(Tally { text }) }
 
-pub fn Referee.see_write(edit self, write: Write, now: MonotonicTime) {
+pub fn Referee.see_write(edit self, write: Write, log: CaptionLog, now: MonotonicTime) {
   expect @flights[Int(write.disk)] is none
+  if @active is some(active) { @see_choice(write.disk, active, log, now) }
+  expect log.era() == @first_era + @switches
 
   // Rule 5: a record goes out again only from a stalled write, and only if the share allows it.
   if @tallies.any(tally => tally.writes > 0 and write.bytes.contains(tally.text)) {
@@ -43,11 +52,26 @@ pub fn Referee.see_write(edit self, write: Write, now: MonotonicTime) {
   }
 }
 
+// Rule 7: records go to a clearly quicker disk. Otherwise only a stall takes them off this one.
+fn Referee.see_choice(edit self, disk: DiskId, active: DiskId, log: CaptionLog, now: MonotonicTime) {
+  if @should_move(log) {
+    expect disk != active
+    @moves += 1
+  } else if disk != active {
+    stalled = @flights[Int(active)] else panic("a switch for no reason")
+    expect now - stalled.started >= @options.min_patience
+  }
+
+  @switches += Int(disk != active)
+  @active = disk
+}
+
 // The write may be an earlier session's, or be confirmed already.
 pub fn Referee.see_confirmation(edit self, write: Write) {
   flight = @flights[Int(write.disk)] else return
   if flight.bytes != write.bytes { return }
   @flights[Int(write.disk)] = none
+  if @active is none { @active = write.disk }
   for edit tally in @tallies {
     if write.bytes.contains(tally.text) { tally.is_confirmed = true }
   }
@@ -67,6 +91,8 @@ pub fn Referee.check(edit self, log: CaptionLog, now: MonotonicTime) {
     return
   }
 
+  expect not @should_move(log)
+
   // Rule 4: a record waits, and a disk is free. So the log has to ask to be woken in time.
   [started] = busy else panic("a record waits while both disks are free")
   due = log.deadline() else panic("a record waits on one disk, with no deadline")
@@ -80,4 +106,16 @@ fn Referee.written_twice(self) -> Size { @tallies.count(tally => tally.writes ==
 
 fn Referee.is_within_share(self) -> Bool {
   (@written_twice() - @options.rewrite_grace) * 100 <= @options.rewrite_percent * @tallies.size
+}
+
+fn Referee.should_move(self, log: CaptionLog) -> Bool {
+  active = @active else return false
+  here = log.usual_delay(active) else return false
+  there = log.usual_delay(active.other()) else return false
+  hundredths_of_share = @options.rewrite_grace * 100 + @options.rewrite_percent * @tallies.size
+  there + there < here
+    and there + @options.min_patience < here
+    and @flights[Int(active.other())] is none
+    and @tallies.all(tally => tally.is_confirmed or tally.writes == 0)
+    and @written_twice() * 100 <= hundredths_of_share / 2
 }

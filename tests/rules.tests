@@ -108,8 +108,8 @@ fn World.wait(edit self) {
 
 fn World.crash(edit self) {
   (log, transcript) = captionlog.open(@disks[0], @disks[1], @options)
+  @referee = Referee.new(@options, log)
   @log = log
-  @referee = Referee.new(@options)
   @past.push(replace(edit @typed, records_of(transcript)))
 }
 
@@ -124,7 +124,7 @@ fn World.act(edit self, step: Int, crash_chance: F64) {
   }
 
   while @log.next_write(@now) is some(write) {
-    @referee.see_write(write, @now)
+    @referee.see_write(write, @log, @now)
     @issued.push(write)
     @under_way.push(write)
   }
@@ -163,13 +163,14 @@ fn World.check(edit self) {
   // Rule 2: once this session is on a disk, no earlier one adds or changes anything.
   if @log.active_disk() is not none { expect is_prefix(found, @typed) }
 
-  // Rules 4 and 5.
+  // Rules 4, 5 and 7.
   @referee.check(@log, @now)
 }
 
 fn play(seed: u64, options: Options, crash_chance: F64, steps: Size) -> World {
   (log, _) = captionlog.open([], [], options)
-  var world = World { rng: random.new(seed), options, log, referee: Referee.new(options) }
+  referee = Referee.new(options, log)
+  var world = World { rng: random.new(seed), options, log, referee }
   for step in 0..steps {
     world.act(step, crash_chance)
     world.check()
@@ -193,4 +194,8 @@ test "the rules hold after every step, whatever lands when" (seed: u64) {
 test "the adversary gets a log to reissue, to wait out a stall and to give up on a disk" {
   referee = play(1, Options { rewrite_grace: 2 }, 0.0, 800).referee
   expect referee.reissued_in_share > 0 and referee.held_back > 0 and referee.reissued_past_share > 0
+}
+
+test "the adversary gets a log to go back to a quicker disk" {
+  expect play(1, Options { rewrite_percent: 100 }, 0.0, 800).referee.moves > 0
 }
