@@ -267,3 +267,27 @@ test "after one hiccup, the log goes back to the quicker disk" (seed: u64) {
   expect studio.log.rewritten() == 1 and studio.active() == :a and studio.log.era() == 3
   expect studio.recovers_every_line()
 }
+
+test "a quick disk that often stalls costs little time, and at most half the share" (seed: u64) {
+  var studio = Simulation.new(seed, DiskProfile { ..quick_disk, stall_chance: 0.2 }, slow_disk)
+  expect studio.broadcast(3600).all(wait => wait <= 1s)
+  expect studio.log.rewritten() <= 200
+  expect studio.recovers_every_line()
+}
+
+test "a log stays put between like disks, and falls quiet when typing stops" (seed: u64) {
+  profile = DiskProfile { delay: 20ms, jitter: 10ms }
+  var studio = Simulation.new(seed, profile, profile)
+  studio.broadcast(3600)
+  expect studio.log.era() == 1 and studio.pending.is_empty() and studio.log.deadline() is none
+  expect studio.log.next_write(studio.now() + 1h) is none
+}
+
+test "if both disks are quick, the spare gets nothing after its opening" (seed: u64) {
+  var studio = Simulation.new(seed, quick_disk, quick_disk)
+  studio.run_for(1s)
+  spare = studio.active().other()
+  opening = copy studio.contents(spare)
+  studio.broadcast(3600)
+  expect studio.contents(spare) == opening and not opening.is_empty()
+}

@@ -53,7 +53,13 @@ pub fn Referee.see_write(edit self, write: Write, log: CaptionLog, now: Monotoni
 }
 
 // Rule 7: records go to a clearly quicker disk. Otherwise only a stall takes them off this one.
-fn Referee.see_choice(edit self, disk: DiskId, active: DiskId, log: CaptionLog, now: MonotonicTime) {
+fn Referee.see_choice(
+  edit self,
+  disk: DiskId,
+  active: DiskId,
+  log: CaptionLog,
+  now: MonotonicTime,
+) {
   if @should_move(log) {
     expect disk != active
     @moves += 1

@@ -1,6 +1,6 @@
 // Checks the rules in NOTES.md against a plain list of what was typed, while an adversary lands,
 // tears and confirms writes in any order, and holds them back across any number of crashes.
-import captionlog { CaptionLog, Options, Receipt, Transcript, Write }
+import captionlog { CaptionLog, DiskId, Options, Receipt, Transcript, Write }
 import random
 import ./referee { Referee }
 
@@ -14,6 +14,9 @@ unique type World {
   referee: Referee,
   now: MonotonicTime = MonotonicTime.distant_past(),
   disks: [List<u8>; 2] = [[], []],
+  // If set, each step takes time, and most of this disk's writes take one step, so that it's
+  // quicker.
+  quick_disk: DiskId?,
   // Every write that was asked for, those that have yet to land, and those that have landed.
   issued: List<Write> = [],
   under_way: List<Write> = [],
@@ -98,6 +101,17 @@ fn World.confirm(edit self) {
   if @rng.chance(0.1) { @unconfirmed.insert(0, write) }
 }
 
+fn World.hurry(edit self) {
+  disk = @quick_disk else return
+  @now += 5ms
+  if @rng.chance(0.01) { @quick_disk = disk.other() }
+  if @rng.chance(0.2) { return }
+  write = @under_way.remove(@under_way.find_last_where(write => write.disk == disk) else return)
+  @disks[Int(disk)].extend(write.bytes)
+  @log.confirm(write, @now)
+  @referee.see_confirmation(write)
+}
+
 // Mostly waits for the deadline. But time also passes without the log's say, in case that's wrong.
 fn World.wait(edit self) {
   @now = match @rng.below(4) {
@@ -115,6 +129,7 @@ fn World.crash(edit self) {
 
 fn World.act(edit self, step: Int, crash_chance: F64) {
   if @rng.chance(crash_chance) { @crash() }
+  @hurry()
   match @rng.below(12) {
     0..=2 => @type_record("<typed at {step}>")
     3..=5 => @land()
@@ -167,10 +182,16 @@ fn World.check(edit self) {
   @referee.check(@log, @now)
 }
 
-fn play(seed: u64, options: Options, crash_chance: F64, steps: Size) -> World {
+fn play(
+  seed: u64,
+  options: Options,
+  crash_chance: F64,
+  steps: Size,
+  quick_disk: DiskId? = none,
+) -> World {
   (log, _) = captionlog.open([], [], options)
   referee = Referee.new(options, log)
-  var world = World { rng: random.new(seed), options, log, referee }
+  var world = World { rng: random.new(seed), options, log, referee, quick_disk }
   for step in 0..steps {
     world.act(step, crash_chance)
     world.check()
@@ -188,7 +209,10 @@ test "the rules hold after every step, whatever lands when" (seed: u64) {
     rewrite_percent: [0, 10, 50, 100][rng.below(4)],
   }
 
-  _ = play(seed +% 1, options, [0.005, 0.03, 0.2][rng.below(3)], 250)
+  crash_chance = [0.005, 0.03, 0.2][rng.below(3)]
+  for quick_disk in [none, some(DiskId.a)] {
+    _ = play(seed +% 1, options, crash_chance, 250, quick_disk)
+  }
 }
 
 test "the adversary gets a log to reissue, to wait out a stall and to give up on a disk" {
@@ -197,5 +221,5 @@ test "the adversary gets a log to reissue, to wait out a stall and to give up on
 }
 
 test "the adversary gets a log to go back to a quicker disk" {
-  expect play(1, Options { rewrite_percent: 100 }, 0.0, 800).referee.moves > 0
+  expect play(1, Options {}, 0.0, 800, :a).referee.moves > 0
 }

@@ -173,8 +173,8 @@ pub fn Dispatcher.next_order(edit self, now: MonotonicTime, reach: Size) -> Orde
   // No record waits while the active disk is free.
   claim if @durable.end < @record_count and @active is some(active) { not @is_idle(active) }
 
-  // Each switch starts an era, and happens exactly when the deadline has passed.
-  claim (@active != old @active) == ((old self).deadline() is some(due) and now >= due)
+  // Each switch starts an era, and happens exactly when a write is overdue or a move is called for.
+  claim (@active != old @active) == ((old self).is_overdue(now) or (old self).should_move())
   claim @newest.era == old @newest.era + Int(@active != old @active)
   claim if @active != old @active {
     result is some(order) and order.disk == @active and order.link.stamp.end == reach
@@ -185,6 +185,13 @@ pub fn Dispatcher.next_order(edit self, now: MonotonicTime, reach: Size) -> Orde
   claim @rewritten == old @rewritten + if result is none { 0 } else { outstanding }
   claim if @rewritten > old @rewritten and not (old self).is_within_share() {
     (old self).blocked_since() is some(since) and now >= since + @limits.give_up_after
+  }
+
+  // Going back to a quicker disk writes nothing twice. Only a stall does.
+  claim if @rewritten > old @rewritten {
+    not (old self).should_move()
+      and (old self).blocked_since() is some(since)
+      and now >= since + @limits.min_patience
   }
 
   // No one stall rewrites a large part of the log.
@@ -214,11 +221,30 @@ pub fn Dispatcher.next_order(edit self, now: MonotonicTime, reach: Size) -> Orde
 // no later session will get the same number.
 fn Dispatcher.next_disk(self, now: MonotonicTime) -> DiskId? {
   active = @active else return DiskId.all.first_where(disk => @is_idle(disk))
-  if @deadline() is some(due) and now >= due { return active.other() }
+  if @is_overdue(now) or @should_move() { return active.other() }
   if @durable.end < @record_count and @is_idle(active) { active } else { none }
 }
 
-// When to switch disks, unless a write finishes first. It's none if a switch wouldn't help.
+fn Dispatcher.is_overdue(self, now: MonotonicTime) -> Bool {
+  @deadline() is some(due) and now >= due
+}
+
+// Rule 7. A disk that's quick may also stall often, so half the share is kept for real stalls.
+fn Dispatcher.should_move(self) -> Bool {
+  active = @active else return false
+  @durable.end == @newest.end < @record_count
+    and @is_clearly_quicker(active.other())
+    and @is_idle(active.other())
+    and @rewritten <= @share() / 2
+}
+
+fn Dispatcher.is_clearly_quicker(self, disk: DiskId) -> Bool {
+  usual = @usual_delay(disk) else return false
+  rival = @usual_delay(disk.other()) else return false
+  usual * 2 < rival and rival - usual > @limits.min_patience
+}
+
+// When to leave a stalled disk, unless a write finishes first. It's none if a switch wouldn't help.
 pub fn Dispatcher.deadline(self) -> MonotonicTime? {
   // While the other disk is free, no record waits on a stalled one for long.
   claim if @blocked_since() is some(since) and (@is_idle(:a) or @is_idle(:b)) {

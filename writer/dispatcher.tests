@@ -106,3 +106,40 @@ test "a switch that rewrites nothing needs no room in the share" {
   dispatcher.add_record()
   expect summary(dispatcher.order(20ms)) == "1..2 to a in era 3" and dispatcher.rewritten == 1
 }
+
+// Disk b is active, since a's opening began later.
+fn opened_on_b(delay_a: Duration, delay_b: Duration, limits: Options = Options {}) -> Dispatcher {
+  var dispatcher = Dispatcher.new(origin, limits)
+  (on_a, on_b) = (dispatcher.order(0s), dispatcher.order(0s))
+  dispatcher.lanes[0].flight = Flight { link: on_a.link, started: at(delay_b) }
+  dispatcher.finish(on_b, at(delay_b))
+  dispatcher.finish(on_a, at(delay_b + delay_a))
+  dispatcher
+}
+
+fn first_disk(delay_a: Duration, delay_b: Duration) -> DiskId {
+  var dispatcher = opened_on_b(delay_a, delay_b)
+  dispatcher.add_record()
+  dispatcher.order(1s).disk
+}
+
+// A disk is clearly quicker if it takes under half as long, and saves more than 10 ms.
+test first_disk {
+  50ms, 100ms       => :b
+  50ms, 100ms + 1us => :a
+  2ms, 12ms         => :b
+  2ms, 12ms + 1us   => :a
+}
+
+test "a log moves while half its share is used, but not past that" {
+  grace = each(1, 2)
+  var dispatcher = opened_on_b(5ms, 170ms, Options { rewrite_grace: grace })
+  dispatcher.add_record()
+  stalled = dispatcher.order(1s)
+  expect summary(stalled) == "0..1 to a in era 2" and dispatcher.rewritten == 0
+  for order in [dispatcher.order(1020ms), stalled] { dispatcher.finish(order, at(1190ms)) }
+
+  dispatcher.add_record()
+  expected = if grace == 2 { "1..2 to a in era 4" } else { "1..2 to b in era 3" }
+  expect summary(dispatcher.order(2s)) == expected and dispatcher.rewritten == 1
+}
