@@ -291,3 +291,19 @@ test "if both disks are quick, the spare gets nothing after its opening" (seed: 
   studio.broadcast(3600)
   expect studio.contents(spare) == opening and not opening.is_empty()
 }
+
+test "a disk that was paused as the log opened isn't written off" (seed: u64) {
+  var studio = Simulation.new(seed, quick_disk, slow_disk)
+  studio.pause(:a, 3s)
+  waits = studio.broadcast(3600)
+  expect waits[0] > 100ms and waits[150..].all(wait => wait <= 100ms)
+  expect studio.log.rewritten() == 0 and studio.recovers_every_line()
+}
+
+test "a disk that was slow for ten minutes isn't written off" (seed: u64) {
+  var studio = Simulation.new(seed, DiskProfile { delay: 3s, jitter: 0s }, slow_disk)
+  expect studio.broadcast(300).all(wait => wait > 100ms)
+  studio.drives[0].profile = quick_disk
+  expect studio.broadcast(3300)[150..].all(wait => wait <= 100ms)
+  expect studio.log.rewritten() == 0 and studio.recovers_every_line()
+}
