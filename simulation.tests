@@ -307,3 +307,22 @@ test "a disk that was slow for ten minutes isn't written off" (seed: u64) {
   expect studio.broadcast(3300)[150..].all(wait => wait <= 100ms)
   expect studio.log.rewritten() == 0 and studio.recovers_every_line()
 }
+
+// Disk b is steady, and a ends up clearly quicker, by as little as a microsecond.
+test "however a disk was slow, the log is back on it within five minutes" (seed: u64) {
+  var rng = random.new(seed)
+  steady = DiskProfile { delay: rng.between(21, 400) * 1ms, jitter: 0s }
+  quick = DiskProfile { delay: [1ms, steady.delay / 2 - 1us][rng.below(2)], jitter: 0s }
+  slow = DiskProfile { delay: [steady.delay + 1ms, 3s, 1m][rng.below(3)], jitter: 0s }
+
+  var studio = Simulation.new(seed, [quick, slow][rng.below(2)], steady)
+  studio.broadcast(rng.between(1, 30))
+  studio.drives[0].profile = slow
+  studio.broadcast(rng.between(1, 300))
+  studio.drives[0].profile = quick
+
+  // A slow write that's under way takes up to one of the five minutes.
+  studio.broadcast(150)
+  expect studio.broadcast(10).all(wait => wait == quick.delay)
+  expect studio.recovers_every_line()
+}
