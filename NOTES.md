@@ -16,6 +16,10 @@
 7. The next write of new records goes to the other disk if that's free and clearly quicker, unless
    more than half the share is used. That move starts an era, and never itself writes a record twice.
    Clearly quicker is a usual delay under half the active disk's, and lower by over `min_patience`.
+8. A disk that was slow isn't written off. With a caption every 2 s and room in the share, the log is
+   back within five minutes of its being quick again. To find that out it probes the spare with empty
+   writes: at most one in five seconds, only while records are being added, and none while the active
+   disk's usual delay is within `min_patience`.
 
 ## Other rules
 - Captions come from trusted staff, so a 32-bit checksum is enough to spot a torn write.
@@ -37,3 +41,6 @@
 - That era follows the last one on the disks. If a crash lost some switches' writes, `era()` repeats or
   goes back. Those writes still lose to the new log's, if they land.
 - Disks that always take longer than `max_patience` are always overdue, so they use up the share.
+- A probe needs a record that's still waiting, and was added since the last probe. None comes within
+  five seconds of an opening, or while the spare is already known to be clearly quicker.
+- A probe keeps the spare busy like any write, so a stall that meets one is reissued when it ends.

@@ -146,7 +146,11 @@ pub fn CaptionLog.next_write(edit self, now: MonotonicTime) -> Write? {
     zeros.restored(write.bytes[frame.header_size..]) == record.payload_of(named)
   }
 
-  order = try @dispatcher.next_order(now, @backlog.reach())
+  order = @dispatcher.next_order(now, @backlog.reach()) else {
+    probe = try @dispatcher.next_probe(now)
+    return Write { disk: probe.disk, bytes: frame.encode(probe.link, []), link: probe.link }
+  }
+
   @backlog.mark_sent(order.link.stamp.end)
   proof record.payload_has_no_marks(@backlog.records[@backlog.released()..@backlog.sent])
   bytes = frame.encode(order.link, zeros.hide(@backlog.outstanding()))

@@ -326,3 +326,25 @@ test "however a disk was slow, the log is back on it within five minutes" (seed:
   expect studio.broadcast(10).all(wait => wait == quick.delay)
   expect studio.recovers_every_line()
 }
+
+test "moves, probes and crashes lose no caption, and repeat none" (seed: u64) {
+  var rng = random.new(seed), studio = Simulation.new(seed), typed = List<Text>(), safe = 0
+  for number in 0..400 {
+    if rng.chance(0.05) {
+      delay = [4ms, 40ms, 170ms][rng.below(3)]
+      studio.drives[rng.below(2)].profile = DiskProfile { delay, stall_chance: 0.1 }
+    }
+
+    typed.push("line {number}")
+    studio.log.add("line {number}")
+    studio.run_for([1ms, 30ms, 2s][rng.below(3)])
+    safe = max(safe, studio.log.acknowledged())
+    if rng.chance(0.03) {
+      was_open = studio.log.active_disk() is not none
+      found = studio.crash().lines().map(line => Text(line))
+      expect found.first_items(safe) == typed[..safe]
+      if was_open { expect found == typed.first_items(found.size) }
+      typed = found
+    }
+  }
+}

@@ -1,4 +1,4 @@
-// Judges rules 4, 5 and 7 for one session, from just what its caller sees: the texts that were
+// Judges rules 4, 5, 7 and 8 for one session, from just what its caller sees: the texts that were
 // typed, the bytes that the log asked for, when each write began and was confirmed, and the delays
 // that the log reports.
 import captionlog { CaptionLog, DiskId, Options, Write }
@@ -13,11 +13,14 @@ pub type Referee {
   active: DiskId? = none,
   switches: Size = 0,
   first_era: Size,
+  last_probe: MonotonicTime? = none,
+  has_typed_since_probe: Bool = false,
   // How often each case of the rules came up.
   pub readonly reissued_in_share: Size = 0,
   pub readonly reissued_past_share: Size = 0,
   pub readonly held_back: Size = 0,
   pub readonly moves: Size = 0,
+  pub readonly probes: Size = 0,
 }
 
 pub fn Referee.new(options: Options, log: CaptionLog) -> Referee {
@@ -25,11 +28,21 @@ pub fn Referee.new(options: Options, log: CaptionLog) -> Referee {
 }
 
 // No text may be part of another.
-pub fn Referee.see_record(edit self, text: Str) { @tallies.push(Tally { text }) }
+pub fn Referee.see_record(edit self, text: Str) {
+  @tallies.push(Tally { text })
+  @has_typed_since_probe = true
+}
 
 pub fn Referee.see_write(edit self, write: Write, log: CaptionLog, now: MonotonicTime) {
   expect @flights[Int(write.disk)] is none
-  if @active is some(active) { @see_choice(write.disk, active, log, now) }
+  if @active is some(active) {
+    if @tallies.any(tally => write.bytes.contains(tally.text)) {
+      @see_choice(write.disk, active, log, now)
+    } else {
+      @see_probe(write.disk, active, log, now)
+    }
+  }
+
   expect log.era() == @first_era + @switches
 
   // Rule 5: a record goes out again only from a stalled write, and only if the share allows it.
@@ -70,6 +83,16 @@ fn Referee.see_choice(
 
   @switches += Int(disk != active)
   @active = disk
+}
+
+// Rule 8.
+fn Referee.see_probe(edit self, disk: DiskId, active: DiskId, log: CaptionLog, now: MonotonicTime) {
+  expect disk != active and log.usual_delay(active) is some(usual) and usual > @options.min_patience
+  expect @has_typed_since_probe and @tallies.any(tally => not tally.is_confirmed)
+  if @last_probe is some(last) { expect now - last >= 5s }
+  @last_probe = now
+  @has_typed_since_probe = false
+  @probes += 1
 }
 
 // The write may be an earlier session's, or be confirmed already.

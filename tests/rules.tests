@@ -178,7 +178,7 @@ fn World.check(edit self) {
   // Rule 2: once this session is on a disk, no earlier one adds or changes anything.
   if @log.active_disk() is not none { expect is_prefix(found, @typed) }
 
-  // Rules 4, 5 and 7.
+  // Rules 4, 5, 7 and 8.
   @referee.check(@log, @now)
 }
 
@@ -220,6 +220,7 @@ test "the adversary gets a log to reissue, to wait out a stall and to give up on
   expect referee.reissued_in_share > 0 and referee.held_back > 0 and referee.reissued_past_share > 0
 }
 
-test "the adversary gets a log to go back to a quicker disk" {
-  expect play(1, Options {}, 0.0, 800, :a).referee.moves > 0
+test "the adversary gets a log to probe its spare, and to go back to a quicker disk" {
+  referee = play(1, Options {}, 0.0, 800, :a).referee
+  expect referee.probes > 0 and referee.moves > 0
 }

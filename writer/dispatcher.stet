@@ -3,17 +3,20 @@
 //
 // A disk has at most one write under way, and records that arrive meanwhile share the next one.
 // Every write starts at the first record that isn't acknowledged. So whichever write finishes, even
-// a stalled one from an earlier era, it leaves no gap.
+// a stalled one from an earlier era, it leaves no gap. The exception is a probe, an empty write
+// that only finds out how quick the spare disk is.
 
 must only panic explicitly
 
-import ../format/frame { Link, Stamp }
+import ../format/frame { Link, Stamp, origin }
 import ./copies { copies_of }
 import ./options { Options }
 import ./pace { Pace }
 
 // However small the share, this many records can go in one write, so that a backlog still drains.
 const min_batch_records = 32
+
+const probe_interval = 5s
 
 pub type DiskId = a | b
 
@@ -38,6 +41,9 @@ pub type Dispatcher {
   pub readonly newest: Stamp,
   // How many records this session has sent to both disks.
   pub readonly rewritten: Size,
+  // When the last empty write began, and how many records there were at the last probe.
+  last_empty_write: MonotonicTime?,
+  probed_count: Size,
   // The stamp of this session's first write, all that it has started, and those that have finished.
   pub readonly opening: ProofOnly<Stamp>,
   pub readonly ordered: ProofOnly<List<Link>>,
@@ -48,7 +54,7 @@ pub type Dispatcher {
     if lane.flight is some(flight) {
       flight.link.previous.end <= @durable.end
         and flight.link.stamp.end <= @newest.end
-        and @opening <= flight.link.stamp <= @newest
+        and (@opening <= flight.link.stamp <= @newest or is_probe(flight.link))
     }
   }
 
@@ -122,6 +128,8 @@ pub fn Dispatcher.new(tip: Stamp, limits: Options) -> Dispatcher {
     durable: tip,
     newest: opening,
     rewritten: 0,
+    last_empty_write: none,
+    probed_count: 0,
     opening: proof_only(opening),
     ordered: proof_only([]),
     finished: proof_only([]),
@@ -207,6 +215,8 @@ pub fn Dispatcher.next_order(edit self, now: MonotonicTime, reach: Size) -> Orde
     }
 
     @newest.end = reach
+  } else {
+    @last_empty_write = now
   }
 
   link = Link { previous: @durable, stamp: @newest }
@@ -243,6 +253,44 @@ fn Dispatcher.is_clearly_quicker(self, disk: DiskId) -> Bool {
   rival = @usual_delay(disk.other()) else return false
   usual * 2 < rival and rival - usual > @limits.min_patience
 }
+
+// Returns a probe to start now, if one is due. Records come first, so call `next_order` before it.
+pub fn Dispatcher.next_probe(edit self, now: MonotonicTime) -> Order? {
+  claim @durable == old @durable and @newest == old @newest and @active == old @active
+  claim @rewritten == old @rewritten
+  claim if result is some(order) {
+    is_probe(order.link)
+      and (old self).is_idle(order.disk)
+      and @active == order.disk.other()
+      and @ordered == old @ordered + [order.link]
+  } else {
+    identical(self, old self)
+  }
+
+  active = try @active
+  spare = active.other()
+  is_typing = @record_count > max(@durable.end, @probed_count)
+  if not is_typing or try @usual_delay(active) <= @limits.min_patience { return none }
+  if @last_empty_write is some(last) and now < last + probe_interval { return none }
+
+  // A spare that's known to be quicker is kept free for records.
+  if not @is_idle(spare) or @is_clearly_quicker(spare) { return none }
+
+  link = probe_link(@record_count)
+  @last_empty_write = now
+  @probed_count = @record_count
+  @lanes[Int(spare)].flight = Flight { link, started: now }
+  @ordered = proof_only(@ordered + [link])
+  Order { disk: spare, link }
+}
+
+// No log has session 0, so a probe is older than any other write, and recovery passes it by. Its
+// number keeps a second confirmation of one probe from being taken for the next one's.
+fn probe_link(number: Size) -> Link {
+  Link { previous: origin, stamp: Stamp { session: 0, era: number, end: 0 } }
+}
+
+pub fn is_probe(link: Link) -> Bool { link.stamp.era > 0 and link == probe_link(link.stamp.era) }
 
 // When to leave a stalled disk, unless a write finishes first. It's none if a switch wouldn't help.
 pub fn Dispatcher.deadline(self) -> MonotonicTime? {
@@ -288,7 +336,12 @@ pub fn Dispatcher.finish(edit self, order: Order, now: MonotonicTime) {
   edit lane = @lanes[Int(order.disk)]
   flight = lane.flight else return
   if flight.link != order.link { return }
-  lane.pace.learn(now - flight.started, @limits)
+  if is_probe(order.link) {
+    lane.pace.learn_from_probe(now - flight.started, @limits)
+  } else {
+    lane.pace.learn(now - flight.started, @limits)
+  }
+
   lane.flight = none
   if @active is none { @active = order.disk }
   if order.link.stamp.end > @durable.end { @durable = order.link.stamp }

@@ -143,3 +143,39 @@ test "a log moves while half its share is used, but not past that" {
   expected = if grace == 2 { "1..2 to a in era 4" } else { "1..2 to b in era 3" }
   expect summary(dispatcher.order(2s)) == expected and dispatcher.rewritten == 1
 }
+
+fn Dispatcher.probe(edit self, elapsed: Duration) -> Order? { @next_probe(at(elapsed)) }
+
+test "the spare is probed only if the active disk takes over 10 ms, and it isn't known to be quicker" {
+  (delay_a, delay_b, is_probed) = each((1s, 10ms, false), (1s, 10ms + 1us, true), (5ms, 1s, false))
+  var dispatcher = opened_on_b(delay_a, delay_b)
+  dispatcher.add_record()
+  expect (dispatcher.probe(1m) is not none) == is_probed
+}
+
+test "a probe needs five seconds, and a new record that's waiting" {
+  var dispatcher = opened_on_b(1s, 170ms)
+  dispatcher.add_record()
+  write = dispatcher.order(5s - 1us)
+  expect dispatcher.probe(5s - 1us) is none
+  first = dispatcher.probe(5s) else panic("no probe")
+  dispatcher.finish(first, at(6s))
+  expect first.disk == :a and dispatcher.durable.end == 0 and dispatcher.probe(1m) is none
+
+  dispatcher.add_record()
+  expect dispatcher.probe(10s - 1us) is none
+  dispatcher.finish(write, at(10s))
+  dispatcher.finish(dispatcher.order(10s), at(10s))
+  expect dispatcher.probe(10s) is none
+}
+
+test "a probe that's reported twice doesn't finish the next one" {
+  var dispatcher = opened_on_b(1s, 170ms)
+  dispatcher.add_record()
+  first = dispatcher.probe(5s) else panic("no probe")
+  dispatcher.finish(first, at(6s))
+  dispatcher.add_record()
+  expect dispatcher.probe(10s) is not none
+  dispatcher.finish(first, at(10s))
+  expect not dispatcher.is_idle(:a) and dispatcher.usual_delay(:a) == 1s
+}

@@ -4,12 +4,20 @@ must only panic explicitly
 
 import ./options { Options }
 
+const probes_per_round = 8
+
+type Probes = Int where 0 <= it < probes_per_round
+
+// The latest probes, with no other write between them.
+type Round { probes: Probes = 0, slowest: Duration = 0s }
+
 // Moving averages of the delay, and of how far a delay strays from it.
 pub type Pace {
   pub readonly usual: Duration? = none,
   spread: Duration = 0s,
   // True once they rest on more than one write.
   is_settled: Bool = false,
+  round: Round = Round {},
 }
 
 pub fn Pace.new() -> Pace { Pace {} }
@@ -37,5 +45,20 @@ pub fn Pace.learn(edit self, delay: Duration, limits: Options) {
   } else {
     @spread = sample / 2
     @usual = sample
+  }
+
+  @round = Round {}
+}
+
+// Probes are too rare for an average to forget a slow spell in time. So after each round of them,
+// the usual delay is no more than the slowest that they saw.
+pub fn Pace.learn_from_probe(edit self, delay: Duration, limits: Options) {
+  probes = @round.probes + 1
+  slowest = max(@round.slowest, delay)
+  @learn(delay, limits)
+  if probes < probes_per_round {
+    @round = Round { probes, slowest }
+  } else {
+    @usual = @usual.map(usual => min(usual, slowest))
   }
 }

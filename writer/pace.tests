@@ -48,3 +48,26 @@ test "any steady delay is learned, whatever came before" (earlier: List<Millis>,
 test "one quick write doesn't make a disk's usual ones overdue" {
   expect patience_after(steady(20ms, each(2, 50)) + [1ms]) > 30ms
 }
+
+test "fifteen probes forget any slow spell" (earlier: List<(Millis, Bool)>, usual_ms: Millis) {
+  var pace = Pace.new()
+  for (delay, is_probe) in earlier {
+    if is_probe {
+      pace.learn_from_probe(delay * 1s, Options {})
+    } else {
+      pace.learn(delay * 1s, Options {})
+    }
+  }
+
+  for _ in 0..15 { pace.learn_from_probe(usual_ms * 100us, Options {}) }
+  expect pace.usual is some(usual) and usual <= usual_ms * 100us
+}
+
+test "a few lucky probes don't make a slow disk look quick" {
+  var pace = Pace.new()
+  for number in 0..40 {
+    pace.learn_from_probe(if number % 8 < 5 { 300ms } else { 1ms }, Options {})
+  }
+
+  expect pace.usual is some(usual) and usual > 100ms
+}
