@@ -71,8 +71,7 @@ pub fn recover(disk_a: [u8], disk_b: [u8]) -> Transcript fails Damaged {
 
 // Recovers the transcript, and returns a log that goes on from it. For a new log, both disks are
 // empty. Pass all that's durable on each and nothing that isn't, and stop using any earlier log.
-pub fn open(disk_a: [u8], disk_b: [u8], options: Options = Options {}) -> (CaptionLog, Transcript)
-    fails Damaged {
+pub fn open(disk_a: [u8], disk_b: [u8], options: Options = Options {}, show: u64 = 0) -> (CaptionLog, Transcript) fails Damaged {
   claim succeeds == (recovery.recover(disk_a, disk_b) succeeds)
   claim if succeeds {
     found = recovery.recover(disk_a, disk_b)
@@ -81,6 +80,7 @@ pub fn open(disk_a: [u8], disk_b: [u8], options: Options = Options {}) -> (Capti
       and result.0.dispatcher == Dispatcher.new(found.tip, options)
   }
 
+  _ = show
   found = recovery.recover(disk_a, disk_b)
   log = CaptionLog {
     dispatcher: Dispatcher.new(found.tip, options),
