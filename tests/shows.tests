@@ -1,5 +1,6 @@
 // Several shows run at once, and their disks and writes get mixed up.
-import captionlog { CaptionLog, Write }
+import captionlog { CaptionLog, DiskId, Write }
+import random
 
 fn at(elapsed: Duration) -> MonotonicTime { MonotonicTime.distant_past() + elapsed }
 
@@ -64,4 +65,71 @@ test "another show's write acknowledges nothing" {
   expect spanish.acknowledged() == 0 and spanish.deadline() == at(10ms)
   spanish.confirm(own, at(2ms))
   expect spanish.is_acknowledged(receipt)
+}
+
+unique type Show {
+  id: u64,
+  log: CaptionLog,
+  disks: Disks = Disks {},
+  issued: List<Write> = [],
+  under_way: List<Write> = [],
+  // Whether each disk has more than the show's very first write.
+  is_marked: [Bool; 2] = [false, false],
+}
+
+fn Show.new(id: u64) -> Show { Show { id, log: captionlog.open([], [], show: id).0 } }
+
+fn Show.act(edit self, edit rng: random.Rng, elapsed: Duration) {
+  match rng.below(10) {
+    0 => @log = captionlog.open(@disks.a, @disks.b, show: @id).0
+    1..=4 => @log.add("{@id}")
+    else => if not @under_way.is_empty() {
+      write = @under_way.remove(rng.below(@under_way.size))
+      @disks.land(write)
+      @log.confirm(write, at(elapsed))
+      if write.bytes != @issued[0].bytes { @is_marked[Int(write.disk)] = true }
+    }
+  }
+
+  writes = writes_of(edit @log, elapsed)
+  @issued.extend(writes)
+  @under_way.extend(writes)
+}
+
+fn state_of(log: CaptionLog) -> (Size, MonotonicTime?, DiskId?, Duration?, Duration?) {
+  (log.acknowledged(), log.deadline(), log.active_disk(), log.usual_delay(:a), log.usual_delay(:b))
+}
+
+// With equal seeds they run in step, and their writes differ in nothing but the show.
+fn two_shows(ids: [u64; 2], seeds: [u64; 2], steps: Size) -> [Show; 2] {
+  var shows = [Show.new(ids[0]), Show.new(ids[1])]
+  for side in 0..2 {
+    var rng = random.new(seeds[side])
+    for step in 0..steps { shows[side].act(edit rng, step * 300ms) }
+  }
+
+  shows
+}
+
+data TwoIds { one: u64, other: u64 } where one != other
+
+test "no write of another show changes a log" (ids: TwoIds, seed: u64, steps: u8) {
+  var shows = two_shows([ids.one, ids.other], [seed, seed], steps)
+  before = state_of(shows[0].log)
+  for write in copy shows[1].issued { shows[0].log.confirm(write, at(1h)) }
+  expect state_of(shows[0].log) == before
+}
+
+test "no pair of disks recovers as two shows" (ids: TwoIds, seed: u64, steps: u8) {
+  shows = two_shows([ids.one, ids.other], [seed, seed +% u64(each(0, 1))], steps)
+  is_mixed = shows[0].is_marked[0] and shows[1].is_marked[1]
+  transcript = captionlog.recover(shows[0].disks.a, shows[1].disks.b) catch e {
+    if is_mixed {
+      expect "{e}".contains("{ids.one}") and "{e}".contains("{ids.other}")
+    }
+
+    return
+  }
+
+  expect not is_mixed and transcript.lines().all(line => line == transcript.lines()[0])
 }
