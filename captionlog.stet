@@ -60,9 +60,9 @@ pub type Write {
   pub readonly bytes: List<u8>,
   internal readonly link: Link,
 }
-  claim @bytes.size >= frame.header_size
-    and frame.spells(@bytes, @link, @bytes[frame.header_size..])
-  claim not @bytes[frame.header_size..].has(0)
+  claim @bytes.size >= frame.header_size(@link.show)
+    and frame.spells(@bytes, @link, @bytes[frame.header_size(@link.show)..])
+  claim not @bytes[frame.header_size(@link.show)..].has(0)
 
 // Merges the contents of both disks into one transcript.
 pub fn recover(disk_a: [u8], disk_b: [u8]) -> Transcript fails Damaged {
@@ -71,19 +71,23 @@ pub fn recover(disk_a: [u8], disk_b: [u8]) -> Transcript fails Damaged {
 
 // Recovers the transcript, and returns a log that goes on from it. For a new log, both disks are
 // empty. Pass all that's durable on each and nothing that isn't, and stop using any earlier log.
-pub fn open(disk_a: [u8], disk_b: [u8], options: Options = Options {}, show: u64 = 0) -> (CaptionLog, Transcript) fails Damaged {
+pub fn open(
+  disk_a: [u8],
+  disk_b: [u8],
+  options: Options = Options {},
+  show: u64 = 0,
+) -> (CaptionLog, Transcript) fails Damaged {
   claim succeeds == (recovery.recover(disk_a, disk_b) succeeds)
   claim if succeeds {
     found = recovery.recover(disk_a, disk_b)
     result.1 == found.transcript
       and result.0.records() == found.transcript.records()
-      and result.0.dispatcher == Dispatcher.new(found.tip, options)
+      and result.0.dispatcher == Dispatcher.new(show, found.tip, options)
   }
 
-  _ = show
   found = recovery.recover(disk_a, disk_b)
   log = CaptionLog {
-    dispatcher: Dispatcher.new(found.tip, options),
+    dispatcher: Dispatcher.new(show, found.tip, options),
     backlog: Backlog.new(found.tip.end, proof_only(found.transcript.records())),
     batch_bytes: options.batch_bytes,
     fingerprints: fingerprint.all_in(found.transcript),
@@ -127,6 +131,7 @@ pub fn CaptionLog.correct(edit self, line: Int, text: Str) -> ignorable Receipt 
 // `confirm`, and when the deadline comes.
 pub fn CaptionLog.next_write(edit self, now: MonotonicTime) -> Write? {
   claim @acknowledged() == (old self).acknowledged()
+  claim if result is some(write) { write.link.show == @dispatcher.show }
 
   // It returns none only if nothing is held up. Each write is one of those that rule 5 counts.
   claim if result is some(write) {
@@ -143,7 +148,7 @@ pub fn CaptionLog.next_write(edit self, now: MonotonicTime) -> Write? {
   claim @records() == (old self).records()
   claim if result is some(write) {
     named = @records()[write.link.previous.end..write.link.stamp.end]
-    zeros.restored(write.bytes[frame.header_size..]) == record.payload_of(named)
+    zeros.restored(write.bytes[frame.header_size(write.link.show)..]) == record.payload_of(named)
   }
 
   order = @dispatcher.next_order(now, @backlog.reach()) else {
@@ -159,6 +164,7 @@ pub fn CaptionLog.next_write(edit self, now: MonotonicTime) -> Write? {
 
 // Reports that a write is durable, however late. Reporting it again does no harm. If a write fails,
 // don't confirm it, but append all its bytes again until that works. The log sees only a stall.
+// A write of another show is ignored.
 pub fn CaptionLog.confirm(edit self, write: Write, now: MonotonicTime) {
   // It acknowledges nothing past this write, and the write leaves no gap before it.
   claim if @dispatcher.durable != old @dispatcher.durable {
@@ -178,6 +184,9 @@ pub fn CaptionLog.confirm(edit self, write: Write, now: MonotonicTime) {
   }
 
   claim @records() == (old self).records() and @dispatcher.ordered == old @dispatcher.ordered
+
+  // Another show's write changes nothing.
+  claim if write.link.show != @dispatcher.show { identical(@dispatcher, old @dispatcher) }
 
   @dispatcher.finish(Order { disk: write.disk, link: write.link }, now)
   @backlog.release(@dispatcher.durable.end)

@@ -136,10 +136,15 @@ test "a caption that quotes a write doesn't become one when its own header is er
   disks.flush(edit log)
 
   // In this session, the checksum happens to be valid UTF-8.
-  link = Link { previous: frame.origin, stamp: frame.Stamp { session: 15, era: 1, end: 0 } }
+  link = Link {
+    show: 0,
+    previous: frame.origin,
+    stamp: frame.Stamp { session: 15, era: 1, end: 0 },
+  }
+
   log.add(frame.encode(link, [])[1..].utf8() else panic("not UTF-8"))
-  disks.a.grow_by(frame.header_size, 0xff)
-  disks.a.extend(log.stall().bytes[frame.header_size..])
+  disks.a.grow_by(frame.header_size(0), 0xff)
+  disks.a.extend(log.stall().bytes[frame.header_size(0)..])
   expect disks.text() == "safe"
 }
 
@@ -147,6 +152,7 @@ type AsciiNumber = Int where 0 <= it < 128
 
 test "no text completes a header, whatever a tear leaves before it" (numbers: [AsciiNumber; 6]) {
   link = Link {
+    show: each(0, 7),
     previous: frame.Stamp { session: numbers[0], era: numbers[1], end: numbers[2] },
     stamp: frame.Stamp { session: numbers[3], era: numbers[4], end: numbers[5] },
   }
@@ -157,7 +163,7 @@ test "no text completes a header, whatever a tear leaves before it" (numbers: [A
     var disks = Disks {}, log = disks.reopen()
     log.add(text)
     write = log.stall()
-    expect frame.scan(header[..cut] + write.bytes[frame.header_size..]).is_empty()
+    expect frame.scan(header[..cut] + write.bytes[frame.header_size(0)..]).is_empty()
     disks.land(write)
     expect disks.text() == text
   }
@@ -233,6 +239,12 @@ test "a write's bytes, worked by hand" {
   numbers = [1, 1, 2, 0, 0, 0, 9].flat_map(number => concat([[u8(number), 0, 0, 0, 0, 0, 0, 0]]))
   header = concat([[0xff], "CL1", [0x72, 0xb4, 0x14, 0xd0], numbers])
   expect log.stall().bytes == concat([header, "Hi", [0xfe, 0xfd], "0 Ho", [0xfe]])
+}
+
+test "a write's bytes with a show's id, worked by hand" {
+  var log = open([], [], show: 7).0
+  numbers = [1, 1, 0, 0, 0, 0, 7, 0].flat_map(number => concat([[u8(number), 0, 0, 0, 0, 0, 0, 0]]))
+  expect log.stall().bytes == concat([[0xff], "CL2", [0x85, 0x15, 0x70, 0x3c], numbers])
 }
 
 test "a lost caption is never acknowledged, though another takes its numbers" {

@@ -132,6 +132,7 @@ pub fn Studio.confirm(edit self, write: Write, now: MonotonicTime) {
 
 spec fn session_of(log: CaptionLog) -> Session {
   Session {
+    show: log.dispatcher.show,
     records: log.records(),
     is_open: log.dispatcher.active is not none,
     opening: log.dispatcher.opening,

@@ -1,11 +1,12 @@
 // The bytes of one write, and how to find the whole ones on a disk that also holds torn ones.
 //
-//   0   magic
+//   0   magic: 0xff, and then "CL1" for show 0, or "CL2" for any other
 //   4   CRC-32C of everything from byte 8 on
 //   8   this write's stamp: session, era, end
 //   32  the stamp of the write that it follows
-//   56  the payload's size
-//   64  the payload, which never holds the byte 0xff
+//   56  in CL2 only, the show's id
+//       the payload's size, which ends the header
+//       the payload, which never holds the byte 0xff
 //
 // Numbers are little-endian, and take 8 bytes from byte 8 on.
 
@@ -13,14 +14,20 @@ must only panic explicitly
 
 import crc
 
-pub const header_size = 64
-
 const start_byte: u8 = 0xff
-const magic: [u8; 4] = [start_byte, 'C', 'L', '1']
 const checksum_at = 4
 const stamp_at = 8
 const previous_at = 32
-const size_at = 56
+const show_at = 56
+
+// Writes had no id at first. Those count as show 0's, which still makes them.
+pub fn header_size(show: u64) -> Size {
+  if show == 0 { 64 } else { 72 }
+}
+
+fn magic(show: u64) -> [u8; 4] {
+  [start_byte, 'C', 'L', if show == 0 { '1' } else { '2' }]
+}
 
 // Names a write. Stamps compare field by field, and a write that was made later has a greater one.
 // A session is one opening of the log, and `end` counts the records up to the end of this write.
@@ -39,9 +46,9 @@ pub fn Stamp.is_plausible(self) -> Bool {
 // What the first write of all follows.
 pub const origin = Stamp { session: 0, era: 0, end: 0 }
 
-// A write's place in history. It holds the records `previous.end..stamp.end`, and `previous` was
-// already durable when it was made.
-pub data Link { previous: Stamp, stamp: Stamp }
+// A write's place in a show's history. It holds the records `previous.end..stamp.end`, and
+// `previous` was already durable when it was made.
+pub data Link { show: u64, previous: Stamp, stamp: Stamp }
 
 pub data Frame { link: Link, payload: [u8] }
 
@@ -49,11 +56,12 @@ pub fn encode(link: Link, payload: [u8]) -> List<u8> {
   claim if not payload.has(start_byte) { spells(result, link, payload) }
 
   var bytes = List<u8>()
-  bytes.reserve_exact(header_size + payload.size)
-  bytes.extend(magic)
+  bytes.reserve_exact(header_size(link.show) + payload.size)
+  bytes.extend(magic(link.show))
   bytes.put_le32(0)
   put_stamp(edit bytes, link.stamp)
   put_stamp(edit bytes, link.previous)
+  if link.show != 0 { bytes.put_le64(link.show) }
   bytes.put_le_i64(payload.size)
   bytes.extend(payload)
   bytes.store_le32(checksum_at, crc.crc32c(0, bytes[stamp_at..]))
@@ -83,7 +91,7 @@ pub fn scan(disk: [u8]) -> List<Frame> {
     prove rest[at..] == disk[here..]
 
     if decode(rest[at..]) is some(frame) {
-      rest = rest[at + header_size + frame.payload.size..]
+      rest = rest[at + header_size(frame.link.show) + frame.payload.size..]
       frames.push(frame)
     } else {
       rest = rest[at + 1..]
@@ -100,22 +108,25 @@ fn decode(bytes: [u8]) -> Frame? {
   }
 
   claim if result is some(frame) {
-    header_size + frame.payload.size <= bytes.size and not frame.payload.has(start_byte)
+    header_size(frame.link.show) + frame.payload.size <= bytes.size
+      and not frame.payload.has(start_byte)
   }
 
-  if bytes.size < header_size or not bytes.starts_with(magic) { return none }
-  size = try size_from(bytes, size_at)
-  if size > bytes.size - header_size { return none }
-  payload = bytes[header_size..header_size + size]
+  show = if bytes.get(3) == '2' { try bytes.le64(show_at) } else { 0 }
+  payload_at = header_size(show)
+  if bytes.size < payload_at or not bytes.starts_with(magic(show)) { return none }
+  size = try size_from(bytes, payload_at - 8)
+  if size > bytes.size - payload_at { return none }
+  payload = bytes[payload_at..payload_at + size]
 
   // A torn frame's size can reach over many later frames. This test stops at the first of them,
   // where the checksum wouldn't, so it keeps a scan's time linear.
   if payload.has(start_byte) { return none }
-  checksum = crc.crc32c(0, bytes[stamp_at..header_size + size])
+  checksum = crc.crc32c(0, bytes[stamp_at..payload_at + size])
   if checksum != bytes.load_le32(checksum_at) { return none }
 
   previous = try stamp_from(bytes[previous_at..])
-  Frame { link: Link { previous, stamp: try stamp_from(bytes[stamp_at..]) }, payload }
+  Frame { link: Link { show, previous, stamp: try stamp_from(bytes[stamp_at..]) }, payload }
 }
 
 fn put_stamp(edit bytes: List<u8>, stamp: Stamp) {
@@ -139,16 +150,18 @@ pub spec fn spells(bytes: [u8], link: Link, payload: [u8]) -> Bool {
   opaque
 
   claim if result {
-    bytes.size == header_size + payload.size and bytes[0] == start_byte
+    bytes.size == header_size(link.show) + payload.size and bytes[0] == start_byte
   }
 
-  bytes.size >= 64
-    and bytes[..4] == [0xff, 'C', 'L', '1']
+  payload_at = if link.show == 0 { 64 } else { 72 }
+  bytes.size >= payload_at
+    and bytes[..4] == [0xff, 'C', 'L', if link.show == 0 { '1' } else { '2' }]
     and bytes.load_le32(4) == crc.crc32c(0, bytes[8..])
     and has_stamp_at(bytes, 8, link.stamp)
     and has_stamp_at(bytes, 32, link.previous)
-    and bytes.le_i64(56) == payload.size
-    and bytes[64..] == payload
+    and (link.show == 0 or bytes.le64(56) == link.show)
+    and bytes.le_i64(payload_at - 8) == payload.size
+    and bytes[payload_at..] == payload
     and not payload.has(0xff)
 }
 
@@ -159,7 +172,7 @@ spec fn has_stamp_at(bytes: [u8], at: Size, stamp: Stamp) -> Bool {
 }
 
 pub spec fn lies_at(disk: [u8], start: Int, frame: Frame) -> Bool {
-  end = start + header_size + frame.payload.size
+  end = start + header_size(frame.link.show) + frame.payload.size
   0 <= start <= end <= disk.size and spells(disk[start..end], frame.link, frame.payload)
 }
 
@@ -168,7 +181,7 @@ pub spec fn lies_at(disk: [u8], start: Int, frame: Frame) -> Bool {
 pub spec fn is_inside_a_frame(disk: [u8], at: Int) -> Bool {
   any start in 0..at {
     any frame: Frame {
-      at < start + header_size + frame.payload.size and lies_at(disk, start, frame)
+      at < start + header_size(frame.link.show) + frame.payload.size and lies_at(disk, start, frame)
     }
   }
 }

@@ -9,6 +9,7 @@ import ../writer/dispatcher { is_opening }
 
 // All that matters here of the log that's running. It's open once its opening write is confirmed.
 pub spec data Session {
+  show: u64,
   records: List<Record>,
   is_open: Bool,
   opening: Stamp,
@@ -29,7 +30,8 @@ pub spec fn Session.is_well_formed(self) -> Bool {
     and @opening <= @newest
     and @opening.session == @newest.session
     and (@is_open
-      or @newest == @opening and is_opening(Link { previous: @durable, stamp: @opening }))
+      or @newest == @opening
+        and is_opening(Link { show: @show, previous: @durable, stamp: @opening }))
 }
 
 // True if a session has the last word over every write that was ever made, landed or not.
@@ -72,7 +74,7 @@ pub proof fn adding(before: Session, after: Session, next: Record, issued: Ledge
 
 pub spec fn Session.newest_write(self) -> Issued {
   Issued {
-    link: Link { previous: @durable, stamp: @newest },
+    link: Link { show: @show, previous: @durable, stamp: @newest },
     records: @records[..min(@newest.end, @records.size)],
   }
 }
@@ -104,7 +106,7 @@ pub proof fn reopening(before: Session, after: Session, issued: Ledger, safe: [R
   require after.durable >= before.anchor(), after.durable == origin or issued.has(after.durable)
   require not after.is_open,
     after.newest == after.opening,
-    is_opening(Link { previous: after.durable, stamp: after.opening })
+    is_opening(Link { show: after.show, previous: after.durable, stamp: after.opening })
   require after.records == issued.records_at(after.durable)
 
   claim after.leads(issued), after.secures(issued, safe), safe.is_prefix_of(after.records)

@@ -26,7 +26,7 @@ const saved_receipts = [
 fn disk(lines: [Str]) -> List<u8> { codec.from_base64(lines.join("")) else panic("not base64") }
 
 test "a caption and its correction get the receipts that they always did" {
-  var log = captionlog.open([], []).0
+  var log = captionlog.open([], [], show: each(0, 7)).0
   expect log.add("Here is the whether.") == saved_receipts[0]
   expect log.correct(0, "Here is the weather.") == saved_receipts[1]
 }

@@ -29,6 +29,7 @@ pub data Flight { link: Link, started: MonotonicTime }
 type Lane { flight: Flight? = none, pace: Pace = Pace.new() }
 
 pub type Dispatcher {
+  pub readonly show: u64,
   limits: Options,
   lanes: [Lane; 2],
   // This is none until the session's opening write is durable.
@@ -52,7 +53,8 @@ pub type Dispatcher {
   claim @recovered <= @durable.end <= @newest.end <= @record_count
   claim every lane in @lanes {
     if lane.flight is some(flight) {
-      flight.link.previous.end <= @durable.end
+      flight.link.show == @show
+        and flight.link.previous.end <= @durable.end
         and flight.link.stamp.end <= @newest.end
         and (@opening <= flight.link.stamp <= @newest or is_probe(flight.link))
     }
@@ -63,7 +65,7 @@ pub type Dispatcher {
 
   // Only the opening is written until a disk has finished it.
   claim if @active is none {
-    opening = Link { previous: @durable, stamp: @opening }
+    opening = Link { show: @show, previous: @durable, stamp: @opening }
     is_opening(opening)
       and @newest == @opening
       and every lane in @lanes { (lane.flight?.link else opening) == opening }
@@ -99,7 +101,9 @@ pub type Dispatcher {
     @newest.end - elsewhere <= @batch_records()
   }
 
-  claim every method { @limits == old @limits and @recovered == old @recovered }
+  claim every method {
+    @show == old @show and @limits == old @limits and @recovered == old @recovered
+  }
 
 spec fn Lane.copies_of(self, number: Int) -> Int {
   if @flight is some(flight) and number < flight.link.stamp.end { 1 } else { 0 }
@@ -114,12 +118,13 @@ pub fn DiskId.other(self) -> DiskId {
 }
 
 // Starts a session, and a new era, after the recovered history's last write.
-pub fn Dispatcher.new(tip: Stamp, limits: Options) -> Dispatcher {
+pub fn Dispatcher.new(show: u64, tip: Stamp, limits: Options) -> Dispatcher {
   claim result.newest == opening_after(tip) and result.durable == tip and result.active is none
-  claim result.limits == limits and result.ordered.is_empty()
+  claim result.show == show and result.limits == limits and result.ordered.is_empty()
 
   opening = opening_after(tip)
   Dispatcher {
+    show,
     limits,
     lanes: [Lane {}, Lane {}],
     active: none,
@@ -170,7 +175,8 @@ pub fn Dispatcher.next_order(edit self, now: MonotonicTime, reach: Size) -> Orde
   claim @durable == old @durable
   claim @newest >= old @newest and @newest.session == old @newest.session
   claim if result is some(order) {
-    order.link == Link { previous: @durable, stamp: @newest } and (old self).is_idle(order.disk)
+    order.link == Link { show: @show, previous: @durable, stamp: @newest }
+      and (old self).is_idle(order.disk)
   }
 
   claim @ordered == old @ordered + if result is some(order) { [order.link] } else { [] }
@@ -219,7 +225,7 @@ pub fn Dispatcher.next_order(edit self, now: MonotonicTime, reach: Size) -> Orde
     @last_empty_write = now
   }
 
-  link = Link { previous: @durable, stamp: @newest }
+  link = Link { show: @show, previous: @durable, stamp: @newest }
   @lanes[Int(disk)].flight = Flight { link, started: now }
   proof copies.one_more_write(@ordered, link, old @newest.end, @newest.end)
   @ordered = proof_only(@ordered + [link])
@@ -260,6 +266,7 @@ pub fn Dispatcher.next_probe(edit self, now: MonotonicTime) -> Order? {
   claim @rewritten == old @rewritten
   claim if result is some(order) {
     is_probe(order.link)
+      and order.link.show == @show
       and (old self).is_idle(order.disk)
       and @active == order.disk.other()
       and @ordered == old @ordered + [order.link]
@@ -276,7 +283,7 @@ pub fn Dispatcher.next_probe(edit self, now: MonotonicTime) -> Order? {
   // A spare that's known to be quicker is kept free for records.
   if not @is_idle(spare) or @is_clearly_quicker(spare) { return none }
 
-  link = probe_link(@record_count)
+  link = probe_link(@show, @record_count)
   @last_empty_write = now
   @probed_count = @record_count
   @lanes[Int(spare)].flight = Flight { link, started: now }
@@ -286,11 +293,13 @@ pub fn Dispatcher.next_probe(edit self, now: MonotonicTime) -> Order? {
 
 // No log has session 0, so a probe is older than any other write, and recovery passes it by. Its
 // number keeps a second confirmation of one probe from being taken for the next one's.
-fn probe_link(number: Size) -> Link {
-  Link { previous: origin, stamp: Stamp { session: 0, era: number, end: 0 } }
+fn probe_link(show: u64, number: Size) -> Link {
+  Link { show, previous: origin, stamp: Stamp { session: 0, era: number, end: 0 } }
 }
 
-pub fn is_probe(link: Link) -> Bool { link.stamp.era > 0 and link == probe_link(link.stamp.era) }
+pub fn is_probe(link: Link) -> Bool {
+  link.stamp.era > 0 and link == probe_link(link.show, link.stamp.era)
+}
 
 // When to leave a stalled disk, unless a write finishes first. It's none if a switch wouldn't help.
 pub fn Dispatcher.deadline(self) -> MonotonicTime? {

@@ -14,14 +14,14 @@ fn summary(order: Order) -> Text {
 
 // Both disks answer at once, so a write is overdue after the least patience, which is 10 ms.
 fn opened(limits: Options = Options {}) -> Dispatcher {
-  var dispatcher = Dispatcher.new(origin, limits)
+  var dispatcher = Dispatcher.new(0, origin, limits)
   openings = [dispatcher.order(0s), dispatcher.order(0s)]
   for opening in openings { dispatcher.finish(opening, at(0s)) }
   dispatcher
 }
 
 test "records wait for the opening, and go to the disk that finished it first" {
-  var dispatcher = Dispatcher.new(Stamp { session: 0, era: 4, end: 7 }, Options {})
+  var dispatcher = Dispatcher.new(0, Stamp { session: 0, era: 4, end: 7 }, Options {})
   dispatcher.add_record()
   expect summary(dispatcher.order(0s)) == "7..7 to a in era 5"
   opening = dispatcher.order(0s)
@@ -109,7 +109,7 @@ test "a switch that rewrites nothing needs no room in the share" {
 
 // Disk b is active, since a's opening began later.
 fn opened_on_b(delay_a: Duration, delay_b: Duration, limits: Options = Options {}) -> Dispatcher {
-  var dispatcher = Dispatcher.new(origin, limits)
+  var dispatcher = Dispatcher.new(0, origin, limits)
   (on_a, on_b) = (dispatcher.order(0s), dispatcher.order(0s))
   dispatcher.lanes[0].flight = Flight { link: on_a.link, started: at(delay_b) }
   dispatcher.finish(on_b, at(delay_b))
