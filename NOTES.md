@@ -1,9 +1,16 @@
 # Notes
 
 ## Open questions
-- **Should a log notice another log's disks or writes?** For now it doesn't. One disk from each of two
-  shows can recover as a mix of both, and confirming another log's write can acknowledge a caption
-  that's on no disk. A mend needs an id from the caller in each write, and so a new disk format.
+- **Whose are disks that hold nothing but one show's very first write?** For now they're that show's,
+  and another id is refused. That includes a newer show that opened them while they looked empty, and
+  crashed before any write of its own landed, though the ticket says that it must reopen. It has lost
+  nothing, but needs empty disks. Those bytes are also what a live show has before its first caption.
+  If another could open them, that caption would land among its writes, and recovery would refuse
+  both shows' acknowledged captions, against rule 1.
+- **And disks that hold nothing but the very first writes of two shows?** Nothing tells which is the
+  newer, and that one must reopen. So for now either id opens them, and `recover` tells the first
+  that it finds. Opening the older id is the caller's mistake: if a write of the newer show then
+  lands, the disks hold two shows, and are refused.
 
 ## Rules that must always hold
 1. However often the log changes disks, every acknowledged caption is recovered exactly once and in
@@ -20,6 +27,8 @@
    back within five minutes of its being quick again. To find that out it probes the spare with empty
    writes: at most one in five seconds, only while records are being added, and none while the active
    disk's usual delay is within `min_patience`.
+9. A transcript never mixes records of two show ids, and a write of another id never acknowledges my
+   caption.
 
 ## Other rules
 - Captions come from trusted staff, so a 32-bit checksum is enough to spot a torn write.
@@ -44,3 +53,7 @@
 - A probe needs a record that's still waiting, and was added since the last probe. None comes within
   five seconds of an opening, or while the spare is already known to be clearly quicker.
 - A probe keeps the spare busy like any write, so a stall that meets one is reissued when it ends.
+- `recover` tells id 0 for empty disks, and `open` tells the id that it was given.
+- Disks from before there were ids are show 0's, and show 0's writes still have that format. Code
+  from before then takes any other show's writes for torn ones, so its disks look empty.
+- A receipt's fingerprint never changes with the code, and is the same whatever the show's id.

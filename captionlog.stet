@@ -64,28 +64,30 @@ pub type Write {
     and frame.spells(@bytes, @link, @bytes[frame.header_size(@link.show)..])
   claim not @bytes[frame.header_size(@link.show)..].has(0)
 
-// Merges the contents of both disks into one transcript.
+// Merges the contents of both disks into one transcript. It refuses disks of two shows.
 pub fn recover(disk_a: [u8], disk_b: [u8]) -> Transcript fails Damaged {
   recovery.recover(disk_a, disk_b).transcript
 }
 
 // Recovers the transcript, and returns a log that goes on from it. For a new log, both disks are
 // empty. Pass all that's durable on each and nothing that isn't, and stop using any earlier log.
+//
+// Give each show its own id. Disks that belong to another are refused.
 pub fn open(
   disk_a: [u8],
   disk_b: [u8],
   options: Options = Options {},
   show: u64 = 0,
 ) -> (CaptionLog, Transcript) fails Damaged {
-  claim succeeds == (recovery.recover(disk_a, disk_b) succeeds)
+  claim succeeds == (recovery.recover(disk_a, disk_b, show) succeeds)
   claim if succeeds {
-    found = recovery.recover(disk_a, disk_b)
+    found = recovery.recover(disk_a, disk_b, show)
     result.1 == found.transcript
       and result.0.records() == found.transcript.records()
       and result.0.dispatcher == Dispatcher.new(show, found.tip, options)
   }
 
-  found = recovery.recover(disk_a, disk_b)
+  found = recovery.recover(disk_a, disk_b, show)
   log = CaptionLog {
     dispatcher: Dispatcher.new(show, found.tip, options),
     backlog: Backlog.new(found.tip.end, proof_only(found.transcript.records())),

@@ -25,6 +25,7 @@ pub unique type Simulation {
   pub log: CaptionLog,
   pub readonly elapsed: Duration,
   options: Options,
+  show: u64,
   drives: [Drive; 2],
   pending: List<Pending>,
   rng: random.Rng,
@@ -36,12 +37,17 @@ pub fn Simulation.new(
   a: DiskProfile = DiskProfile {},
   b: DiskProfile = DiskProfile {},
   options: Options = Options {},
+  show: u64 = 0,
 ) -> Simulation {
-  (log, _) = captionlog.open([], [], options) catch _ { panic("empty disks can't be damaged") }
+  (log, _) = captionlog.open([], [], options, show) catch _ {
+    panic("empty disks can't be damaged")
+  }
+
   Simulation {
     log,
     elapsed: 0s,
     options,
+    show,
     drives: [Drive { profile: a }, Drive { profile: b }],
     pending: [],
     rng: random.new(seed),
@@ -82,7 +88,7 @@ pub fn Simulation.commit(edit self) -> ignorable Duration {
 // lost, torn, landed, or left to land when it would have.
 pub fn Simulation.crash(edit self) -> Transcript fails Damaged {
   for waiting in @pending.take() { @interrupt(waiting) }
-  (log, transcript) = captionlog.open(@contents(:a), @contents(:b), @options)
+  (log, transcript) = captionlog.open(@contents(:a), @contents(:b), @options, @show)
   @log = log
   transcript
 }

@@ -348,3 +348,11 @@ test "moves, probes and crashes lose no caption, and repeat none" (seed: u64) {
     }
   }
 }
+
+test "a simulation keeps its show's id through a crash" (show: u64) {
+  var studio = Simulation.new(show: show)
+  expect studio.crash().show == show
+  studio.broadcast(2)
+  expect captionlog.recover(studio.contents(:a), studio.contents(:b)).show == show
+  expect studio.recovers_every_line()
+}

@@ -50,6 +50,11 @@ pub const origin = Stamp { session: 0, era: 0, end: 0 }
 // `previous` was already durable when it was made.
 pub data Link { show: u64, previous: Stamp, stamp: Stamp }
 
+// True of the empty write that opens a show on empty disks.
+pub fn Link.is_very_first(self) -> Bool {
+  @previous == origin and @stamp == Stamp { session: 1, era: 1, end: 0 }
+}
+
 pub data Frame { link: Link, payload: [u8] }
 
 pub fn encode(link: Link, payload: [u8]) -> List<u8> {

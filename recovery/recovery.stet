@@ -7,16 +7,24 @@ import ../format/record { Record }
 import ../format/zeros
 import ./ledger { Ledger, Script, carries, tells }
 import ./merge
+import ./shows
 import ./transcript { Transcript }
 
-// Damage that no stall or crash can cause. The numbers count records from the start of the log.
-pub type Damaged = missing_write(Size) | invalid_write(Size)
+// Why some disks can't be used. A write is named by how many records the log had at its end.
+// `wrong_show` has the id that's on the disks, and then the one that was given.
+pub type Damaged =
+  | missing_write(Size)
+  | invalid_write(Size)
+  | mixed_shows(u64, u64)
+  | wrong_show(u64, u64)
 
 pub Damaged is Shown {
   fn text(self) -> Text {
     match self {
       :missing_write(end) => "the write that ends after {end} records is on neither disk"
       :invalid_write(end) => "the write that ends after {end} records wasn't made by this log"
+      :mixed_shows(one, other) => "the disks hold writes of both show {one} and show {other}"
+      :wrong_show(found, given) => "the disks belong to show {found}, and not to show {given}"
     }
   }
 }
@@ -24,21 +32,25 @@ pub Damaged is Shown {
 // `tip` is the stamp of the history's last write.
 pub data Recovered { transcript: Transcript, tip: Stamp }
 
-pub fn recover(disk_a: [u8], disk_b: [u8]) -> Recovered fails Damaged {
+// If a show is given, the disks have to be empty, or be that show's.
+pub fn recover(disk_a: [u8], disk_b: [u8], given: u64? = none) -> Recovered fails Damaged {
   spec frames = frame.scan(disk_a) + frame.scan(disk_b)
   claim if succeeds { result.transcript.record_count() == result.tip.end }
   claim if succeeds { merge.is_newest(result.tip, frames) }
 
+  claim if succeeds { shows.belong_to(frames, result.transcript.show) }
+  claim if succeeds and given is some(show) { result.transcript.show == show }
+
   // If the frames are a log's writes, it gets just the records that the newest one's log had.
   claim every issued: Ledger {
-    if issued.explains(frames) and merge.is_intact(frames) {
+    if issued.explains(frames) and merge.is_intact(frames) and shows.admit(frames, given) {
       succeeds and result.transcript.records() == issued.records_at(result.tip)
     }
   }
 
-  history = merge.stitch(frame.scan(disk_a) + frame.scan(disk_b)) catch missing {
-    fail Damaged.missing_write(missing.stamp.end)
-  }
+  scanned = frame.scan(disk_a) + frame.scan(disk_b)
+  show = shows.identify(scanned, given)
+  history = merge.stitch(scanned) catch missing { fail Damaged.missing_write(missing.stamp.end) }
 
   prove every issued: Ledger {
     if issued.explains(frames) { tells(history, issued.records_at(merge.tip(history))) }
@@ -46,16 +58,19 @@ pub fn recover(disk_a: [u8], disk_b: [u8]) -> Recovered fails Damaged {
     ledger.path_tells_its_tip(issued, history)
   }
 
-  Recovered { transcript: transcribe(history), tip: merge.tip(history) }
+  Recovered { transcript: transcribe(show, history), tip: merge.tip(history) }
 }
 
-fn transcribe(history: [Frame]) -> Transcript fails Damaged {
-  claim if succeeds { result.record_count() == merge.tip(history).end }
+fn transcribe(show: u64, history: [Frame]) -> Transcript fails Damaged {
+  claim if succeeds {
+    result.show == show and result.record_count() == merge.tip(history).end
+  }
+
   claim every script: Script {
     if tells(history, script.records) { succeeds and result.records() == script.records }
   }
 
-  var found = transcript.empty()
+  var found = transcript.empty(show)
   for done, write in history {
     invariant every script: Script {
       if tells(history, script.records) {

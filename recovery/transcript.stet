@@ -9,7 +9,12 @@ type Entry { start: Size, end: Size, corrects: Size? }
 
 // All the texts share one buffer, so that recovery doesn't allocate for each caption. `latest` has
 // the number of each line's newest record.
-pub type Transcript { texts: Text = "", entries: List<Entry> = [], latest: List<Size> = [] }
+pub type Transcript {
+  pub readonly show: u64,
+  texts: Text = "",
+  entries: List<Entry> = [],
+  latest: List<Size> = [],
+}
   claim every number in @latest { number < @entries.size }
   claim every entry in @entries { entry.start <= entry.end <= @texts.size }
   claim @latest.size == lines_after(records_in(@entries, @texts)).size
@@ -51,10 +56,10 @@ spec fn record_in(entry: Entry, texts: [u8]) -> Record {
   if entry.corrects is some(line) { :correction(line, text) } else { :caption(text) }
 }
 
-pub fn empty() -> Transcript {
-  claim result.records().is_empty()
+pub fn empty(show: u64) -> Transcript {
+  claim result.records().is_empty() and result.show == show
 
-  Transcript {}
+  Transcript { show }
 }
 
 // Returns false for a correction to a line that isn't there. This isn't a method, so that the

@@ -33,12 +33,18 @@ test "a caption and its correction get the receipts that they always did" {
 
 test "saved disks open, and their saved receipts are acknowledged" {
   (opened, transcript) = captionlog.open(disk(saved_a), disk(saved_b))
-  expect transcript.lines() == ["Here is the weather.", "Rain."]
+  expect transcript.lines() == ["Here is the weather.", "Rain."] and transcript.show == 0
 
   var log = opened
   now = MonotonicTime.distant_past()
   while log.next_write(now) is some(write) { log.confirm(write, now) }
   expect saved_receipts.all(receipt => log.is_acknowledged(receipt))
+}
+
+test "saved disks are show 0's" {
+  transcript = captionlog.recover(disk(saved_a), disk(saved_b))
+  expect transcript.lines() == ["Here is the weather.", "Rain."] and transcript.show == 0
+  expect captionlog.open(disk(saved_a), disk(saved_b), show: 7) fails :wrong_show(0, 7)
 }
 
 // Each fingerprint goes into the next, so the last one stands for them all.

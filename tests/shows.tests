@@ -1,5 +1,5 @@
 // Several shows run at once, and their disks and writes get mixed up.
-import captionlog { CaptionLog, DiskId, Write }
+import captionlog { CaptionLog, Damaged, DiskId, Write }
 import random
 
 fn at(elapsed: Duration) -> MonotonicTime { MonotonicTime.distant_past() + elapsed }
@@ -45,12 +45,69 @@ fn eight_lines(show: u64, title: Str) -> Disks {
 test "one disk from each of two shows is refused" {
   news = eight_lines(7, "news")
   golf = eight_lines(8, "golf")
-  expect captionlog.recover(news.a, golf.b) fails _
+  expect captionlog.recover(news.a, golf.b) fails :mixed_shows(7, 8)
+  expect captionlog.open(news.a, golf.b, show: each(0, 7, 8)) fails :mixed_shows(7, 8)
 }
 
 test "a show's disks don't open as another's" {
   news = eight_lines(7, "news")
-  expect captionlog.open(news.a, news.b, show: 8) fails _
+  expect captionlog.open(news.a, news.b, show: 8) fails :wrong_show(7, 8)
+  expect captionlog.open(news.a, news.b) fails :wrong_show(7, 0)
+  expect "{Damaged.wrong_show(7, 8)}" == "the disks belong to show 7, and not to show 8"
+
+  transcript = captionlog.recover(news.a, news.b)
+  expect transcript.lines().join(",") == List.filled_by(8, line => "news {line}").join(",")
+  expect transcript.show == 7 and captionlog.open(news.a, news.b, show: 7).1 == transcript
+}
+
+test "empty disks open with any id" (show: u64) {
+  expect captionlog.open([], "torn", show: show).1.show == show
+  expect captionlog.recover([], "torn").show == 0
+}
+
+fn very_first_writes(show: u64) -> List<Write> {
+  var log = captionlog.open([], [], show: show).0
+  writes_of(edit log)
+}
+
+test "a show's very first write can land after another has taken its disks" {
+  (older, newer) = each((u64(7), u64(8)), (0, 8), (7, 0))
+  var disks = Disks {}, log = captionlog.open([], [], show: newer).0
+  receipt = log.add("Good evening.")
+  lands_after = each(0, 1, 2)
+  for saves in 0..=2 {
+    if saves == lands_after {
+      for late in very_first_writes(older) { disks.land(late) }
+    }
+
+    disks.save(edit log)
+  }
+
+  transcript = captionlog.recover(disks.a, disks.b)
+  expect transcript.lines() == ["Good evening."] and transcript.show == newer
+  expect disks.open(newer).is_acknowledged(receipt)
+  expect captionlog.open(disks.a, disks.b, show: older) fails :wrong_show(_, _)
+}
+
+test "the newer show reopens even if it had no caption yet" {
+  var disks = Disks {}
+  for show in each([7, 8], [8, 7]) {
+    for write in very_first_writes(u64(show)) { disks.land(write) }
+  }
+
+  expect captionlog.open(disks.a, disks.b, show: 9) fails :wrong_show(_, 9)
+  _ = disks.open(8)
+  expect captionlog.recover(disks.a, disks.b).show == 8
+}
+
+// If show 8 could open here, the late caption would leave all of 8's beyond recovery.
+test "a show that has only opened still keeps others off its disks" {
+  var disks = Disks {}, log = disks.open(7)
+  log.add("late")
+  late = writes_of(edit log)[0]
+  expect captionlog.open(disks.a, disks.b, show: 8) fails :wrong_show(7, 8)
+  disks.land(late)
+  expect captionlog.recover(disks.a, disks.b).lines() == ["late"]
 }
 
 test "another show's write acknowledges nothing" {
