@@ -1,5 +1,6 @@
 // Checks the rules in NOTES.md against a plain list of what was typed, while an adversary lands,
-// tears and confirms writes in any order, and holds them back across any number of crashes.
+// tears and confirms writes in any order, and holds them back across any number of crashes. In half
+// the games, it also has the very first writes of an older show.
 import captionlog { CaptionLog, DiskId, Options, Receipt, Transcript, Write }
 import random
 import ./referee { Referee }
@@ -10,6 +11,7 @@ data Typed { corrects: Size?, text: Text }
 unique type World {
   rng: random.Rng,
   options: Options,
+  show: u64,
   log: CaptionLog,
   referee: Referee,
   now: MonotonicTime = MonotonicTime.distant_past(),
@@ -17,7 +19,7 @@ unique type World {
   // If set, each step takes time, and most of this disk's writes take one step, so that it's
   // quicker.
   quick_disk: DiskId?,
-  // Every write that was asked for, those that have yet to land, and those that have landed.
+  // Every write that this show asked for, those that have yet to land, and those that have landed.
   issued: List<Write> = [],
   under_way: List<Write> = [],
   unconfirmed: List<Write> = [],
@@ -121,7 +123,14 @@ fn World.wait(edit self) {
 }
 
 fn World.crash(edit self) {
-  (log, transcript) = captionlog.open(@disks[0], @disks[1], @options)
+  (log, transcript) = captionlog.open(@disks[0], @disks[1], @options, @show) catch e {
+    // An older show's very first write is on the disks, and nothing of this one's.
+    expect e == :wrong_show(@show ^ 1, @show)
+    expect not @issued.any(write => @disks[Int(write.disk)].contains(write.bytes))
+    return
+  }
+
+  expect transcript.show == @show
   @referee = Referee.new(@options, log)
   @log = log
   @past.push(replace(edit @typed, records_of(transcript)))
@@ -178,6 +187,9 @@ fn World.check(edit self) {
   // Rule 2: once this session is on a disk, no earlier one adds or changes anything.
   if @log.active_disk() is not none { expect is_prefix(found, @typed) }
 
+  // Rule 9.
+  if not found.is_empty() { expect transcript.show == @show }
+
   // Rules 4, 5, 7 and 8.
   @referee.check(@log, @now)
 }
@@ -189,9 +201,15 @@ fn play(
   steps: Size,
   quick_disk: DiskId? = none,
 ) -> World {
-  (log, _) = captionlog.open([], [], options)
+  show = [0, 1, seed][Int(seed % 3)]
+  (log, _) = captionlog.open([], [], options, show)
   referee = Referee.new(options, log)
-  var world = World { rng: random.new(seed), options, log, referee, quick_disk }
+  var world = World { rng: random.new(seed), options, show, log, referee, quick_disk }
+  if seed % 2 == 0 {
+    var older = captionlog.open([], [], options, show ^ 1).0
+    while older.next_write(world.now) is some(write) { world.under_way.push(write) }
+  }
+
   for step in 0..steps {
     world.act(step, crash_chance)
     world.check()
