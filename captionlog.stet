@@ -146,6 +146,9 @@ pub fn CaptionLog.next_write(edit self, now: MonotonicTime) -> Write? {
     @dispatcher.is_prompt_at(now) and identical(@dispatcher, old @dispatcher)
   }
 
+  // An open log whose records are all acknowledged asks for nothing, not even a probe.
+  claim if @active_disk() is not none and @acknowledged() == @record_count() { result is none }
+
   // A write is one frame, whose payload is exactly the records that its link names.
   claim @records() == (old self).records()
   claim if result is some(write) {

@@ -5,10 +5,12 @@
 // `proved require` lines, and what it shows is in the claims of `crash`.
 
 import ./captionlog { CaptionLog, Damaged, DiskId, NoSuchLine, Options, Receipt, Transcript, Write }
+import ./format/frame
 import ./format/record { Record }
 import ./proofs/disks { Disks }
 import ./proofs/protocol { Session }
-import ./recovery/ledger { Ledger }
+import ./recovery/ledger { Issued, Ledger }
+import ./writer/dispatcher { is_probe }
 
 pub unique type Studio {
   log: CaptionLog,
@@ -30,6 +32,10 @@ pub unique type Studio {
   // The rest are what the proof carries from one step to the next.
   claim session_of(@log).leads(@issued) and session_of(@log).secures(@issued, @acknowledged)
   claim @disks.hold(session_of(@log).anchor()) and @disks.hold(@log.dispatcher.durable)
+  claim if @log.active_disk() is not none or not @acknowledged.is_empty() {
+    @disks.name(@log.dispatcher.show)
+  }
+
   claim every write in @issued.writes { @disks.hold(write.link.previous) }
   claim every disk: DiskId {
     if @log.dispatcher.link_on(disk) is some(link) { @issued.has(link.stamp) }
@@ -40,11 +46,24 @@ pub unique type Studio {
     and every write in @issued.writes { all_in(write.records, @typed) }
 
 // Kills the log, and opens a new one. Any write that was asked for may still land afterward.
-pub fn Studio.crash(edit self, options: Options) -> Transcript fails Damaged {
+pub fn Studio.crash(edit self, options: Options, show: u64) -> Transcript fails Damaged {
   proved require @disks.have_only(@writes)
 
+  // Another show can take over while the disks look empty.
+  spec frames = frame.scan((old @disks).a) + frame.scan((old @disks).b)
+  proved require show == @log.dispatcher.show
+    or frame.scan(@disks.a).is_empty() and frame.scan(@disks.b).is_empty()
+
+  // It opens unless the disks hold an older show's very first write, and nothing else.
+  claim if fails {
+    (old @acknowledged).is_empty()
+      and (old @log).active_disk() is none
+      and not frames.is_empty()
+      and every found in frames { found.link.show != show and found.link.is_very_first() }
+  }
+
   // Rules 1 and 3: all that was ever acknowledged is recovered, in its place.
-  claim succeeds and (old @acknowledged).is_prefix_of(result.records())
+  claim if succeeds { (old @acknowledged).is_prefix_of(result.records()) }
 
   // Rule 2: once a log is open, no earlier write adds a record to its own or changes one.
   claim if (old @log).active_disk() is not none {
@@ -52,25 +71,29 @@ pub fn Studio.crash(edit self, options: Options) -> Transcript fails Damaged {
   }
 
   // Rule 6, and rule 1's "exactly once": nothing is invented or repeated.
-  claim succeeds and all_in(result.records(), old @typed)
+  claim if succeeds { all_in(result.records(), old @typed) }
 
-  // Reading the disks without opening a log gives the same.
-  claim succeeds and captionlog.recover(@disks.a, @disks.b) == result
+  // Reading the disks without opening a log gives the same records, and names their show.
+  claim if succeeds {
+    (captionlog.recover(@disks.a, @disks.b) succeeds)
+      and captionlog.recover(@disks.a, @disks.b).records() == result.records()
+      and (result.records().is_empty() or captionlog.recover(@disks.a, @disks.b).show == show)
+  }
 
   spec before = session_of(@log)
   proof disks.scan_is_intact(@disks, @writes, @issued)
-  (log, recovered) = captionlog.open(@disks.a, @disks.b, options)
+  (log, recovered) = captionlog.open(@disks.a, @disks.b, options, show)
   proof protocol.reopening(before, session_of(log), @issued, @acknowledged)
   @log = log
   recovered
 }
 
-pub fn Studio.new(options: Options) -> Studio fails Damaged {
+pub fn Studio.new(options: Options, show: u64) -> Studio fails Damaged {
   claim succeeds
 
   empty = Disks { a: [], b: [] }
   proof disks.scan_is_intact(empty, [], Ledger { writes: [] })
-  (log, _) = captionlog.open(empty.a, empty.b, options)
+  (log, _) = captionlog.open(empty.a, empty.b, options, show)
   Studio {
     log,
     disks: empty,
@@ -111,14 +134,20 @@ pub fn Studio.next_write(edit self, now: MonotonicTime) -> Write? {
 
   spec before = session_of(@log)
   write = try @log.next_write(now)
+  @writes = proof_only(@writes + [write])
+  if is_probe(write.link) {
+    proof protocol.probing(before, write.link, @issued, @acknowledged)
+    @issued = proof_only(@issued.with_write(Issued { link: write.link, records: [] }))
+    return write
+  }
+
   proof protocol.writing(before, session_of(@log), @issued, @acknowledged)
   prove ledger.carries(disks.frame_of(write), session_of(@log).newest_write().records)
-  @writes = proof_only(@writes + [write])
   @issued = proof_only(@issued.with_write(session_of(@log).newest_write()))
   write
 }
 
-// The write may be from any session, and may have been confirmed before.
+// The write may be from any session or show, and may have been confirmed before.
 pub fn Studio.confirm(edit self, write: Write, now: MonotonicTime) {
   proved require @disks.have_whole(write)
 

@@ -12,6 +12,10 @@ pub fn Disks.append(edit self, disk: DiskId, bytes: [u8]) {
     if (old self).hold(stamp) { @hold(stamp) }
   }
 
+  claim every show: u64 {
+    if (old self).name(show) { @name(show) }
+  }
+
   claim every write: Write {
     if write.disk == disk and write.bytes == bytes { @have_whole(write) }
   }
@@ -83,10 +87,25 @@ spec fn holds(disk: [u8], stamp: Stamp) -> Bool {
   }
 }
 
+// True if a write of this show is whole on either disk.
+pub spec fn Disks.name(self, show: u64) -> Bool {
+  opaque
+
+  names(@a, show) or names(@b, show)
+}
+
+spec fn names(disk: [u8], show: u64) -> Bool {
+  any start in 0..disk.size {
+    any found: Frame {
+      frame.lies_at(disk, start, found) and found.link.show == show
+    }
+  }
+}
+
 pub proof fn whole_write_is_held(disks: Disks, write: Write) {
   require disks.have_whole(write)
 
-  claim disks.hold(write.link.stamp)
+  claim disks.hold(write.link.stamp), disks.name(write.link.show)
 }
 
 // The writes that a log makes meet the merge's condition, whichever of them have landed.
@@ -99,6 +118,12 @@ pub proof fn scan_is_intact(disks: Disks, writes: [Write], issued: Ledger) {
   claim every stamp: Stamp {
     if disks.hold(stamp) {
       stamp == origin or any found in frames { found.link.stamp == stamp }
+    }
+  }
+
+  claim every show: u64 {
+    if disks.name(show) {
+      any found in frames { found.link.show == show }
     }
   }
 

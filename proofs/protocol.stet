@@ -5,7 +5,7 @@ import ../format/frame { Link, Stamp, origin }
 import ../format/record { Record }
 import ../recovery/ledger { Issued, Ledger }
 import ../recovery/transcript
-import ../writer/dispatcher { is_opening }
+import ../writer/dispatcher { is_opening, is_probe }
 
 // All that matters here of the log that's running. It's open once its opening write is confirmed.
 pub spec data Session {
@@ -28,7 +28,7 @@ pub spec fn Session.is_well_formed(self) -> Bool {
     and (@durable >= @opening or @durable.end == @opening.end)
     and @durable <= @newest
     and @opening <= @newest
-    and @opening.session == @newest.session
+    and 0 < @opening.session == @newest.session
     and (@is_open
       or @newest == @opening
         and is_opening(Link { show: @show, previous: @durable, stamp: @opening }))
@@ -51,7 +51,9 @@ pub spec fn Session.leads(self, issued: Ledger) -> Bool {
           not (@opening <= stamp <= other.link.stamp) or stamp.end <= other.link.stamp.end
         })
         // A session that left no trace made only its opening.
-        and (stamp.session <= @anchor().session or is_opening(write.link))
+        and (@anchor() != origin and stamp.session <= @anchor().session or is_opening(write.link))
+        // An older show made only its very first write.
+        and (write.link.show == @show or write.link.is_very_first())
     }
 }
 
@@ -88,6 +90,14 @@ pub proof fn writing(before: Session, after: Session, issued: Ledger, safe: [Rec
   claim after.leads(longer), after.secures(longer, safe)
 }
 
+pub proof fn probing(session: Session, link: Link, issued: Ledger, safe: [Record]) {
+  require session.leads(issued), session.secures(issued, safe)
+  require session.is_open, is_probe(link), link.show == session.show
+
+  spec longer = issued.with_write(Issued { link, records: [] })
+  claim session.leads(longer), session.secures(longer, safe)
+}
+
 pub proof fn confirming(before: Session, after: Session, issued: Ledger, safe: [Record]) {
   require before.leads(issued), before.secures(issued, safe), after.is_well_formed()
   require after == Session { ..before, is_open: true, durable: after.durable }
@@ -108,6 +118,8 @@ pub proof fn reopening(before: Session, after: Session, issued: Ledger, safe: [R
     after.newest == after.opening,
     is_opening(Link { show: after.show, previous: after.durable, stamp: after.opening })
   require after.records == issued.records_at(after.durable)
+  require after.show == before.show
+    or before.anchor() == origin and every write in issued.writes { write.link.previous == origin }
 
   claim after.leads(issued), after.secures(issued, safe), safe.is_prefix_of(after.records)
   claim if before.is_open { after.records.is_prefix_of(before.records) }

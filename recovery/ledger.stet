@@ -15,7 +15,7 @@ pub spec data Ledger { writes: List<Issued> }
 // `every records: List<Record>` would only cover the lists that fit in memory.
 pub spec data Script { records: List<Record> }
 
-// A stamp names one write, and a write only adds to the records of the one that it follows.
+// A stamp names one list of records, and a write only adds to those of the one that it follows.
 pub spec fn Ledger.is_sound(self) -> Bool {
   every write in @writes {
     write.link.previous < write.link.stamp
@@ -23,7 +23,7 @@ pub spec fn Ledger.is_sound(self) -> Bool {
       and write.link.stamp.end == write.records.size
       and transcript.is_coherent(write.records)
       and every other in @writes {
-        (other.link.stamp != write.link.stamp or other == write)
+        (other.link.stamp != write.link.stamp or other.records == write.records)
           and (other.link.stamp != write.link.previous or other.records.is_prefix_of(write.records))
       }
   }

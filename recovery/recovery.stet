@@ -41,6 +41,13 @@ pub fn recover(disk_a: [u8], disk_b: [u8], given: u64? = none) -> Recovered fail
   claim if succeeds { shows.belong_to(frames, result.transcript.show) }
   claim if succeeds and given is some(show) { result.transcript.show == show }
 
+  // Rule 9: no other show has a record on these disks.
+  claim if succeeds {
+    every found in frames {
+      found.link.show == result.transcript.show or found.link.stamp.end == 0
+    }
+  }
+
   // If the frames are a log's writes, it gets just the records that the newest one's log had.
   claim every issued: Ledger {
     if issued.explains(frames) and merge.is_intact(frames) and shows.admit(frames, given) {

@@ -60,7 +60,7 @@ pub type Dispatcher {
     }
   }
 
-  claim @durable <= @newest and @opening <= @newest and @opening.session == @newest.session
+  claim @durable <= @newest and @opening <= @newest and 0 < @opening.session == @newest.session
   claim @opening.end == @recovered and (@durable >= @opening or @durable.end == @recovered)
 
   // Only the opening is written until a disk has finished it.
