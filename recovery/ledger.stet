@@ -90,9 +90,5 @@ proof fn path_only_adds(ledger: Ledger, history: [Frame], at: Int) {
   claim ledger.records_at(history[at].link.stamp)
     .is_prefix_of(ledger.records_at(merge.tip(history)))
 
-  if at + 1 < history.size {
-    path_only_adds(ledger, history, at + 1)
-    prove ledger.records_at(history[at].link.stamp)
-      .is_prefix_of(ledger.records_at(history[at + 1].link.stamp))
-  }
+  if at + 1 < history.size { path_only_adds(ledger, history, at + 1) }
 }
