@@ -130,7 +130,7 @@ pub fn CaptionLog.correct(edit self, line: Int, text: Str) -> ignorable Receipt 
 }
 
 // Returns a write to start now. Call it until it returns none: after `open`, `add`, `correct` and
-// `confirm`, and when the deadline comes.
+// `confirm`, and when the deadline comes. It may hold no records, and only time the spare disk.
 pub fn CaptionLog.next_write(edit self, now: MonotonicTime) -> Write? {
   claim @acknowledged() == (old self).acknowledged()
   claim if result is some(write) { write.link.show == @dispatcher.show }

@@ -29,8 +29,9 @@ fn magic(show: u64) -> [u8; 4] {
   [start_byte, 'C', 'L', if show == 0 { '1' } else { '2' }]
 }
 
-// Names a write. Stamps compare field by field, and a write that was made later has a greater one.
-// A session is one opening of the log, and `end` counts the records up to the end of this write.
+// Names a write. Stamps compare field by field, and a write that was made later has a greater one,
+// unless it's a probe. A session is one opening of the log, and `end` counts the records up to the
+// end of this write.
 pub data Stamp { session: Size, era: Size, end: Size }
 
 pub Stamp is Ordered

@@ -276,8 +276,9 @@ pub fn Dispatcher.next_probe(edit self, now: MonotonicTime) -> Order? {
 
   active = try @active
   spare = active.other()
-  is_typing = @record_count > max(@durable.end, @probed_count)
-  if not is_typing or try @usual_delay(active) <= @limits.min_patience { return none }
+  has_new_record_waiting = @record_count > max(@durable.end, @probed_count)
+  if not has_new_record_waiting { return none }
+  if @usual_delay(active) is some(usual) and usual <= @limits.min_patience { return none }
   if @last_empty_write is some(last) and now < last + probe_interval { return none }
 
   // A spare that's known to be quicker is kept free for records.
