@@ -1,16 +1,7 @@
 # Notes
 
 ## Open questions
-- **Whose are disks that hold nothing but one show's very first write?** For now they're that show's,
-  and another id is refused. That includes a newer show that opened them while they looked empty, and
-  crashed before any write of its own landed, though the ticket says that it must reopen. It has lost
-  nothing, but needs empty disks. Those bytes are also what a live show has before its first caption.
-  If another could open them, that caption would land among its writes, and recovery would refuse
-  both shows' acknowledged captions, against rule 1.
-- **And disks that hold nothing but the very first writes of two shows?** Nothing tells which is the
-  newer, and that one must reopen. So for now either id opens them, and `recover` tells the first
-  that it finds. Opening the older id is the caller's mistake: if a write of the newer show then
-  lands, the disks hold two shows, and are refused.
+None.
 
 ## Rules that must always hold
 1. However often the log changes disks, every acknowledged caption is recovered exactly once and in
@@ -29,6 +20,10 @@
    disk's usual delay is within `min_patience`.
 9. A transcript never mixes records of two show ids, and a write of another id never acknowledges my
    caption.
+10. A salvage has no silent hole: each record up to the end of the newest surviving write is given, or
+    is in a gap. It never gives a record under a wrong number, or one that that write's log didn't have.
+11. A sure line reads exactly as it did at the salvage's end.
+12. On disks that recover, a salvage gives the same records and lines, with no gap and no doubt.
 
 ## Other rules
 - Captions come from trusted staff, so a 32-bit checksum is enough to spot a torn write.
@@ -54,6 +49,22 @@
   five seconds of an opening, or while the spare is already known to be clearly quicker.
 - A probe keeps the spare busy like any write, so a stall that meets one is reissued when it ends.
 - `recover` tells id 0 for empty disks, and `open` tells the id that it was given.
-- Disks from before there were ids are show 0's, and show 0's writes still have that format. Code
-  from before then takes any other show's writes for torn ones, so its disks look empty.
+- Disks that hold nothing but one show's very first write are that show's, and another id is refused.
+  That includes a newer show that opened them while they looked empty, and crashed before any write of
+  its own landed. It has lost nothing, but needs empty disks.
+- Disks that hold nothing but the very first writes of two shows open with either id, and `recover`
+  tells the first that it finds. Opening the older id is the caller's mistake: if a write of the newer
+  show then lands, the disks hold two shows, and are refused.
+- Disks from before there were ids are show 0's. Disks of every earlier format recover, open and
+  salvage, also once new writes follow theirs. A write is 16 bytes longer than before there was a salvage.
 - A receipt's fingerprint never changes with the code, and is the same whatever the show's id.
+- A salvage tells the id, and refuses two shows, as recovery does. Nothing else makes it fail, and a
+  damaged or invalid write counts as lost. It warns about its end only if a disk is unreadable.
+- A reopening's empty write can be a salvage's end, but a probe can't.
+- Any whole copy of a record will do. But one from before a reopening is in a gap unless what's left
+  shows that it was kept.
+- Gaps are in order and never touch. Each tells how many captions and corrections it lost. If older
+  disks can't tell, both are unknown, and it's taken to have lost a correction.
+- A salvaged line keeps its number, and its last given record wins. It's lost if it has none, and
+  doubtful if a gap that lost a correction comes after that record. A caption whose line can't be
+  told is given only as a record.
