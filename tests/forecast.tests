@@ -1,0 +1,113 @@
+// A short forecast of show 7, in which each disk stalls once. Each record has a write of its own.
+import captionlog { CaptionLog, Write }
+import codec
+
+pub type Disks {
+  pub a: List<u8> = [],
+  pub b: List<u8> = [],
+  now: MonotonicTime = MonotonicTime.distant_past(),
+}
+
+pub fn Disks.land(edit self, write: Write) {
+  if write.disk == :a { @a.extend(write.bytes) } else { @b.extend(write.bytes) }
+}
+
+pub fn Disks.confirm(edit self, edit log: CaptionLog, write: Write) {
+  @land(write)
+  log.confirm(write, @now)
+}
+
+// Takes the log's next write, and doesn't land it.
+pub fn Disks.stall(self, edit log: CaptionLog) -> Write {
+  log.next_write(@now) else panic("no write")
+}
+
+pub fn Disks.save(edit self, edit log: CaptionLog) {
+  while log.next_write(@now) is some(write) { @confirm(edit log, write) }
+}
+
+// The next write stalls, and lands after its reissue is confirmed.
+pub fn Disks.save_after_stall(edit self, edit log: CaptionLog) {
+  stalled = @stall(edit log)
+  @now += 10ms
+  @save(edit log)
+  @confirm(edit log, stalled)
+}
+
+pub fn Disks.open(edit self) -> CaptionLog {
+  var log = captionlog.open(@a, @b, show: 7).0
+  for opening in [@stall(edit log), @stall(edit log)] { @confirm(edit log, opening) }
+  log
+}
+
+pub const forecast_lines: List<Text> = [
+  "Good evening.",
+  "Here is the weather.",
+  "Rain by nine.",
+  "Winds are light.",
+  "Sun by noon.",
+  "Good night.",
+]
+
+pub const forecast_records: List<(Size?, Text)> = [
+  (none, "Good evening."),
+  (none, "Here is the whether."),
+  (none, "Rain by nine."),
+  (1, "Here is the weather."),
+  (none, "Winds are light."),
+  (none, "Son by noon."),
+  (4, "Sun by noon."),
+  (none, "Good night."),
+]
+
+// Disk a gets records 0 to 2 and 5 to 7, and disk b gets 2 to 5.
+pub fn written_now() -> Disks {
+  var disks = Disks {}, log = disks.open()
+  for number, (corrects, text) in forecast_records {
+    if corrects is some(line) { log.correct(line, text) } else { log.add(text) }
+    if number is 2 | 5 { disks.save_after_stall(edit log) } else { disks.save(edit log) }
+  }
+
+  disks
+}
+
+// The same forecast, as the code from before there was a salvage wrote it. Never change these
+// bytes.
+pub fn written_before() -> Disks { Disks { a: decoded(saved_a), b: decoded(saved_b) } }
+
+fn decoded(lines: [Str]) -> List<u8> { codec.from_base64(lines.join("")) else panic("not base64") }
+
+const saved_a = [
+  "/0NMMoUVcDwBAAAAAAAAAAEAAAAAAAAAAAAAAAAAAAAAAAAAAAAAAAAAAAAAAAAAAAAAAAAAAAAHAAAAAAAAAAAAAAAA",
+  "AAAA/0NMMgvbqnUBAAAAAAAAAAEAAAAAAAAAAQAAAAAAAAAAAAAAAAAAAAAAAAAAAAAAAAAAAAAAAAAHAAAAAAAAAA4A",
+  "AAAAAAAAR29vZCBldmVuaW5nLv7/Q0wyKbEI7QEAAAAAAAAAAQAAAAAAAAACAAAAAAAAAAEAAAAAAAAAAQAAAAAAAAAB",
+  "AAAAAAAAAAcAAAAAAAAAFQAAAAAAAABIZXJlIGlzIHRoZSB3aGV0aGVyLv7/Q0wyiIfLdAEAAAAAAAAAAQAAAAAAAAAD",
+  "AAAAAAAAAAEAAAAAAAAAAQAAAAAAAAACAAAAAAAAAAcAAAAAAAAADgAAAAAAAABSYWluIGJ5IG5pbmUu/v9DTDKu23lR",
+  "AQAAAAAAAAADAAAAAAAAAAYAAAAAAAAAAQAAAAAAAAACAAAAAAAAAAUAAAAAAAAABwAAAAAAAAANAAAAAAAAAFNvbiBi",
+  "eSBub29uLv7/Q0wytvcXRQEAAAAAAAAAAwAAAAAAAAAHAAAAAAAAAAEAAAAAAAAAAwAAAAAAAAAGAAAAAAAAAAcAAAAA",
+  "AAAAEAAAAAAAAAD9NCBTdW4gYnkgbm9vbi7+/0NMMuX1hVsBAAAAAAAAAAMAAAAAAAAACAAAAAAAAAABAAAAAAAAAAMA",
+  "AAAAAAAABwAAAAAAAAAHAAAAAAAAAAwAAAAAAAAAR29vZCBuaWdodC7+",
+]
+
+const saved_b = [
+  "/0NMMoUVcDwBAAAAAAAAAAEAAAAAAAAAAAAAAAAAAAAAAAAAAAAAAAAAAAAAAAAAAAAAAAAAAAAHAAAAAAAAAAAAAAAA",
+  "AAAA/0NMMgYDZWcBAAAAAAAAAAIAAAAAAAAAAwAAAAAAAAABAAAAAAAAAAEAAAAAAAAAAgAAAAAAAAAHAAAAAAAAAA4A",
+  "AAAAAAAAUmFpbiBieSBuaW5lLv7/Q0wyrMeKGQEAAAAAAAAAAgAAAAAAAAAEAAAAAAAAAAEAAAAAAAAAAgAAAAAAAAAD",
+  "AAAAAAAAAAcAAAAAAAAAGAAAAAAAAAD9MSBIZXJlIGlzIHRoZSB3ZWF0aGVyLv7/Q0wyj/9hEQEAAAAAAAAAAgAAAAAA",
+  "AAAFAAAAAAAAAAEAAAAAAAAAAgAAAAAAAAAEAAAAAAAAAAcAAAAAAAAAEQAAAAAAAABXaW5kcyBhcmUgbGlnaHQu/v9D",
+  "TDIAIA/4AQAAAAAAAAACAAAAAAAAAAYAAAAAAAAAAQAAAAAAAAACAAAAAAAAAAUAAAAAAAAABwAAAAAAAAANAAAAAAAA",
+  "AFNvbiBieSBub29uLv4=",
+]
+
+test "the forecast recovers and opens, whichever code wrote it" {
+  var disks = if each(false, true) { written_before() } else { written_now() }
+  transcript = captionlog.recover(disks.a, disks.b)
+  expect transcript.show == 7 and transcript.record_count() == 8
+  expect transcript.lines().join("|") == forecast_lines.join("|")
+
+  var log = disks.open()
+  log.add("Stay tuned.")
+  disks.save(edit log)
+  lines = captionlog.recover(disks.a, disks.b).lines().join("|")
+  expect lines == forecast_lines.join("|") + "|Stay tuned."
+}
