@@ -10,7 +10,7 @@ pub module
 
 must only panic explicitly
 
-import ./format/frame { Link }
+import ./format/frame { Counts, Link }
 import ./format/record
 import ./format/zeros
 import ./recovery/recovery
@@ -59,9 +59,10 @@ pub type Write {
   pub readonly disk: DiskId,
   pub readonly bytes: List<u8>,
   internal readonly link: Link,
+  internal readonly counts: Counts,
 }
   claim @bytes.size >= frame.header_size(@link.show)
-    and frame.spells(@bytes, @link, @bytes[frame.header_size(@link.show)..])
+    and frame.spells(@bytes, @link, @counts, @bytes[frame.header_size(@link.show)..])
   claim not @bytes[frame.header_size(@link.show)..].has(0)
 
 // Merges the contents of both disks into one transcript. It refuses disks of two shows.
@@ -158,13 +159,25 @@ pub fn CaptionLog.next_write(edit self, now: MonotonicTime) -> Write? {
 
   order = @dispatcher.next_order(now, @backlog.reach()) else {
     probe = try @dispatcher.next_probe(now)
-    return Write { disk: probe.disk, bytes: frame.encode(probe.link, []), link: probe.link }
+    return write_for(probe, Counts { lines: 0, recovered: 0 }, [])
   }
 
   @backlog.mark_sent(order.link.stamp.end)
   proof record.payload_has_no_marks(@backlog.records[@backlog.released()..@backlog.sent])
-  bytes = frame.encode(order.link, zeros.hide(@backlog.outstanding()))
-  Write { disk: order.disk, bytes, link: order.link }
+  lines = @backlog.lines_released() else @line_count
+  counts = Counts { lines, recovered: @dispatcher.recovered }
+  write_for(order, counts, zeros.hide(@backlog.outstanding()))
+}
+
+fn write_for(order: Order, counts: Counts, payload: [u8]) -> Write {
+  proved require not payload.has(0) and not payload.has(0xff)
+
+  Write {
+    disk: order.disk,
+    bytes: frame.encode(order.link, payload, counts),
+    link: order.link,
+    counts,
+  }
 }
 
 // Reports that a write is durable, however late. Reporting it again does no harm. If a write fails,
@@ -253,7 +266,13 @@ fn CaptionLog.push(edit self, line: Size, next: Record) -> Receipt {
 
   number = @record_count()
   @dispatcher.add_record()
-  @backlog.push(next, @dispatcher.record_count, @batch_bytes, @dispatcher.batch_records())
+  @backlog.push(
+    next,
+    @dispatcher.record_count,
+    @line_count,
+    @batch_bytes,
+    @dispatcher.batch_records(),
+  )
   fingerprint.push(edit @fingerprints, next)
   if next is :caption(_) { @line_count += 1 }
   Receipt { line, record: number, fingerprint: @fingerprints[number] }

@@ -142,7 +142,7 @@ test "a caption that quotes a write doesn't become one when its own header is er
     stamp: frame.Stamp { session: 15, era: 1, end: 0 },
   }
 
-  log.add(frame.encode(link, [])[1..].utf8() else panic("not UTF-8"))
+  log.add(frame.encode(link, [], none)[1..].utf8() else panic("not UTF-8"))
   disks.a.grow_by(frame.header_size(0), 0xff)
   disks.a.extend(log.stall().bytes[frame.header_size(0)..])
   expect disks.text() == "safe"
@@ -157,13 +157,14 @@ test "no text completes a header, whatever a tear leaves before it" (numbers: [A
     stamp: frame.Stamp { session: numbers[3], era: numbers[4], end: numbers[5] },
   }
 
-  header = frame.encode(link, [])
-  for cut in 1..header.size {
-    text = header[cut..].utf8() else continue  // Only some checksums can be typed.
+  bytes =
+    frame.encode(link, [], each(none, some(Counts { lines: numbers[0], recovered: numbers[1] })))
+  for cut in 1..bytes.size {
+    text = bytes[cut..].utf8() else continue  // Only some checksums can be typed.
     var disks = Disks {}, log = disks.reopen()
     log.add(text)
     write = log.stall()
-    expect frame.scan(header[..cut] + write.bytes[frame.header_size(0)..]).is_empty()
+    expect frame.scan(bytes[..cut] + write.bytes[frame.header_size(0)..]).is_empty()
     disks.land(write)
     expect disks.text() == text
   }
@@ -231,20 +232,64 @@ test "by default, the share is 32 records and a tenth, and past it a stall lasts
   expect (disks.a + disks.b).find_all_bytes("line").size == 200 + 53
 }
 
-// Disks outlive the code. The checksum is from a separate CRC-32C.
+fn header(magic: Str, checksum: [u8], numbers: [u8]) -> List<u8> {
+  concat([
+    [0xff],
+    magic,
+    checksum,
+    numbers.flat_map(number => concat([[number, 0, 0, 0, 0, 0, 0, 0]])),
+  ])
+}
+
+// Disks outlive the code. The checksums are from a separate CRC-32C.
 test "a write's bytes, worked by hand" {
   var disks = Disks {}, log = disks.reopen()
   log.add("Hi")
   log.correct(0, "Ho")
-  numbers = [1, 1, 2, 0, 0, 0, 9].flat_map(number => concat([[u8(number), 0, 0, 0, 0, 0, 0, 0]]))
-  header = concat([[0xff], "CL1", [0x72, 0xb4, 0x14, 0xd0], numbers])
-  expect log.stall().bytes == concat([header, "Hi", [0xfe, 0xfd], "0 Ho", [0xfe]])
+  payload = concat(["Hi", [0xfe, 0xfd], "0 Ho", [0xfe]])
+  expect log.stall().bytes
+    == header("CL3", [0xef, 0xa0, 0x98, 0xf7], [1, 1, 2, 0, 0, 0, 0, 0, 9]) + payload
+
+  older = header("CL1", [0x72, 0xb4, 0x14, 0xd0], [1, 1, 2, 0, 0, 0, 9]) + payload
+  expect recover(older, []).lines() == ["Ho"]
 }
 
 test "a write's bytes with a show's id, worked by hand" {
-  var log = open([], [], show: 7).0
-  numbers = [1, 1, 0, 0, 0, 0, 7, 0].flat_map(number => concat([[u8(number), 0, 0, 0, 0, 0, 0, 0]]))
-  expect log.stall().bytes == concat([[0xff], "CL2", [0x85, 0x15, 0x70, 0x3c], numbers])
+  older = header("CL2", [0x85, 0x15, 0x70, 0x3c], [1, 1, 0, 0, 0, 0, 7, 0])
+  expect recover(older, []).show == 7
+
+  var disks = Disks {}, log = open([], [], show: 7).0
+  expect log.stall().bytes
+    == header("CL4", [0x17, 0x0c, 0xac, 0xa1], [1, 1, 0, 0, 0, 0, 7, 0, 0, 0])
+
+  disks.flush(edit log)
+  log.add("Hi")
+  log.correct(0, "Ho")
+  disks.flush(edit log)
+  log = open(disks.a, disks.b, show: 7).0
+  expect log.stall().bytes
+    == header("CL4", [0x45, 0x85, 0x3f, 0x7c], [2, 2, 2, 1, 1, 2, 7, 1, 2, 0])
+}
+
+test "a write counts the lines before its first record, and the records that its log recovered" {
+  var disks = Disks {}, log = disks.reopen()
+  log.add("zero")
+  log.correct(0, "nought")
+  disks.flush(edit log)
+
+  log = disks.reopen(Options { batch_bytes: 5 })
+  for text in ["one", "two", "three"] { log.add(text) }
+  stalled = log.stall()
+  log.correct(1, "won")
+  log.add("four")
+  disks.flush(edit log, 10ms)
+  writes = frame.scan(stalled.bytes + disks.b).filter(found => found.link.stamp.session == 2)
+  expect writes.map(found => (found.link.stamp.end, found.counts)) == [
+    (4, Counts { lines: 1, recovered: 2 }),
+    (5, Counts { lines: 1, recovered: 2 }),
+    (6, Counts { lines: 4, recovered: 2 }),
+    (7, Counts { lines: 4, recovered: 2 }),
+  ]
 }
 
 test "a lost caption is never acknowledged, though another takes its numbers" {

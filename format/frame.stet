@@ -1,14 +1,17 @@
 // The bytes of one write, and how to find the whole ones on a disk that also holds torn ones.
 //
-//   0   magic: 0xff, and then "CL1" for show 0, or "CL2" for any other
+//   0   magic: 0xff, and then "CL3" for show 0, or "CL4" for any other
 //   4   CRC-32C of everything from byte 8 on
 //   8   this write's stamp: session, era, end
 //   32  the stamp of the write that it follows
-//   56  in CL2 only, the show's id
+//   56  in CL4 only, the show's id
+//       the counts: lines, recovered
 //       the payload's size, which ends the header
 //       the payload, which never holds the byte 0xff
 //
 // Numbers are little-endian, and take 8 bytes from byte 8 on.
+//
+// Older disks have "CL1" and "CL2", which are the same without the counts.
 
 must only panic explicitly
 
@@ -20,13 +23,20 @@ const stamp_at = 8
 const previous_at = 32
 const show_at = 56
 
-// Writes had no id at first. Those count as show 0's, which still makes them.
-pub fn header_size(show: u64) -> Size {
-  if show == 0 { 64 } else { 72 }
+// Writes had no id at first. Those count as show 0's, which still leaves it out.
+pub fn header_size(show: u64, has_counts: Bool = true) -> Size {
+  64 + (if show == 0 { 0 } else { 8 }) + (if has_counts { 16 } else { 0 })
 }
 
-fn magic(show: u64) -> [u8; 4] {
-  [start_byte, 'C', 'L', if show == 0 { '1' } else { '2' }]
+fn magic(show: u64, has_counts: Bool) -> [u8; 4] {
+  [start_byte, 'C', 'L', version(show != 0, has_counts)]
+}
+
+table version(has_show: Bool, has_counts: Bool) -> u8 {
+  false | false => '1'
+  true  | false => '2'
+  false | true  => '3'
+  true  | true  => '4'
 }
 
 // Names a write. Stamps compare field by field, and a write that was made later has a greater one,
@@ -56,18 +66,30 @@ pub fn Link.is_very_first(self) -> Bool {
   @previous == origin and @stamp == Stamp { session: 1, era: 1, end: 0 }
 }
 
-pub data Frame { link: Link, payload: [u8] }
+// What a salvage needs from a write if those before it are lost: how many lines came before its
+// first record, and how many records its log recovered when it was opened.
+pub data Counts { lines: Size, recovered: Size }
 
-pub fn encode(link: Link, payload: [u8]) -> List<u8> {
-  claim if not payload.has(start_byte) { spells(result, link, payload) }
+// Older writes have no counts.
+pub data Frame { link: Link, counts: Counts?, payload: [u8] }
+
+pub fn Frame.header_size(self) -> Size { header_size(@link.show, @counts is not none) }
+
+pub fn encode(link: Link, payload: [u8], counts: Counts?) -> List<u8> {
+  claim if not payload.has(start_byte) { spells(result, link, counts, payload) }
 
   var bytes = List<u8>()
-  bytes.reserve_exact(header_size(link.show) + payload.size)
-  bytes.extend(magic(link.show))
+  bytes.reserve_exact(header_size(link.show, counts is not none) + payload.size)
+  bytes.extend(magic(link.show, counts is not none))
   bytes.put_le32(0)
   put_stamp(edit bytes, link.stamp)
   put_stamp(edit bytes, link.previous)
   if link.show != 0 { bytes.put_le64(link.show) }
+  if counts is some(known) {
+    bytes.put_le_i64(known.lines)
+    bytes.put_le_i64(known.recovered)
+  }
+
   bytes.put_le_i64(payload.size)
   bytes.extend(payload)
   bytes.store_le32(checksum_at, crc.crc32c(0, bytes[stamp_at..]))
@@ -97,7 +119,7 @@ pub fn scan(disk: [u8]) -> List<Frame> {
     prove rest[at..] == disk[here..]
 
     if decode(rest[at..]) is some(frame) {
-      rest = rest[at + header_size(frame.link.show) + frame.payload.size..]
+      rest = rest[at + frame.header_size() + frame.payload.size..]
       frames.push(frame)
     } else {
       rest = rest[at + 1..]
@@ -114,13 +136,14 @@ fn decode(bytes: [u8]) -> Frame? {
   }
 
   claim if result is some(frame) {
-    header_size(frame.link.show) + frame.payload.size <= bytes.size
-      and not frame.payload.has(start_byte)
+    frame.header_size() + frame.payload.size <= bytes.size and not frame.payload.has(start_byte)
   }
 
-  show = if bytes.get(3) == '2' { try bytes.le64(show_at) } else { 0 }
-  payload_at = header_size(show)
-  if bytes.size < payload_at or not bytes.starts_with(magic(show)) { return none }
+  digit = try bytes.get(3)
+  show = if digit is '2' | '4' { try bytes.le64(show_at) } else { 0 }
+  has_counts = digit is '3' | '4'
+  payload_at = header_size(show, has_counts)
+  if bytes.size < payload_at or not bytes.starts_with(magic(show, has_counts)) { return none }
   size = try size_from(bytes, payload_at - 8)
   if size > bytes.size - payload_at { return none }
   payload = bytes[payload_at..payload_at + size]
@@ -132,7 +155,9 @@ fn decode(bytes: [u8]) -> Frame? {
   if checksum != bytes.load_le32(checksum_at) { return none }
 
   previous = try stamp_from(bytes[previous_at..])
-  Frame { link: Link { show, previous, stamp: try stamp_from(bytes[stamp_at..]) }, payload }
+  link = Link { show, previous, stamp: try stamp_from(bytes[stamp_at..]) }
+  counts: Counts? = if has_counts { try counts_from(bytes[payload_at - 24..]) } else { none }
+  Frame { link, counts, payload }
 }
 
 fn put_stamp(edit bytes: List<u8>, stamp: Stamp) {
@@ -149,23 +174,33 @@ fn stamp_from(bytes: [u8]) -> Stamp? {
   }
 }
 
+fn counts_from(bytes: [u8]) -> Counts? {
+  Counts { lines: try size_from(bytes, 0), recovered: try size_from(bytes, 8) }
+}
+
 fn size_from(bytes: [u8], at: Int) -> Size? { Size.of(try bytes.le_i64(at)) }
 
 // True if these bytes are exactly one frame, laid out as at the top of this file.
-pub spec fn spells(bytes: [u8], link: Link, payload: [u8]) -> Bool {
+pub spec fn spells(bytes: [u8], link: Link, counts: Counts?, payload: [u8]) -> Bool {
   opaque
 
   claim if result {
-    bytes.size == header_size(link.show) + payload.size and bytes[0] == start_byte
+    bytes.size == header_size(link.show, counts is not none) + payload.size
+      and bytes[0] == start_byte
   }
 
-  payload_at = if link.show == 0 { 64 } else { 72 }
+  counts_at = if link.show == 0 { 56 } else { 64 }
+  payload_at = counts_at + if counts is none { 8 } else { 24 }
   bytes.size >= payload_at
-    and bytes[..4] == [0xff, 'C', 'L', if link.show == 0 { '1' } else { '2' }]
+    and bytes[..3] == [0xff, 'C', 'L']
+    and bytes[3] - '0' == 1 + Int(link.show != 0) + 2 * Int(counts is not none)
     and bytes.load_le32(4) == crc.crc32c(0, bytes[8..])
     and has_stamp_at(bytes, 8, link.stamp)
     and has_stamp_at(bytes, 32, link.previous)
     and (link.show == 0 or bytes.le64(56) == link.show)
+    and (counts is none
+      or bytes.le_i64(counts_at) == counts?.lines
+        and bytes.le_i64(counts_at + 8) == counts?.recovered)
     and bytes.le_i64(payload_at - 8) == payload.size
     and bytes[payload_at..] == payload
     and not payload.has(0xff)
@@ -178,8 +213,9 @@ spec fn has_stamp_at(bytes: [u8], at: Size, stamp: Stamp) -> Bool {
 }
 
 pub spec fn lies_at(disk: [u8], start: Int, frame: Frame) -> Bool {
-  end = start + header_size(frame.link.show) + frame.payload.size
-  0 <= start <= end <= disk.size and spells(disk[start..end], frame.link, frame.payload)
+  end = start + frame.header_size() + frame.payload.size
+  0 <= start <= end <= disk.size
+    and spells(disk[start..end], frame.link, frame.counts, frame.payload)
 }
 
 // True if this position is inside a frame. Since no write lands over another, a write can only
@@ -187,7 +223,7 @@ pub spec fn lies_at(disk: [u8], start: Int, frame: Frame) -> Bool {
 pub spec fn is_inside_a_frame(disk: [u8], at: Int) -> Bool {
   any start in 0..at {
     any frame: Frame {
-      at < start + header_size(frame.link.show) + frame.payload.size and lies_at(disk, start, frame)
+      at < start + frame.header_size() + frame.payload.size and lies_at(disk, start, frame)
     }
   }
 }

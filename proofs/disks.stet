@@ -62,14 +62,18 @@ pub proof fn text_makes_no_header(write: Write, disks: Disks, start: Int, found:
   require frame.lies_at(disks.a, start, found)
 
   claim not frame_of(write).payload.has(disks.a[start])
-  claim not frame_of(write).payload.has(disks.a[start + frame.header_size(found.link.show) - 1])
+  claim not frame_of(write).payload.has(disks.a[start + found.header_size() - 1])
 }
 
 // The frame that a write's bytes spell.
 pub spec fn frame_of(write: Write) -> Frame {
-  claim frame.spells(write.bytes, result.link, result.payload)
+  claim frame.spells(write.bytes, result.link, result.counts, result.payload)
 
-  Frame { link: write.link, payload: write.bytes[frame.header_size(write.link.show)..] }
+  Frame {
+    link: write.link,
+    counts: write.counts,
+    payload: write.bytes[frame.header_size(write.link.show)..],
+  }
 }
 
 // True if the write with this stamp is whole on either disk. The origin needs no write.

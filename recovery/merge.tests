@@ -3,7 +3,7 @@ import ../format/frame { Link }
 fn stamp(session: Size, era: Size, end: Size) -> Stamp { Stamp { session, era, end } }
 
 fn write(previous: Stamp, own: Stamp, name: Str) -> Frame {
-  Frame { link: Link { show: 0, previous, stamp: own }, payload: name.bytes }
+  Frame { link: Link { show: 0, previous, stamp: own }, counts: none, payload: name.bytes }
 }
 
 fn stitched(take frames: List<Frame>) -> Text {

@@ -6,7 +6,7 @@ fn stamp(era: Size, end: Size) -> Stamp { Stamp { session: 0, era, end } }
 fn written(previous: Stamp, own: Stamp, records: [Record]) -> List<u8> {
   var payload = List<u8>()
   for next in records { record.put(edit payload, next) }
-  frame.encode(Link { show: 0, previous, stamp: own }, payload)
+  frame.encode(Link { show: 0, previous, stamp: own }, payload, none)
 }
 
 test "empty disks hold an empty transcript" {
@@ -29,7 +29,7 @@ test "a correction on one disk mends a caption on the other, and both are kept" 
 test "a write that contradicts itself is refused" {
   expect recover(written(origin, stamp(1, 2), [:caption("one")]), []) fails :invalid_write(2)
   expect recover(written(origin, stamp(1, 1), [:correction(0, "")]), []) fails :invalid_write(1)
-  unended = frame.encode(Link { show: 0, previous: origin, stamp: stamp(1, 0) }, "no end")
+  unended = frame.encode(Link { show: 0, previous: origin, stamp: stamp(1, 0) }, "no end", none)
   expect recover(unended, []) fails :invalid_write(0)
 }
 
@@ -40,6 +40,6 @@ test "a write that leaves no number for the next session or era is refused" {
 
 test "a zero is read whether it's hidden or, as on older disks, plain" {
   link = Link { show: 0, previous: origin, stamp: stamp(1, 1) }
-  disk = frame.encode(link, ['a', u8(each(0, 0xfc)), 'b', 0xfe])
+  disk = frame.encode(link, ['a', u8(each(0, 0xfc)), 'b', 0xfe], none)
   expect recover(disk, []).transcript.lines() == ["a\0b"]
 }

@@ -1,6 +1,7 @@
 // A short forecast of show 7, in which each disk stalls once. Each record has a write of its own.
 import captionlog { CaptionLog, Write }
 import codec
+import ../format/frame
 
 pub type Disks {
   pub a: List<u8> = [],
@@ -110,4 +111,15 @@ test "the forecast recovers and opens, whichever code wrote it" {
   disks.save(edit log)
   lines = captionlog.recover(disks.a, disks.b).lines().join("|")
   expect lines == forecast_lines.join("|") + "|Stay tuned."
+}
+
+// A disk as the code from before there was a salvage would have written it.
+pub fn without_counts(disk: [u8]) -> List<u8> {
+  frame.scan(disk).flat_map(found => frame.encode(found.link, found.payload, none))
+}
+
+test "the forecast has the writes that it always did, and each has grown by 16 bytes" {
+  (now, before) = (written_now(), written_before())
+  expect without_counts(now.a) == before.a and without_counts(now.b) == before.b
+  expect now.a.size == before.a.size + 7 * 16 and now.b.size == before.b.size + 5 * 16
 }

@@ -7,8 +7,9 @@ must only panic explicitly
 
 import ../format/record { Record }
 
-// Where a batch ends: in records since the log began, and as a position in `Backlog.bytes`.
-type Batch { end: Size, stop: Size }
+// Where a batch ends: in records since the log began, and as a position in `Backlog.bytes`. And how
+// many lines came before it.
+type Batch { end: Size, stop: Size, lines_before: Size }
 
 pub type Backlog {
   bytes: List<u8>,
@@ -73,8 +74,15 @@ pub fn Backlog.new(record_count: Size, recovered: ProofOnly<List<Record>>) -> Ba
   }
 }
 
-// Adds a record, which brings the log's count of them to `end`.
-pub fn Backlog.push(edit self, next: Record, end: Size, batch_bytes: Size, batch_records: Int) {
+// Adds a record, which brings the log's count of them to `end`. The log had `lines` before it.
+pub fn Backlog.push(
+  edit self,
+  next: Record,
+  end: Size,
+  lines: Size,
+  batch_bytes: Size,
+  batch_records: Int,
+) {
   proved require end == @records.size + 1 and batch_records >= max(@widest, 1)
 
   claim @records == old @records + [next] and @widest == batch_records
@@ -83,13 +91,17 @@ pub fn Backlog.push(edit self, next: Record, end: Size, batch_bytes: Size, batch
     if (old self).is_boundary(count) { @is_boundary(count) }
   }
 
-  if @last_batch_has_room(batch_bytes, batch_records) { @batches.pop() }
+  var lines_before = lines
+  if @last_batch_has_room(batch_bytes, batch_records) and @batches.pop() is some(last) {
+    lines_before = last.lines_before
+  }
+
   @widest = proof_only(batch_records)
   @records = proof_only(@records + [next])
   proof record.payload_splits(@records, @first_kept, end - 1, end)
 
   record.put(edit @bytes, next)
-  @batches.push(Batch { end, stop: @bytes.size })
+  @batches.push(Batch { end, stop: @bytes.size, lines_before })
 }
 
 // Where the next write should end.
@@ -114,6 +126,9 @@ pub fn Backlog.outstanding(self) -> [u8] {
   proof record.payload_splits(@records, @first_kept, @sent, @records.size)
   @bytes[@start_of(@spent)..@start_of(@first_unsent())]
 }
+
+// How many lines came before the first record that isn't acknowledged, if there is one.
+pub fn Backlog.lines_released(self) -> Size? { @batches.get(@spent)?.lines_before }
 
 // Forgets the records before `end`.
 pub fn Backlog.release(edit self, end: Size) {

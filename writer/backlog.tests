@@ -1,8 +1,8 @@
 test "a backlog that never empties still gives its memory back" {
   var backlog = Backlog.new(0, proof_only([]))
-  backlog.push(:caption("0"), 1, 0, 1)
+  backlog.push(:caption("0"), 1, 0, 0, 1)
   for number in 1..1000 {
-    backlog.push(:caption("{number}"), number + 1, 0, 1)
+    backlog.push(:caption("{number}"), number + 1, number, 0, 1)
     backlog.mark_sent(backlog.reach())
     expect backlog.outstanding() == concat(["{number - 1}", [0xfe]])
     backlog.release(number)
@@ -13,7 +13,7 @@ test "a backlog that never empties still gives its memory back" {
 
 test "draining a long backlog moves no more bytes than it held" {
   var backlog = Backlog.new(0, proof_only([])), moved = 0
-  for end in 1..=1000 { backlog.push(:caption("123456789"), end, 0, 1) }
+  for end in 1..=1000 { backlog.push(:caption("123456789"), end, end - 1, 0, 1) }
   for end in 1..=1000 {
     size = backlog.bytes.size
     backlog.mark_sent(end)

@@ -35,7 +35,7 @@ pub type Dispatcher {
   // This is none until the session's opening write is durable.
   pub readonly active: DiskId?,
   // How many records were recovered, and how many there are now.
-  recovered: Size,
+  pub readonly recovered: Size,
   pub readonly record_count: Size,
   // The finished write that reaches furthest, and the write that was started last.
   pub readonly durable: Stamp,
