@@ -15,6 +15,7 @@ import ./format/record
 import ./format/zeros
 import ./recovery/recovery
 import ./recovery/transcript
+import ./salvage/salvage as salvaging
 import ./writer/backlog { Backlog }
 import ./writer/dispatcher { Dispatcher, Flight, Order }
 import ./writer/fingerprint
@@ -22,8 +23,10 @@ import ./writer/options as tuning
 
 pub type Damaged = recovery.Damaged
 pub type DiskId = dispatcher.DiskId
+pub type Gap = salvaging.Gap
 pub type Options = tuning.Options
 pub type Record = record.Record
+pub type Salvage = salvaging.Salvage
 pub type Transcript = transcript.Transcript
 
 // It's unique because a copy would give the same numbers to different records.
@@ -68,6 +71,12 @@ pub type Write {
 // Merges the contents of both disks into one transcript. It refuses disks of two shows.
 pub fn recover(disk_a: [u8], disk_b: [u8]) -> Transcript fails Damaged {
   recovery.recover(disk_a, disk_b).transcript
+}
+
+// Gives all that can be trusted on damaged disks, and says what's missing. Pass none for a disk
+// that can't be read. It fails only on disks of two shows.
+pub fn salvage(disk_a: [u8]?, disk_b: [u8]?) -> Salvage fails Damaged {
+  salvaging.of(disk_a, disk_b)
 }
 
 // Recovers the transcript, and returns a log that goes on from it. For a new log, both disks are

@@ -3,9 +3,9 @@ import captionlog { CaptionLog, Write }
 import codec
 import ../format/frame
 
-pub type Disks {
-  pub a: List<u8> = [],
-  pub b: List<u8> = [],
+pub data Disks {
+  a: List<u8> = [],
+  b: List<u8> = [],
   now: MonotonicTime = MonotonicTime.distant_past(),
 }
 

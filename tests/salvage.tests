@@ -1,0 +1,224 @@
+// The ticket's cases for a salvage, and others that are worked by hand.
+import captionlog { Gap, Salvage, Write }
+import random
+import ../format/frame { Link, Stamp }
+import ./forecast { Disks, forecast_records, without_counts }
+
+// Changes one byte of the write that holds this text.
+fn damaged(disk: [u8], text: Str) -> List<u8> {
+  var bytes = copy disk
+  bytes[disk.find_bytes(text) else panic("{text} isn't on this disk")] ^= 1
+  bytes
+}
+
+fn without(disk: [u8], write: Write) -> List<u8> {
+  var bytes = copy disk
+  bytes[(disk.find_bytes(write.bytes) else panic("the write isn't on this disk")) + 8] ^= 1
+  bytes
+}
+
+// Each record's text, or "-" if it isn't given.
+fn texts(salvage: Salvage) -> Text {
+  List
+    .filled_by(salvage.record_count, number => {
+      match salvage.record(number) else return "-" {
+        :caption(text) | :correction(_, text) => text
+      }
+    })
+    .join(" ")
+}
+
+fn expect_forecast_records(salvage: Salvage, numbers: [Int]) {
+  expect salvage.show == 7
+  expect List.filled_by(10, n => n - 1).filter(n => salvage.record(n) is not none) == numbers
+  for number in numbers {
+    (corrects, text) = forecast_records[number]
+    expect salvage.record(number)
+      == if corrects is some(line) { :correction(line, text) } else { :caption(text) }
+  }
+}
+
+fn either_forecast() -> Disks {
+  if each(false, true) { forecast.written_before() } else { forecast.written_now() }
+}
+
+test "whole disks give everything, in either order, and so does a spare copy of a damaged write" {
+  disks = either_forecast()
+  salvage = captionlog.salvage(disks.a, disks.b)
+  expect_forecast_records(salvage, [0, 1, 2, 3, 4, 5, 6, 7])
+  expect salvage.record_count == 8 and salvage.gaps.is_empty() and not salvage.may_end_early
+  expect captionlog.salvage(disks.b, disks.a) == salvage
+
+  spoiled = damaged(disks.b, "Rain by nine.")
+  expect captionlog.salvage(disks.a, spoiled) == salvage
+  expect captionlog.recover(disks.a, spoiled) fails :missing_write(3)
+}
+
+test "without disk b, one gap is left, and only an unreadable disk brings the warning" {
+  disks = forecast.written_now()
+  b: List<u8>? = each(none, some([]))
+  salvage = captionlog.salvage(disks.a, b)
+  expect_forecast_records(salvage, [0, 1, 2, 5, 6, 7])
+  expect salvage.gaps == [Gap { first: 3, size: 2 }]
+  expect salvage.record_count == 8 and salvage.may_end_early == (b is none)
+}
+
+test "without disk a, the salvage ends early" {
+  salvage = captionlog.salvage(none, forecast.written_now().b)
+  expect_forecast_records(salvage, [2, 3, 4, 5])
+  expect salvage.gaps == [Gap { first: 0, size: 2 }]
+  expect salvage.record_count == 6 and salvage.may_end_early
+}
+
+test "a damaged caption is a gap, and recovery and opening still fail" {
+  disks = forecast.written_now()
+  b = damaged(disks.b, "Winds are light.")
+  salvage = captionlog.salvage(disks.a, b)
+  expect_forecast_records(salvage, [0, 1, 2, 3, 5, 6, 7])
+  expect salvage.gaps == [Gap { first: 4, size: 1 }]
+  expect not salvage.may_end_early
+  expect captionlog.recover(disks.a, b) fails :missing_write(5)
+  expect captionlog.open(disks.a, b, show: 7) fails :missing_write(5)
+}
+
+test "a damaged correction is a gap" {
+  disks = forecast.written_now()
+  salvage = captionlog.salvage(disks.a, damaged(disks.b, "Here is the weather."))
+  expect_forecast_records(salvage, [0, 1, 2, 4, 5, 6, 7])
+  expect salvage.gaps == [Gap { first: 3, size: 1 }]
+}
+
+// "Wrong." stalls on a, and lands after a reopening on b has dropped it. This returns the disks and
+// both copies of the reopening's write.
+fn reopened() -> (Disks, Write, Write) {
+  var disks = Disks {}, log = disks.open()
+  log.add("One.")
+  disks.save(edit log)
+  log.add("Wrong.")
+  wrong = disks.stall(edit log)
+
+  log = captionlog.open(disks.a, disks.b, show: 7).0
+  (on_a, on_b) = (disks.stall(edit log), disks.stall(edit log))
+  disks.confirm(edit log, on_b)
+  for text in ["Two.", "Three."] {
+    log.add(text)
+    disks.save(edit log)
+  }
+
+  for late in [wrong, on_a] { disks.land(late) }
+  (disks, on_a, on_b)
+}
+
+test "a record that a reopening dropped doesn't fill a gap" {
+  (disks, on_a, on_b) = reopened()
+  var a = copy disks.a, b = damaged(disks.b, "Two.")
+  if each(false, true) {
+    a = without(a, on_a)
+    b = without(b, on_b)
+  }
+
+  salvage = captionlog.salvage(a, b)
+  expect texts(salvage) == "One. - Three."
+  expect texts(captionlog.salvage(without_counts(a), without_counts(b))) == "One. - Three."
+}
+
+test "a reopening's empty write can be the end" {
+  salvage = captionlog.salvage(reopened().0.a, none)
+  expect texts(salvage) == "One." and salvage.gaps.is_empty() and salvage.may_end_early
+}
+
+test "only a write's counts show that a session's last record was kept, once the reopening is lost" {
+  (disks, on_a, on_b) = reopened()
+  a = damaged(without(disks.a, on_a), "Wrong.")
+  b = damaged(without(disks.b, on_b), "Two.")
+  expect texts(captionlog.salvage(a, b)) == "One. - Three."
+  expect texts(captionlog.salvage(without_counts(a), without_counts(b))) == "- - Three."
+}
+
+test "an opening that came to nothing doesn't show that a record was kept" {
+  var disks = Disks {}, first = disks.open()
+  first.add("One.")
+  disks.save(edit first)
+  first.add("Wrong.")
+  wrong = disks.stall(edit first)
+
+  // Two logs die while opening, and only the second has found "Wrong.". The first one's write wins.
+  var second = captionlog.open(disks.a, disks.b, show: 7).0
+  disks.land(wrong)
+  var third = captionlog.open(disks.a, disks.b, show: 7).0
+  (winner, loser) = (disks.stall(edit second), disks.stall(edit third))
+  disks.land(winner)
+
+  var log = disks.open()
+  for text in ["Two.", "Three."] {
+    log.add(text)
+    disks.save(edit log)
+  }
+
+  disks.land(loser)
+  expect texts(captionlog.salvage(damaged(without(disks.a, winner), "Two."), disks.b))
+    == "One. - Three."
+}
+
+test "a reopening without one disk drops even acknowledged records, and they stay dropped" {
+  whole = forecast.written_now()
+  var disks = Disks {}
+  disks.a = whole.a[..whole.a.find_bytes("Rain by nine.") else panic("no such record")]
+  var log = disks.open()
+  for text in ["Two.", "Three."] {
+    log.add(text)
+    disks.save(edit log)
+  }
+
+  salvage = captionlog.salvage(damaged(disks.a, "Two."), whole.b)
+  expect texts(salvage) == "Good evening. Here is the whether. - Three."
+}
+
+test "a probe isn't the end" {
+  var disks = Disks {}, log = captionlog.open([], [], show: 7).0
+  opening = disks.stall(edit log)
+  disks.now += 1s
+  disks.confirm(edit log, opening)
+  disks.now += 5s
+  log.add("stalls")
+  _ = disks.stall(edit log)
+  disks.land(disks.stall(edit log))
+
+  salvage = captionlog.salvage(none, disks.b)
+  expect frame.scan(disks.b).size == 1 and salvage.show == 7 and salvage.record_count == 0
+}
+
+test "disks of two shows are refused" {
+  var other = Disks {}, log = captionlog.open([], [], show: 8).0
+  _ = other.stall(edit log)
+  other.confirm(edit log, other.stall(edit log))
+  log.add("Fore!")
+  other.save(edit log)
+  expect captionlog.salvage(either_forecast().a, other.b) fails :mixed_shows(7, 8)
+}
+
+test "disks with no writes give nothing" (seed: u64) {
+  var rng = random.new(seed)
+  size = each(0, 1000)
+  (a, b) =
+    (List.filled_by(size, _ => u8(rng.below(256))), List.filled_by(size, _ => u8(rng.below(256))))
+  for salvage in [captionlog.salvage(a, b), captionlog.salvage(none, none)] {
+    expect salvage.record_count == 0 and salvage.gaps.is_empty() and salvage.show == 0
+  }
+
+  expect not captionlog.salvage(a, b).may_end_early and captionlog.salvage(none, none).may_end_early
+}
+
+test "a write that contradicts itself is lost, even if it's the newest" {
+  disks = either_forecast()
+  previous = Stamp { session: 1, era: 3, end: 8 }
+  (stamp, payload) = each(
+    (Stamp { ..previous, end: 10 }, concat(["too few", [0xfe]])),
+    (Stamp { ..previous, end: 9 }, concat(["no end"])),
+    (Stamp { ..previous, session: 2, end: 7 }, concat([""])),
+    (Stamp { ..previous, session: 1 << 56 }, concat([""])),
+  )
+
+  invalid = frame.encode(Link { show: 7, previous, stamp }, payload, none)
+  expect captionlog.salvage(disks.a + invalid, disks.b) == captionlog.salvage(disks.a, disks.b)
+}
