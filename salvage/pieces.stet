@@ -22,6 +22,8 @@ pub fn Piece.stop(self) -> Size {
   Size.of(@start() + @records.size) else panic("a piece is part of its write")
 }
 
+pub fn Piece.captions(self) -> Size { @records.count(next => next.corrects is none) }
+
 // Takes valid writes, oldest first. The pieces are in order and don't overlap, and the last is all
 // of the newest write.
 pub fn choose(sorted: [Frame]) -> List<Piece> {

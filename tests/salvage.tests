@@ -1,7 +1,7 @@
 // The ticket's cases for a salvage, and others that are worked by hand.
 import captionlog { Gap, Salvage, Write }
 import random
-import ../format/frame { Link, Stamp }
+import ../format/frame { Counts, Link, Stamp }
 import ./forecast { Disks, forecast_records, without_counts }
 
 // Changes one byte of the write that holds this text.
@@ -59,14 +59,14 @@ test "without disk b, one gap is left, and only an unreadable disk brings the wa
   b: List<u8>? = each(none, some([]))
   salvage = captionlog.salvage(disks.a, b)
   expect_forecast_records(salvage, [0, 1, 2, 5, 6, 7])
-  expect salvage.gaps == [Gap { first: 3, size: 2 }]
+  expect salvage.gaps == [Gap { first: 3, size: 2, captions: 1, corrections: 1 }]
   expect salvage.record_count == 8 and salvage.may_end_early == (b is none)
 }
 
 test "without disk a, the salvage ends early" {
   salvage = captionlog.salvage(none, forecast.written_now().b)
   expect_forecast_records(salvage, [2, 3, 4, 5])
-  expect salvage.gaps == [Gap { first: 0, size: 2 }]
+  expect salvage.gaps == [Gap { first: 0, size: 2, captions: 2, corrections: 0 }]
   expect salvage.record_count == 6 and salvage.may_end_early
 }
 
@@ -75,7 +75,7 @@ test "a damaged caption is a gap, and recovery and opening still fail" {
   b = damaged(disks.b, "Winds are light.")
   salvage = captionlog.salvage(disks.a, b)
   expect_forecast_records(salvage, [0, 1, 2, 3, 5, 6, 7])
-  expect salvage.gaps == [Gap { first: 4, size: 1 }]
+  expect salvage.gaps == [Gap { first: 4, size: 1, captions: 1, corrections: 0 }]
   expect not salvage.may_end_early
   expect captionlog.recover(disks.a, b) fails :missing_write(5)
   expect captionlog.open(disks.a, b, show: 7) fails :missing_write(5)
@@ -85,7 +85,39 @@ test "a damaged correction is a gap" {
   disks = forecast.written_now()
   salvage = captionlog.salvage(disks.a, damaged(disks.b, "Here is the weather."))
   expect_forecast_records(salvage, [0, 1, 2, 4, 5, 6, 7])
-  expect salvage.gaps == [Gap { first: 3, size: 1 }]
+  expect salvage.gaps == [Gap { first: 3, size: 1, captions: 0, corrections: 1 }]
+}
+
+test "without disk b, older disks can't tell what the gap held" {
+  salvage = captionlog.salvage(forecast.written_before().a, none)
+  expect_forecast_records(salvage, [0, 1, 2, 5, 6, 7])
+  expect salvage.gaps == [Gap { first: 3, size: 2, captions: none, corrections: none }]
+}
+
+test "older disks tell what a gap held if it was the first record, or a correction settles it" {
+  disks = forecast.written_before()
+  salvage = captionlog.salvage(damaged(disks.a, "Good evening."), damaged(disks.b, "Winds"))
+  expect salvage.gaps == [
+    Gap { first: 0, size: 1, captions: 1, corrections: 0 },
+    Gap { first: 4, size: 1, captions: 1, corrections: 0 },
+  ]
+}
+
+test "a new write tells what a gap in the older ones held, even if it's empty" {
+  var disks = forecast.written_before()
+  _ = disks.open()
+  salvage = captionlog.salvage(disks.a, none)
+  expect salvage.gaps == [Gap { first: 3, size: 2, captions: 1, corrections: 1 }]
+}
+
+test "the losses on both sides of a reopening are one gap" {
+  var disks = forecast.written_now(), log = disks.open()
+  log.correct(0, "Hello.")
+  disks.save(edit log)
+  _ = disks.open()
+  salvage = captionlog.salvage(damaged(damaged(disks.a, "Good night."), "Hello."), disks.b)
+  expect salvage.gaps == [Gap { first: 7, size: 2, captions: 1, corrections: 1 }]
+  expect salvage.record_count == 9
 }
 
 // "Wrong." stalls on a, and lands after a reopening on b has dropped it. This returns the disks and
@@ -215,10 +247,34 @@ test "a write that contradicts itself is lost, even if it's the newest" {
   (stamp, payload) = each(
     (Stamp { ..previous, end: 10 }, concat(["too few", [0xfe]])),
     (Stamp { ..previous, end: 9 }, concat(["no end"])),
+    (Stamp { ..previous, end: 9 }, concat([[0xfd], "6 no such line", [0xfe]])),
     (Stamp { ..previous, session: 2, end: 7 }, concat([""])),
     (Stamp { ..previous, session: 1 << 56 }, concat([""])),
   )
 
   invalid = frame.encode(Link { show: 7, previous, stamp }, payload, none)
   expect captionlog.salvage(disks.a + invalid, disks.b) == captionlog.salvage(disks.a, disks.b)
+}
+
+test "a write whose count of lines is impossible is lost" {
+  disks = forecast.written_now()
+  link = Link {
+    show: 7,
+    previous: Stamp { session: 1, era: 3, end: 10 },
+    stamp: Stamp { session: 1, era: 3, end: 11 },
+  }
+
+  lines = each(5..=9)
+  last = frame.encode(link, concat(["last", [0xfe]]), Counts { lines, recovered: 0 })
+  salvage = captionlog.salvage(disks.a + last, disks.b)
+  expect salvage.record_count == if 6 <= lines <= 8 { 11 } else { 8 }
+}
+
+test "another copy stands in for a write that corrects a line that isn't there" {
+  disks = either_forecast()
+  reissue = frame.scan(disks.b)[1]
+  invalid = frame.encode(reissue.link, concat([[0xfd], "2 too soon", [0xfe]]), reissue.counts)
+  expect captionlog.recover(disks.a, disks.b + invalid) fails :invalid_write(3)
+  expect captionlog.salvage(disks.a, damaged(disks.b, "Rain") + invalid)
+    == captionlog.salvage(disks.a, disks.b)
 }
