@@ -24,6 +24,7 @@ import ./writer/options as tuning
 pub type Damaged = recovery.Damaged
 pub type DiskId = dispatcher.DiskId
 pub type Gap = salvaging.Gap
+pub type Line = salvaging.Line
 pub type Options = tuning.Options
 pub type Record = record.Record
 pub type Salvage = salvaging.Salvage

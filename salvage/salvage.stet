@@ -14,15 +14,23 @@ import ./typed { Typed }
 // none if older disks can't tell.
 pub data Gap { first: Size, size: Size, captions: Size?, corrections: Size? }
 
+// A lost line has to be retyped, and a doubtful one checked, since a correction of it may be lost.
+pub type Line = sure(Str) | doubtful(Str) | lost
+
 // Only what survives takes memory, however much was lost.
 pub type Salvage {
   pub readonly show: u64,
   // This warns that a disk was unreadable, so later captions and corrections may be missing.
   pub readonly may_end_early: Bool,
-  // How many records there were at the end of the newest surviving write, given or not.
-  pub readonly record_count: Size = 0,
   pub readonly gaps: List<Gap> = [],
+  // The records that are captions whose line older disks can't tell.
+  pub readonly unplaced: List<Size> = [],
+  end: Size = 0,
   given: Map<Size, Typed> = Map(),
+  // The number of each line's last given record, and where the last gap that lost a correction
+  // starts.
+  latest: Map<Size, Size> = Map(),
+  doubtful_before: Size = 0,
   lines: Bounds = Bounds { low: 0, high: 0 },
 }
 
@@ -60,13 +68,28 @@ fn numbered_pieces(take writes: List<Frame>) -> (List<Piece>, List<Bounds>) {
 }
 
 fn Salvage.add(edit self, piece: Piece, lines_before: Bounds) {
-  if piece.start() > @record_count {
-    @gaps.push(gap_between(@record_count, @lines, piece.start(), lines_before))
+  if piece.start() > @end {
+    gap = gap_between(@end, @lines, piece.start(), lines_before)
+    if gap.corrections != 0 { @doubtful_before = gap.first }
+    @gaps.push(gap)
   }
 
-  for offset, next in piece.records { @given[piece.start() + offset] = next }
-  @record_count = piece.stop()
-  @lines = lines_before.after(piece.captions(), piece.captions())
+  @end = piece.start()
+  @lines = lines_before
+  for next in piece.records { @give(next) }
+}
+
+fn Salvage.give(edit self, next: Typed) {
+  number = @end
+  @given[number] = next
+  @end += 1
+  if (next.corrects else @lines.exact()) is some(line) {
+    @latest[line] = number
+  } else {
+    @unplaced.push(number)
+  }
+
+  if next.corrects is none { @lines = @lines.after(1, 1) }
 }
 
 fn gap_between(first: Size, lines_before: Bounds, stop: Size, lines_after: Bounds) -> Gap {
@@ -78,7 +101,21 @@ fn gap_between(first: Size, lines_before: Bounds, stop: Size, lines_after: Bound
   Gap { first, size, captions: none, corrections: none }
 }
 
+// How many records there were at the end of the newest surviving write, given or not.
+pub fn Salvage.record_count(self) -> Size { @end }
+
 // A caption or a correction as it was typed. It's none if it's in a gap, or past the end.
 pub fn Salvage.record(self, number: Int) -> Record? {
   (try @given.get(try Size.of(number))).record()
+}
+
+// If older disks can't tell how many lines there were, this is the fewest that there can have been.
+pub fn Salvage.line_count(self) -> Size { @lines.low }
+
+// Lines have the numbers that they had on air, counted from 0.
+pub fn Salvage.line(self, line: Int) -> Line? {
+  if not (0 <= line < @line_count()) { return none }
+  number = @latest.get(line) else return :lost
+  last = @given.get(number) else panic("a line's last record was given")
+  if number < @doubtful_before { :doubtful(last.text) } else { :sure(last.text) }
 }

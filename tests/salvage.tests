@@ -2,7 +2,7 @@
 import captionlog { Gap, Salvage, Write }
 import random
 import ../format/frame { Counts, Link, Stamp }
-import ./forecast { Disks, forecast_records, without_counts }
+import ./forecast { Disks, forecast_lines, forecast_records, without_counts }
 
 // Changes one byte of the write that holds this text.
 fn damaged(disk: [u8], text: Str) -> List<u8> {
@@ -20,9 +20,23 @@ fn without(disk: [u8], write: Write) -> List<u8> {
 // Each record's text, or "-" if it isn't given.
 fn texts(salvage: Salvage) -> Text {
   List
-    .filled_by(salvage.record_count, number => {
+    .filled_by(salvage.record_count(), number => {
       match salvage.record(number) else return "-" {
         :caption(text) | :correction(_, text) => text
+      }
+    })
+    .join(" ")
+}
+
+// Each line's text, with "?" after a doubtful one, and "-" for one that's lost.
+fn lines(salvage: Salvage) -> Text {
+  expect salvage.line(-1) is none and salvage.line(salvage.line_count()) is none
+  List
+    .filled_by(salvage.line_count(), line => {
+      match salvage.line(line) else panic("no line {line}") {
+        :sure(text) => "{text}"
+        :doubtful(text) => "{text}?"
+        :lost => "-"
       }
     })
     .join(" ")
@@ -46,7 +60,8 @@ test "whole disks give everything, in either order, and so does a spare copy of 
   disks = either_forecast()
   salvage = captionlog.salvage(disks.a, disks.b)
   expect_forecast_records(salvage, [0, 1, 2, 3, 4, 5, 6, 7])
-  expect salvage.record_count == 8 and salvage.gaps.is_empty() and not salvage.may_end_early
+  expect salvage.record_count() == 8 and salvage.gaps.is_empty() and not salvage.may_end_early
+  expect lines(salvage) == forecast_lines.join(" ")
   expect captionlog.salvage(disks.b, disks.a) == salvage
 
   spoiled = damaged(disks.b, "Rain by nine.")
@@ -60,14 +75,17 @@ test "without disk b, one gap is left, and only an unreadable disk brings the wa
   salvage = captionlog.salvage(disks.a, b)
   expect_forecast_records(salvage, [0, 1, 2, 5, 6, 7])
   expect salvage.gaps == [Gap { first: 3, size: 2, captions: 1, corrections: 1 }]
-  expect salvage.record_count == 8 and salvage.may_end_early == (b is none)
+  expect salvage.record_count() == 8 and salvage.may_end_early == (b is none)
+  expect lines(salvage)
+    == "Good evening.? Here is the whether.? Rain by nine.? - Sun by noon. Good night."
 }
 
 test "without disk a, the salvage ends early" {
   salvage = captionlog.salvage(none, forecast.written_now().b)
   expect_forecast_records(salvage, [2, 3, 4, 5])
   expect salvage.gaps == [Gap { first: 0, size: 2, captions: 2, corrections: 0 }]
-  expect salvage.record_count == 6 and salvage.may_end_early
+  expect salvage.record_count() == 6 and salvage.may_end_early
+  expect lines(salvage) == "- Here is the weather. Rain by nine. Winds are light. Son by noon."
 }
 
 test "a damaged caption is a gap, and recovery and opening still fail" {
@@ -77,6 +95,8 @@ test "a damaged caption is a gap, and recovery and opening still fail" {
   expect_forecast_records(salvage, [0, 1, 2, 3, 5, 6, 7])
   expect salvage.gaps == [Gap { first: 4, size: 1, captions: 1, corrections: 0 }]
   expect not salvage.may_end_early
+  expect lines(salvage)
+    == "Good evening. Here is the weather. Rain by nine. - Sun by noon. Good night."
   expect captionlog.recover(disks.a, b) fails :missing_write(5)
   expect captionlog.open(disks.a, b, show: 7) fails :missing_write(5)
 }
@@ -86,12 +106,16 @@ test "a damaged correction is a gap" {
   salvage = captionlog.salvage(disks.a, damaged(disks.b, "Here is the weather."))
   expect_forecast_records(salvage, [0, 1, 2, 4, 5, 6, 7])
   expect salvage.gaps == [Gap { first: 3, size: 1, captions: 0, corrections: 1 }]
+  expect lines(salvage)
+    == "Good evening.? Here is the whether.? Rain by nine.? Winds are light. Sun by noon. Good night."
 }
 
 test "without disk b, older disks can't tell what the gap held" {
   salvage = captionlog.salvage(forecast.written_before().a, none)
   expect_forecast_records(salvage, [0, 1, 2, 5, 6, 7])
   expect salvage.gaps == [Gap { first: 3, size: 2, captions: none, corrections: none }]
+  expect lines(salvage) == "Good evening.? Here is the whether.? Rain by nine.? - Sun by noon. -"
+  expect salvage.unplaced == [5, 7]
 }
 
 test "older disks tell what a gap held if it was the first record, or a correction settles it" {
@@ -101,12 +125,15 @@ test "older disks tell what a gap held if it was the first record, or a correcti
     Gap { first: 0, size: 1, captions: 1, corrections: 0 },
     Gap { first: 4, size: 1, captions: 1, corrections: 0 },
   ]
+
+  expect lines(salvage) == "- Here is the weather. Rain by nine. - Sun by noon. Good night."
 }
 
 test "a new write tells what a gap in the older ones held, even if it's empty" {
   var disks = forecast.written_before()
   _ = disks.open()
   salvage = captionlog.salvage(disks.a, none)
+  expect salvage.line(5) == :sure("Good night.") and salvage.unplaced.is_empty()
   expect salvage.gaps == [Gap { first: 3, size: 2, captions: 1, corrections: 1 }]
 }
 
@@ -117,7 +144,7 @@ test "the losses on both sides of a reopening are one gap" {
   _ = disks.open()
   salvage = captionlog.salvage(damaged(damaged(disks.a, "Good night."), "Hello."), disks.b)
   expect salvage.gaps == [Gap { first: 7, size: 2, captions: 1, corrections: 1 }]
-  expect salvage.record_count == 9
+  expect salvage.record_count() == 9
 }
 
 // "Wrong." stalls on a, and lands after a reopening on b has dropped it. This returns the disks and
@@ -150,13 +177,13 @@ test "a record that a reopening dropped doesn't fill a gap" {
   }
 
   salvage = captionlog.salvage(a, b)
-  expect texts(salvage) == "One. - Three."
+  expect texts(salvage) == "One. - Three." and lines(salvage) == "One. - Three."
   expect texts(captionlog.salvage(without_counts(a), without_counts(b))) == "One. - Three."
 }
 
 test "a reopening's empty write can be the end" {
   salvage = captionlog.salvage(reopened().0.a, none)
-  expect texts(salvage) == "One." and salvage.gaps.is_empty() and salvage.may_end_early
+  expect lines(salvage) == "One." and salvage.gaps.is_empty() and salvage.may_end_early
 }
 
 test "only a write's counts show that a session's last record was kept, once the reopening is lost" {
@@ -217,7 +244,7 @@ test "a probe isn't the end" {
   disks.land(disks.stall(edit log))
 
   salvage = captionlog.salvage(none, disks.b)
-  expect frame.scan(disks.b).size == 1 and salvage.show == 7 and salvage.record_count == 0
+  expect frame.scan(disks.b).size == 1 and salvage.show == 7 and salvage.record_count() == 0
 }
 
 test "disks of two shows are refused" {
@@ -235,7 +262,7 @@ test "disks with no writes give nothing" (seed: u64) {
   (a, b) =
     (List.filled_by(size, _ => u8(rng.below(256))), List.filled_by(size, _ => u8(rng.below(256))))
   for salvage in [captionlog.salvage(a, b), captionlog.salvage(none, none)] {
-    expect salvage.record_count == 0 and salvage.gaps.is_empty() and salvage.show == 0
+    expect salvage.record_count() == 0 and salvage.gaps.is_empty() and salvage.show == 0
   }
 
   expect not captionlog.salvage(a, b).may_end_early and captionlog.salvage(none, none).may_end_early
@@ -264,10 +291,10 @@ test "a write whose count of lines is impossible is lost" {
     stamp: Stamp { session: 1, era: 3, end: 11 },
   }
 
-  lines = each(5..=9)
-  last = frame.encode(link, concat(["last", [0xfe]]), Counts { lines, recovered: 0 })
+  count = each(5..=9)
+  last = frame.encode(link, concat(["last", [0xfe]]), Counts { lines: count, recovered: 0 })
   salvage = captionlog.salvage(disks.a + last, disks.b)
-  expect salvage.record_count == if 6 <= lines <= 8 { 11 } else { 8 }
+  expect salvage.record_count() == if 6 <= count <= 8 { 11 } else { 8 }
 }
 
 test "another copy stands in for a write that corrects a line that isn't there" {
@@ -277,4 +304,31 @@ test "another copy stands in for a write that corrects a line that isn't there" 
   expect captionlog.recover(disks.a, disks.b + invalid) fails :invalid_write(3)
   expect captionlog.salvage(disks.a, damaged(disks.b, "Rain") + invalid)
     == captionlog.salvage(disks.a, disks.b)
+}
+
+test "an empty line isn't lost, and a correction after the gap makes a line sure again" {
+  var disks = Disks {}, log = disks.open()
+  for text in ["", "one", "two"] { log.add(text) }
+  for text in ["first", "second", "third"] {
+    disks.save(edit log)
+    log.correct(1, text)
+  }
+
+  disks.save(edit log)
+  salvage = captionlog.salvage(damaged(disks.a, "second"), disks.b)
+  expect salvage.line(0) == :doubtful("") and lines(salvage) == "? third two?"
+}
+
+test "one write from far into a show takes no room for all that's lost before it" {
+  far = 1 << 55
+  link = Link {
+    show: 7,
+    previous: Stamp { session: far - 1, era: 1, end: far },
+    stamp: Stamp { session: far - 1, era: 1, end: far + 1 },
+  }
+
+  disk = frame.encode(link, concat(["far", [0xfe]]), Counts { lines: far - 3, recovered: 9 })
+  salvage = captionlog.salvage(disk, [])
+  expect salvage.gaps == [Gap { first: 0, size: far, captions: far - 3, corrections: 3 }]
+  expect salvage.line(far - 4) == :lost and salvage.line(far - 3) == :sure("far")
 }
