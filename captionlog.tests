@@ -248,7 +248,7 @@ test "a write's bytes, worked by hand" {
   log.correct(0, "Ho")
   payload = concat(["Hi", [0xfe, 0xfd], "0 Ho", [0xfe]])
   expect log.stall().bytes
-    == header("CL3", [0xef, 0xa0, 0x98, 0xf7], [1, 1, 2, 0, 0, 0, 0, 0, 9]) + payload
+    == header("CL3", [0x7d, 0xc6, 0x06, 0x40], [1, 1, 2, 0, 0, 0, 0, 0, 9]) + payload
 
   older = header("CL1", [0x72, 0xb4, 0x14, 0xd0], [1, 1, 2, 0, 0, 0, 9]) + payload
   expect recover(older, []).lines() == ["Ho"]
@@ -260,7 +260,7 @@ test "a write's bytes with a show's id, worked by hand" {
 
   var disks = Disks {}, log = open([], [], show: 7).0
   expect log.stall().bytes
-    == header("CL4", [0x17, 0x0c, 0xac, 0xa1], [1, 1, 0, 0, 0, 0, 7, 0, 0, 0])
+    == header("CL4", [0x16, 0xf2, 0x42, 0x00], [1, 1, 0, 0, 0, 0, 7, 0, 0, 0])
 
   disks.flush(edit log)
   log.add("Hi")
@@ -268,7 +268,7 @@ test "a write's bytes with a show's id, worked by hand" {
   disks.flush(edit log)
   log = open(disks.a, disks.b, show: 7).0
   expect log.stall().bytes
-    == header("CL4", [0x45, 0x85, 0x3f, 0x7c], [2, 2, 2, 1, 1, 2, 7, 1, 2, 0])
+    == header("CL4", [0x44, 0x7b, 0xd1, 0xdd], [2, 2, 2, 1, 1, 2, 7, 1, 2, 0])
 }
 
 test "a write counts the lines before its first record, and the records that its log recovered" {

@@ -1,7 +1,7 @@
 // The bytes of one write, and how to find the whole ones on a disk that also holds torn ones.
 //
 //   0   magic: 0xff, and then "CL3" for show 0, or "CL4" for any other
-//   4   CRC-32C of everything from byte 8 on
+//   4   CRC-32C of everything from byte 8 on, which starts from the magic's last byte
 //   8   this write's stamp: session, era, end
 //   32  the stamp of the write that it follows
 //   56  in CL4 only, the show's id
@@ -11,7 +11,7 @@
 //
 // Numbers are little-endian, and take 8 bytes from byte 8 on.
 //
-// Older disks have "CL1" and "CL2", which are the same without the counts.
+// Older disks have "CL1" and "CL2", which have no counts, and whose checksums start from 0.
 
 must only panic explicitly
 
@@ -30,6 +30,12 @@ pub fn header_size(show: u64, has_counts: Bool = true) -> Size {
 
 fn magic(show: u64, has_counts: Bool) -> [u8; 4] {
   [start_byte, 'C', 'L', version(show != 0, has_counts)]
+}
+
+// This makes the checksum cover the version. Otherwise one bad byte could turn a write into a whole
+// one of another version, whenever the number that's then taken for its size happens to fit.
+fn seed(show: u64, has_counts: Bool) -> u32 {
+  if has_counts { version(show != 0, has_counts) } else { 0 }
 }
 
 table version(has_show: Bool, has_counts: Bool) -> u8 {
@@ -75,6 +81,12 @@ pub data Frame { link: Link, counts: Counts?, payload: [u8] }
 
 pub fn Frame.header_size(self) -> Size { header_size(@link.show, @counts is not none) }
 
+// True if this would be a whole CL2 write but for one bad byte, which made it CL1. Its id has then
+// been taken for its size, and its size for the start of its payload.
+pub fn Frame.may_have_lost_its_id(self) -> Bool {
+  @link.show == 0 and @counts is none and @payload.le_i64(0) == @payload.size - 8
+}
+
 pub fn encode(link: Link, payload: [u8], counts: Counts?) -> List<u8> {
   claim if not payload.has(start_byte) { spells(result, link, counts, payload) }
 
@@ -92,7 +104,7 @@ pub fn encode(link: Link, payload: [u8], counts: Counts?) -> List<u8> {
 
   bytes.put_le_i64(payload.size)
   bytes.extend(payload)
-  bytes.store_le32(checksum_at, crc.crc32c(0, bytes[stamp_at..]))
+  bytes.store_le32(checksum_at, crc.crc32c(seed(link.show, counts is not none), bytes[stamp_at..]))
   bytes
 }
 
@@ -151,7 +163,7 @@ fn decode(bytes: [u8]) -> Frame? {
   // A torn frame's size can reach over many later frames. This test stops at the first of them,
   // where the checksum wouldn't, so it keeps a scan's time linear.
   if payload.has(start_byte) { return none }
-  checksum = crc.crc32c(0, bytes[stamp_at..payload_at + size])
+  checksum = crc.crc32c(seed(show, has_counts), bytes[stamp_at..payload_at + size])
   if checksum != bytes.load_le32(checksum_at) { return none }
 
   previous = try stamp_from(bytes[previous_at..])
@@ -194,7 +206,7 @@ pub spec fn spells(bytes: [u8], link: Link, counts: Counts?, payload: [u8]) -> B
   bytes.size >= payload_at
     and bytes[..3] == [0xff, 'C', 'L']
     and bytes[3] - '0' == 1 + Int(link.show != 0) + 2 * Int(counts is not none)
-    and bytes.load_le32(4) == crc.crc32c(0, bytes[8..])
+    and bytes.load_le32(4) == crc.crc32c(if counts is none { 0 } else { u32(bytes[3]) }, bytes[8..])
     and has_stamp_at(bytes, 8, link.stamp)
     and has_stamp_at(bytes, 32, link.previous)
     and (link.show == 0 or bytes.le64(56) == link.show)

@@ -55,3 +55,11 @@ test "torn headers that each reach over megabytes are skipped quickly" {
     encode(link, filler, counts)[..header_size(link.show, counts is not none)].repeat(100_000)
   expect payloads(concat([headers, encode(link, "found", counts), filler])) == ["found"]
 }
+
+// Each of the three numbers can be the size that the write would have in a shorter header.
+test "a write whose version is damaged doesn't pass for another version's" {
+  link = Link { show: each(0, 8, 16, 24), previous: origin, stamp: origin }
+  var bytes = encode(link, [], Counts { lines: each(8, 16), recovered: each(0, 8) })
+  bytes[3] ^= u8(each(1..8))
+  expect scan(bytes).is_empty()
+}

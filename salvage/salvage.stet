@@ -36,7 +36,12 @@ pub type Salvage {
 
 pub fn of(disk_a: [u8]?, disk_b: [u8]?) -> Salvage fails Damaged {
   var writes = frame.scan(disk_a else []) + frame.scan(disk_b else [])
-  show = shows.identify(writes, none)
+  show = shows.identify(writes, none) catch _ {
+    // A damaged write mustn't pass for a second show's.
+    writes.retain(write => not write.may_have_lost_its_id())
+    shows.identify(writes, none)
+  }
+
   writes.retain(write => typed.all_in(write) is not none)
   writes.sort_with((a, b) => a.link.stamp < b.link.stamp)
 

@@ -332,3 +332,16 @@ test "one write from far into a show takes no room for all that's lost before it
   expect salvage.gaps == [Gap { first: 0, size: far, captions: far - 3, corrections: 3 }]
   expect salvage.line(far - 4) == :lost and salvage.line(far - 3) == :sure("far")
 }
+
+test "an older write whose version is damaged is lost, and isn't taken for show 0's" {
+  var disks = Disks {}, log = captionlog.open([], [], show: 12).0
+  for text in ["One", "Two"] {
+    log.add(text)
+    disks.save(edit log)
+  }
+
+  var older = without_counts(disks.a)
+  older[older.find_all_bytes("CL2")[1] + 2] = '1'
+  expect captionlog.recover(older, []) fails :mixed_shows(0, 12)
+  expect lines(captionlog.salvage(older, [])) == "- Two"
+}
