@@ -15,24 +15,32 @@ import ./typed { Typed }
 
 // A write, and as many of its first records as are to be given. There may be none.
 pub data Piece { write: Frame, records: List<Typed> }
+  where write.link.previous.end + records.size <= write.link.stamp.end
 
 pub fn Piece.start(self) -> Size { @write.link.previous.end }
 
-pub fn Piece.stop(self) -> Size {
-  Size.of(@start() + @records.size) else panic("a piece is part of its write")
-}
+pub fn Piece.stop(self) -> Size { @start() + @records.size }
 
 pub fn Piece.captions(self) -> Size { @records.count(next => next.corrects is none) }
 
-// Takes valid writes, oldest first. The pieces are in order and don't overlap, and the last is all
-// of the newest write.
+pub spec fn are_in_order(pieces: [Piece]) -> Bool {
+  every i in 0..pieces.size {
+    every j in 0..i { pieces[j].stop() <= pieces[i].start() }
+  }
+}
+
+// Takes valid writes, oldest first. The last piece is all of the newest write.
 pub fn choose(sorted: [Frame]) -> List<Piece> {
+  claim are_in_order(result)
+
   // A history that has no hole is read just as recovery reads it.
   history = merge.stitch(sorted) catch _ { return around_holes(sorted) }
   history.map(write => piece_of(write, write.link.stamp.end))
 }
 
 fn around_holes(sorted: [Frame]) -> List<Piece> {
+  claim are_in_order(result)
+
   newest = merge.tip(sorted)
   var pieces = List<Piece>(), session = newest.session
 
@@ -40,6 +48,11 @@ fn around_holes(sorted: [Frame]) -> List<Piece> {
   // `recovered`. No record from `limit` on is still wanted.
   var kept = newest.end, recovered: Size? = none, limit = newest.end
   for write in reverse sorted {
+    invariant every piece in pieces { limit <= piece.start() }
+    invariant every i in 0..pieces.size {
+      every j in 0..i { pieces[i].stop() <= pieces[j].start() }
+    }
+
     (start, stamp) = (write.link.previous.end, write.link.stamp)
     if stamp.session != session {
       kept = if stamp.session == session - 1 { min(kept, recovered else 0) } else { 0 }
@@ -50,7 +63,7 @@ fn around_holes(sorted: [Frame]) -> List<Piece> {
 
     // A log that died while opening shares its number with the next, and may have recovered less.
     if start < (recovered else 0) { continue }
-    recovered = recovered else recovered_by(write)
+    recovered = recovered_by(write)
     if start < stamp.end { kept = max(kept, start) }
 
     stop = min(stamp.end, min(kept, limit))
@@ -72,6 +85,8 @@ fn recovered_by(write: Frame) -> Size? {
 }
 
 fn piece_of(write: Frame, stop: Size) -> Piece {
+  claim result.write == write and result.stop() == min(stop, write.link.stamp.end)
+
   var records = typed.all_in(write) else panic("only valid writes are chosen from")
   records.truncate(Size.of(stop - write.link.previous.end) else panic("it stops after it starts"))
   Piece { write, records }

@@ -31,7 +31,7 @@ pub type Salvage {
   // starts.
   latest: Map<Size, Size> = Map(),
   doubtful_before: Size = 0,
-  lines: Bounds = Bounds { low: 0, high: 0 },
+  lines: Bounds = numbering.no_lines,
 }
 
 pub fn of(disk_a: [u8]?, disk_b: [u8]?) -> Salvage fails Damaged {
@@ -59,16 +59,17 @@ pub fn of(disk_a: [u8]?, disk_b: [u8]?) -> Salvage fails Damaged {
 // A write whose lines contradict those before it is invalid too, so this starts again without it.
 // No log makes such a write.
 fn numbered_pieces(take writes: List<Frame>) -> (List<Piece>, List<Bounds>) {
+  claim pieces.are_in_order(result.0) and result.1.size == result.0.size
+
   loop {
     chosen = pieces.choose(writes)
-    lines_before = numbering.lines_before(chosen)
-    var invalid = Set<Frame>()
-    for index, bounds in lines_before {
-      if bounds.low > bounds.high { invalid.add(chosen[index].write) }
+    lines_before = numbering.lines_before(chosen) catch contradictions {
+      invalid = Set.of(contradictions.positions.map(index => chosen[index].write))
+      writes.retain(write => not invalid.has(write))
+      continue
     }
 
-    if invalid.is_empty() { return (chosen, lines_before) }
-    writes.retain(write => not invalid.has(write))
+    return (chosen, lines_before)
   }
 }
 
@@ -81,10 +82,16 @@ fn Salvage.add(edit self, piece: Piece, lines_before: Bounds) {
 
   @end = piece.start()
   @lines = lines_before
-  for next in piece.records { @give(next) }
+  for index, next in piece.records {
+    invariant @end == piece.start() + index
+
+    @give(next)
+  }
 }
 
 fn Salvage.give(edit self, next: Typed) {
+  proved require @end < 1 << 56
+
   number = @end
   @given[number] = next
   @end += 1
@@ -98,9 +105,13 @@ fn Salvage.give(edit self, next: Typed) {
 }
 
 fn gap_between(first: Size, lines_before: Bounds, stop: Size, lines_after: Bounds) -> Gap {
+  proved require first < stop
+
   size = stop - first
   if lines_before.exact() is some(before) and lines_after.exact() is some(after) {
-    return Gap { first, size, captions: after - before, corrections: size - (after - before) }
+    captions = after - before
+    if not (0 <= captions <= size) { panic("the numbering fits each gap") }
+    return Gap { first, size, captions, corrections: size - captions }
   }
 
   Gap { first, size, captions: none, corrections: none }

@@ -15,6 +15,8 @@ pub fn Typed.record(self) -> Record {
 
 // Returns none if the write contradicts itself.
 pub fn all_in(write: Frame) -> List<Typed>? {
+  claim if result is some(all) { write.link.previous.end + all.size == write.link.stamp.end }
+
   link = write.link
   if not link.stamp.is_plausible() or link.stamp < link.previous { return none }
 

@@ -2,7 +2,8 @@
 // and its writes land at any time. Then some of them are damaged, and a disk may be unreadable.
 import captionlog { CaptionLog, DiskId, Gap, Line, Salvage, Write }
 import random
-import ../format/frame { Link }
+import ../format/frame { Counts, Link, Stamp, origin }
+import ../format/record
 import ./forecast { without_counts }
 
 // Each text is unique, so a record that was dropped can't pass for the one that took its number.
@@ -215,5 +216,40 @@ test "a salvage gives all that can be trusted and nothing else, whatever is dama
   for step in 0..150 {
     show.act(step, crash_chance)
     if step % 5 == 4 { show.wreck() }
+  }
+}
+
+// Mostly small, so that writes meet, and sometimes as large as a header allows.
+fn any_size(edit rng: random.Rng, below: Int) -> Size {
+  if rng.chance(0.05) { (1 << 56) - rng.below(3) } else { rng.below(below) }
+}
+
+// It has a good checksum, but nothing else about it need be right.
+fn forged(earlier: [Stamp], edit rng: random.Rng) -> (Stamp, List<u8>) {
+  var previous = earlier[rng.below(earlier.size)], payload = List<u8>()
+  if rng.chance(0.2) { previous.end = any_size(edit rng, 9) }
+  size = rng.below(3)
+  for _ in 0..size {
+    text = "{rng.below(1000)}"
+    record.put(
+      edit payload,
+      if rng.chance(0.7) { :caption(text) } else { :correction(any_size(edit rng, 3), text) },
+    )
+  }
+
+  end = if rng.chance(0.9) { min(previous.end + size, 1 << 56) } else { any_size(edit rng, 9) }
+  stamp = Stamp { session: rng.below(4), era: earlier.size, end }
+  counts = Counts { lines: any_size(edit rng, 6), recovered: any_size(edit rng, 6) }
+  link = Link { show: 7, previous, stamp }
+  (stamp, frame.encode(link, payload, if rng.chance(0.5) { counts } else { none }))
+}
+
+test "writes that no log made can't make a salvage fail, or differ from recovery" (seed: u64) {
+  var rng = random.new(seed), stamps: List<Stamp> = [origin], disk = List<u8>()
+  for _ in 0..12 {
+    (stamp, bytes) = forged(stamps, edit rng)
+    stamps.push(stamp)
+    disk.extend(bytes)
+    check_against_recovery(captionlog.salvage(disk, []), disk, [])
   }
 }
