@@ -167,6 +167,13 @@ pub fn CaptionLog.next_write(edit self, now: MonotonicTime) -> Write? {
     zeros.restored(write.bytes[frame.header_size(write.link.show)..]) == record.payload_of(named)
   }
 
+  // Its counts are true. A probe stands before the first record of all.
+  claim if result is some(write) {
+    write.counts.lines == record.captions_in(@records()[..write.link.previous.end])
+      and write.counts.recovered
+        == if dispatcher.is_probe(write.link) { 0 } else { @dispatcher.opening.end }
+  }
+
   order = @dispatcher.next_order(now, @backlog.reach()) else {
     probe = try @dispatcher.next_probe(now)
     return write_for(probe, Counts { lines: 0, recovered: 0 }, [])

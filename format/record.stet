@@ -20,6 +20,9 @@ pub spec fn text_of(record: Record) -> Str {
   }
 }
 
+// How many lines these records make.
+pub spec fn captions_in(records: [Record]) -> Int { records.count(next => next is :caption(_)) }
+
 pub spec fn bytes_of(record: Record) -> List<u8> {
   match record {
     :caption(text) => text.bytes + [0xfe]

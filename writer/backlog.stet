@@ -43,6 +43,9 @@ pub type Backlog {
 
   claim @is_boundary(@sent)
   claim every index, batch in @batches { batch.end - @first_in(index) <= @widest }
+  claim every index, batch in @batches {
+    batch.lines_before == record.captions_in(@records[..@first_in(index)])
+  }
 
 // The number of a batch's first record.
 fn Backlog.first_in(self, index: Size) -> Size { @batches.get(index - 1)?.end else @first_kept }
@@ -84,6 +87,7 @@ pub fn Backlog.push(
   batch_records: Int,
 ) {
   proved require end == @records.size + 1 and batch_records >= max(@widest, 1)
+  proved require lines == record.captions_in(@records)
 
   claim @records == old @records + [next] and @widest == batch_records
   claim @sent == old @sent and @released() == (old self).released()
@@ -128,7 +132,11 @@ pub fn Backlog.outstanding(self) -> [u8] {
 }
 
 // How many lines came before the first record that isn't acknowledged, if there is one.
-pub fn Backlog.lines_released(self) -> Size? { @batches.get(@spent)?.lines_before }
+pub fn Backlog.lines_released(self) -> Size? {
+  claim (result else record.captions_in(@records)) == record.captions_in(@records[..@released()])
+
+  @batches.get(@spent)?.lines_before
+}
 
 // Forgets the records before `end`.
 pub fn Backlog.release(edit self, end: Size) {
