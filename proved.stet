@@ -137,7 +137,7 @@ pub fn Studio.next_write(edit self, now: MonotonicTime) -> Write? {
   @writes = proof_only(@writes + [write])
   if is_probe(write.link) {
     proof protocol.probing(before, write.link, @issued, @acknowledged)
-    @issued = proof_only(@issued.with_write(Issued { link: write.link, records: [] }))
+    @issued = proof_only(@issued.with_write(Issued { link: write.link, records: [], recovered: 0 }))
     return write
   }
 

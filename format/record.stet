@@ -113,3 +113,11 @@ proof fn ends_at_its_end_byte(record: Record) {
 
   text_has_no_marks(text_of(record))
 }
+
+pub proof fn captions_between(records: [Record], start: Int, end: Int) {
+  require 0 <= start <= end <= records.size
+
+  claim captions_in(records[..end])
+    == captions_in(records[..start]) + captions_in(records[start..end])
+  claim 0 <= captions_in(records[start..end]) <= end - start
+}

@@ -78,6 +78,7 @@ pub spec fn Session.newest_write(self) -> Issued {
   Issued {
     link: Link { show: @show, previous: @durable, stamp: @newest },
     records: @records[..min(@newest.end, @records.size)],
+    recovered: @opening.end,
   }
 }
 
@@ -94,7 +95,7 @@ pub proof fn probing(session: Session, link: Link, issued: Ledger, safe: [Record
   require session.leads(issued), session.secures(issued, safe)
   require session.is_open, is_probe(link), link.show == session.show
 
-  spec longer = issued.with_write(Issued { link, records: [] })
+  spec longer = issued.with_write(Issued { link, records: [], recovered: 0 })
   claim session.leads(longer), session.secures(longer, safe)
 }
 

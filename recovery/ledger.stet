@@ -7,8 +7,9 @@ import ../format/zeros
 import ./merge
 import ./transcript
 
-// `records` is all that the write's log had, from the very first record to the write's last.
-pub spec data Issued { link: Link, records: List<Record> }
+// `records` is all that the write's log had, from the very first record to the write's last. The
+// log recovered the first `recovered` of them when it was opened.
+pub spec data Issued { link: Link, records: List<Record>, recovered: Size }
 
 pub spec data Ledger { writes: List<Issued> }
 
@@ -83,7 +84,7 @@ pub proof fn path_tells_its_tip(ledger: Ledger, history: [Frame]) {
   }
 }
 
-proof fn path_only_adds(ledger: Ledger, history: [Frame], at: Int) {
+pub proof fn path_only_adds(ledger: Ledger, history: [Frame], at: Int) {
   require ledger.explains(history), merge.is_unbroken(history), 0 <= at < history.size
   decreases history.size - at
 

@@ -6,6 +6,9 @@
 
 must only panic explicitly
 
+import ../format/record { Record, captions_in }
+import ../recovery/ledger { Script }
+import ../recovery/transcript { is_coherent }
 import ./pieces { Piece }
 
 // The fewest and the most lines that there can have been.
@@ -15,6 +18,16 @@ pub const no_lines = Bounds { low: 0, high: 0 }
 
 pub fn Bounds.exact(self) -> Size? {
   if @low == @high { @low } else { none }
+}
+
+// True if the lines that the first `count` of these records make are within bounds.
+pub spec fn Bounds.hold_at(self, records: [Record], count: Size) -> Bool {
+  count <= records.size and @low <= captions_in(records[..count]) <= @high
+}
+
+pub spec fn all_hold(all: [Bounds], chosen: [Piece], records: [Record]) -> Bool {
+  all.size <= chosen.size
+    and every index, bounds in all { bounds.hold_at(records, chosen[index].start()) }
 }
 
 // Moves past some records, of which at least `fewest` and at most `most` are captions.
@@ -38,12 +51,35 @@ pub fn lines_before(chosen: [Piece]) -> List<Bounds> fails Contradictions {
   proved require pieces.are_in_order(chosen)
 
   claim if succeeds { result.size == chosen.size }
+  claim every script: Script {
+    if pieces.are_from(chosen, script.records) {
+      succeeds and all_hold(result, chosen, script.records)
+    }
+  }
+
   claim if fails Contradictions(found) {
     every index in found.positions { index < chosen.size }
   }
 
   var all = from_earlier(chosen)
   for index in reverse 1..chosen.size {
+    invariant all.size == chosen.size
+    invariant every script: Script {
+      if pieces.are_from(chosen, script.records) { all_hold(all, chosen, script.records) }
+    }
+
+    prove every script: Script {
+      if pieces.are_from(chosen, script.records) {
+        earlier = chosen[index - 1]
+        gained = captions_in(script.records[..chosen[index].start()])
+          - captions_in(script.records[..earlier.start()])
+        0 <= gained - earlier.captions() <= chosen[index].start() - earlier.stop()
+      }
+    } by {
+      captions_of(chosen[index - 1], script.records)
+      record.captions_between(script.records, chosen[index - 1].stop(), chosen[index].start())
+    }
+
     captions = chosen[index - 1].captions()
     lost = chosen[index].start() - chosen[index - 1].stop()
     all[index - 1] = all[index - 1].within(
@@ -59,6 +95,12 @@ fn from_earlier(chosen: [Piece]) -> List<Bounds> fails Contradictions {
   proved require pieces.are_in_order(chosen)
 
   claim if succeeds { result.size == chosen.size }
+  claim every script: Script {
+    if pieces.are_from(chosen, script.records) {
+      succeeds and all_hold(result, chosen, script.records)
+    }
+  }
+
   claim if fails Contradictions(found) {
     every index in found.positions { index < chosen.size }
   }
@@ -67,9 +109,29 @@ fn from_earlier(chosen: [Piece]) -> List<Bounds> fails Contradictions {
   for index, piece in chosen {
     invariant all.size + positions.size == index
     invariant every later in index..chosen.size { number <= chosen[later].start() }
+    invariant every script: Script {
+      if pieces.are_from(chosen, script.records) {
+        positions.is_empty()
+          and lines.hold_at(script.records, number)
+          and all_hold(all, chosen, script.records)
+      }
+    }
 
     lost = piece.start() - number
-    before = fitted_to(piece, lines.after(Int(number == 0 and lost > 0), lost)) else {
+    after_gap = lines.after(Int(number == 0 and lost > 0), lost)
+    prove every script: Script {
+      if pieces.are_from(chosen, script.records) {
+        after_gap.hold_at(script.records, piece.start())
+          and captions_in(script.records[..piece.stop()])
+            == captions_in(script.records[..piece.start()]) + piece.captions()
+      }
+    } by {
+      record.captions_between(script.records, number, piece.start())
+      captions_of(piece, script.records)
+      first_is_a_caption(script.records, piece.start())
+    }
+
+    before = fitted_to(piece, after_gap) else {
       positions.push(index)
       continue
     }
@@ -85,6 +147,12 @@ fn from_earlier(chosen: [Piece]) -> List<Bounds> fails Contradictions {
 
 // Narrows the bounds at a piece's start by what the piece itself tells.
 fn fitted_to(piece: Piece, lines: Bounds) -> Bounds? {
+  claim every script: Script {
+    if fits(piece, lines, script.records) {
+      result is some(bounds) and bounds.hold_at(script.records, piece.start())
+    }
+  }
+
   var before = lines
 
   // Recovery goes by the records alone, so this does too while they can tell.
@@ -93,7 +161,15 @@ fn fitted_to(piece: Piece, lines: Bounds) -> Bounds? {
   }
 
   var captions = 0
-  for next in piece.records {
+  for index, next in piece.records {
+    invariant every script: Script {
+      if fits(piece, lines, script.records) {
+        before.hold_at(script.records, piece.start())
+          and captions_in(script.records[..piece.start() + index])
+            == captions_in(script.records[..piece.start()]) + captions
+      }
+    }
+
     if next.corrects is some(line) {
       before = try before.within(line + 1 - captions, before.high)
     } else {
@@ -102,4 +178,33 @@ fn fitted_to(piece: Piece, lines: Bounds) -> Bounds? {
   }
 
   before
+}
+
+pub spec fn fits(piece: Piece, lines: Bounds, records: [Record]) -> Bool {
+  is_coherent(records) and piece.is_part_of(records) and lines.hold_at(records, piece.start())
+}
+
+proof fn first_is_a_caption(records: [Record], count: Size) {
+  require is_coherent(records), count <= records.size
+
+  claim count == 0 or captions_in(records[..count]) > 0
+}
+
+proof fn captions_of(piece: Piece, records: [Record]) {
+  require piece.is_part_of(records)
+
+  claim captions_in(records[..piece.stop()])
+    == captions_in(records[..piece.start()]) + piece.captions()
+
+  captions_of_first(piece, records, piece.records.size)
+}
+
+proof fn captions_of_first(piece: Piece, records: [Record], count: Size) {
+  require piece.is_part_of(records), count <= piece.records.size
+
+  claim captions_in(records[..piece.start() + count])
+    == captions_in(records[..piece.start()])
+      + piece.records[..count].count(next => next.corrects is none)
+
+  if count > 0 { captions_of_first(piece, records, count - 1) }
 }

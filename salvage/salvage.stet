@@ -2,10 +2,14 @@
 
 must only panic explicitly
 
-import ../format/frame { Frame }
-import ../format/record { Record }
+import ../format/frame { Frame, Stamp }
+import ../format/record { Record, captions_in }
+import ../recovery/ledger { Ledger, Script }
+import ../recovery/merge
 import ../recovery/recovery { Damaged }
 import ../recovery/shows
+import ../recovery/transcript { is_coherent, lines_after }
+import ./lineage { vouches_for }
 import ./numbering { Bounds }
 import ./pieces { Piece }
 import ./typed { Typed }
@@ -13,6 +17,18 @@ import ./typed { Typed }
 // A run of `size` records that can't be given, and how many of each kind it lost. Those are both
 // none if older disks can't tell.
 pub data Gap { first: Size, size: Size, captions: Size?, corrections: Size? }
+
+pub spec fn Gap.has(self, number: Int) -> Bool { @first <= number < @first + @size }
+
+// True if its counts are unknown, or are those of its part of these records.
+pub spec fn Gap.is_true_to(self, records: [Record]) -> Bool {
+  @first + @size <= records.size
+    and if @captions is some(captions) {
+      captions == captions_in(records[@first..@first + @size]) and @corrections == @size - captions
+    } else {
+      @corrections is none
+    }
+}
 
 // A lost line has to be retyped, and a doubtful one checked, since a correction of it may be lost.
 pub type Line = sure(Str) | doubtful(Str) | lost
@@ -33,8 +49,57 @@ pub type Salvage {
   doubtful_before: Size = 0,
   lines: Bounds = numbering.no_lines,
 }
+  // Each record up to the end is either given or in a gap. Gaps are in order, and never touch.
+  claim every number: Size {
+    @given.has(number) == (number < @end and not any gap in @gaps { gap.has(number) })
+  }
+  claim every gap in @gaps { gap.size > 0 and gap.first + gap.size <= @end }
+  claim every i in 0..@gaps.size {
+    every j in 0..i { @gaps[j].first + @gaps[j].size < @gaps[i].first }
+  }
+
+  claim every _, number in @latest { @given.has(number) }
+
+// True if all that it says is true of these records, as far as it has got.
+pub spec fn Salvage.is_true_to(self, records: [Record]) -> Bool {
+  is_coherent(records)
+    and @lines.hold_at(records, @end)
+    and (every number, next in @given { number < @end and next.record() == records[number] })
+    and (every gap in @gaps { gap.is_true_to(records) })
+    and every line, number in @latest {
+      number < @end
+        and line_of(records, number) == line
+        and (number < @doubtful_before
+          or lines_after(records[..@end]).get(line) == record.text_of(records[number]))
+    }
+}
+
+// The line that a record is for.
+pub spec fn line_of(records: [Record], number: Size) -> Int {
+  if records.get(number) is some(:correction(line, _)) {
+    line
+  } else {
+    captions_in(records[..min(number, records.size)])
+  }
+}
 
 pub fn of(disk_a: [u8]?, disk_b: [u8]?) -> Salvage fails Damaged {
+  spec frames = frame.scan(disk_a else []) + frame.scan(disk_b else [])
+  claim if shows.admit(frames, none) { succeeds and shows.belong_to(frames, result.show) }
+  claim if succeeds { result.may_end_early == (disk_a is none or disk_b is none) }
+
+  // If the frames are any of a log's writes, it tells the truth about the newest one's records.
+  claim every issued: Ledger {
+    every newest: Stamp {
+      if vouches_for(issued, frames)
+          and shows.admit(frames, none)
+          and merge.is_newest(newest, frames) {
+        records = issued.records_at(newest)
+        succeeds and result.record_count() == records.size and result.is_true_to(records)
+      }
+    }
+  }
+
   var writes = frame.scan(disk_a else []) + frame.scan(disk_b else [])
   show = shows.identify(writes, none) catch _ {
     // A damaged write mustn't pass for a second show's.
@@ -42,12 +107,49 @@ pub fn of(disk_a: [u8]?, disk_b: [u8]?) -> Salvage fails Damaged {
     shows.identify(writes, none)
   }
 
-  writes.retain(write => typed.all_in(write) is not none)
-  writes.sort_with((a, b) => a.link.stamp < b.link.stamp)
+  (chosen, lines_before) = numbered_pieces(valid_among(writes))
+  assemble(show, disk_a is none or disk_b is none, chosen, lines_before)
+}
 
-  (chosen, lines_before) = numbered_pieces(writes)
-  var salvage = Salvage { show, may_end_early: disk_a is none or disk_b is none }
+fn valid_among(take writes: List<Frame>) -> List<Frame> {
+  claim every write in result { write.link.previous.end <= write.link.stamp.end }
+  claim every issued: Ledger {
+    if vouches_for(issued, old writes) { result == old writes }
+  }
+
+  writes.retain(write => typed.all_in(write) is not none)
+  writes
+}
+
+fn assemble(show: u64, may_end_early: Bool, chosen: [Piece], lines_before: [Bounds]) -> Salvage {
+  proved require pieces.are_in_order(chosen) and lines_before.size == chosen.size
+
+  claim result.show == show and result.may_end_early == may_end_early
+  claim result.end == (chosen.last()?.stop() else 0)
+  claim every script: Script {
+    if pieces.are_from(chosen, script.records)
+        and numbering.all_hold(lines_before, chosen, script.records) {
+      result.is_true_to(script.records)
+    }
+  }
+
+  var salvage = Salvage { show, may_end_early }
   for index, piece in chosen {
+    invariant salvage.show == show and salvage.may_end_early == may_end_early
+    invariant every later in index..chosen.size { salvage.end <= chosen[later].start() }
+    invariant if index < chosen.size {
+      not salvage.ends_in_a_gap()
+    } else {
+      salvage.end == (chosen.last()?.stop() else 0)
+    }
+
+    invariant every script: Script {
+      if pieces.are_from(chosen, script.records)
+          and numbering.all_hold(lines_before, chosen, script.records) {
+        salvage.is_true_to(script.records)
+      }
+    }
+
     // Gaps never touch, so only the end can come between two.
     if piece.records.is_empty() and index + 1 < chosen.size { continue }
     salvage.add(piece, lines_before[index])
@@ -59,9 +161,31 @@ pub fn of(disk_a: [u8]?, disk_b: [u8]?) -> Salvage fails Damaged {
 // A write whose lines contradict those before it is invalid too, so this starts again without it.
 // No log makes such a write.
 fn numbered_pieces(take writes: List<Frame>) -> (List<Piece>, List<Bounds>) {
+  proved require every write in writes { write.link.previous.end <= write.link.stamp.end }
+
   claim pieces.are_in_order(result.0) and result.1.size == result.0.size
+  claim every issued: Ledger {
+    every newest: Stamp {
+      if vouches_for(issued, old writes) and merge.is_newest(newest, old writes) {
+        pieces.are_from(result.0, issued.records_at(newest))
+          and numbering.all_hold(result.1, result.0, issued.records_at(newest))
+      }
+    }
+  }
 
   loop {
+    invariant every write in writes { write.link.previous.end <= write.link.stamp.end }
+    invariant every issued: Ledger {
+      if vouches_for(issued, old writes) { writes == old writes }
+    }
+
+    writes.sort_with((a, b) => a.link.stamp < b.link.stamp)
+    prove every issued: Ledger {
+      if vouches_for(issued, old writes) {
+        vouches_for(issued, writes) and merge.is_newest(merge.tip(writes), old writes)
+      }
+    }
+
     chosen = pieces.choose(writes)
     lines_before = numbering.lines_before(chosen) catch contradictions {
       invalid = Set.of(contradictions.positions.map(index => chosen[index].write))
@@ -73,24 +197,73 @@ fn numbered_pieces(take writes: List<Frame>) -> (List<Piece>, List<Bounds>) {
   }
 }
 
+spec fn Salvage.ends_in_a_gap(self) -> Bool {
+  any gap in @gaps { gap.first + gap.size == @end }
+}
+
 fn Salvage.add(edit self, piece: Piece, lines_before: Bounds) {
-  if piece.start() > @end {
-    gap = gap_between(@end, @lines, piece.start(), lines_before)
-    if gap.corrections != 0 { @doubtful_before = gap.first }
-    @gaps.push(gap)
+  proved require @end <= piece.start() and not @ends_in_a_gap()
+
+  claim @end == piece.stop() and (piece.records.is_empty() or not @ends_in_a_gap())
+  claim every script: Script {
+    if (old self).is_true_to(script.records)
+        and numbering.fits(piece, lines_before, script.records) {
+      @is_true_to(script.records)
+    }
   }
 
-  @end = piece.start()
-  @lines = lines_before
+  if piece.start() > @end { @skip_to(piece.start(), lines_before) } else { @lines = lines_before }
   for index, next in piece.records {
-    invariant @end == piece.start() + index
+    invariant @end == piece.start() + index and (index == 0 or not @ends_in_a_gap())
+    invariant every script: Script {
+      if (old self).is_true_to(script.records)
+          and numbering.fits(piece, lines_before, script.records) {
+        @is_true_to(script.records)
+      }
+    }
 
     @give(next)
   }
 }
 
+fn Salvage.skip_to(edit self, number: Size, lines_before: Bounds) {
+  proved require @end < number and not @ends_in_a_gap()
+
+  claim @end == number
+  claim every script: Script {
+    if (old self).is_true_to(script.records) and lines_before.hold_at(script.records, number) {
+      @is_true_to(script.records)
+    }
+  }
+
+  gap = gap_between(@end, @lines, number, lines_before)
+  prove every script: Script {
+    if @is_true_to(script.records) and lines_before.hold_at(script.records, number) {
+      gap.is_true_to(script.records)
+        and (gap.corrections != 0
+          or lines_after(script.records[..@end])
+            .is_prefix_of(lines_after(script.records[..number])))
+    }
+  } by {
+    record.captions_between(script.records, @end, number)
+    captions_change_no_line(script.records, @end, number)
+  }
+
+  if gap.corrections != 0 { @doubtful_before = gap.first }
+  @gaps.push(gap)
+  @end = number
+  @lines = lines_before
+}
+
 fn Salvage.give(edit self, next: Typed) {
   proved require @end < 1 << 56
+
+  claim @end == old @end + 1 and not @ends_in_a_gap()
+  claim every script: Script {
+    if (old self).is_true_to(script.records) and script.records.get(old @end) == next.record() {
+      @is_true_to(script.records)
+    }
+  }
 
   number = @end
   @given[number] = next
@@ -104,11 +277,21 @@ fn Salvage.give(edit self, next: Typed) {
   if next.corrects is none { @lines = @lines.after(1, 1) }
 }
 
-fn gap_between(first: Size, lines_before: Bounds, stop: Size, lines_after: Bounds) -> Gap {
+proof fn captions_change_no_line(records: [Record], start: Size, end: Size) {
+  require start <= end <= records.size
+
+  claim if captions_in(records[start..end]) == end - start {
+    lines_after(records[..start]).is_prefix_of(lines_after(records[..end]))
+  }
+
+  if start < end { captions_change_no_line(records, start, end - 1) }
+}
+
+fn gap_between(first: Size, lines_before: Bounds, stop: Size, lines_past: Bounds) -> Gap {
   proved require first < stop
 
   size = stop - first
-  if lines_before.exact() is some(before) and lines_after.exact() is some(after) {
+  if lines_before.exact() is some(before) and lines_past.exact() is some(after) {
     captions = after - before
     if not (0 <= captions <= size) { panic("the numbering fits each gap") }
     return Gap { first, size, captions, corrections: size - captions }

@@ -5,6 +5,7 @@ must only panic explicitly
 import ../format/frame { Frame }
 import ../format/record { Record }
 import ../format/zeros
+import ../recovery/ledger { Script, carries }
 
 // A record that owns its text. A caption corrects no line.
 pub data Typed { corrects: Size?, text: Text }
@@ -13,9 +14,24 @@ pub fn Typed.record(self) -> Record {
   if @corrects is some(line) { :correction(line, @text) } else { :caption(@text) }
 }
 
+// True if these are the records from `start` on, as far as they go.
+pub spec fn are_at(all: [Typed], records: [Record], start: Size) -> Bool {
+  start + all.size <= records.size
+    and every index, next in all { next.record() == records[start + index] }
+}
+
 // Returns none if the write contradicts itself.
 pub fn all_in(write: Frame) -> List<Typed>? {
   claim if result is some(all) { write.link.previous.end + all.size == write.link.stamp.end }
+  spec start = write.link.previous.end
+  spec end = write.link.stamp.end
+  claim every script: Script {
+    if carries(write, script.records)
+        and write.link.stamp.is_plausible()
+        and write.link.previous < write.link.stamp {
+      result is some(all) and are_at(all, script.records, start)
+    }
+  }
 
   link = write.link
   if not link.stamp.is_plausible() or link.stamp < link.previous { return none }
@@ -23,7 +39,27 @@ pub fn all_in(write: Frame) -> List<Typed>? {
   payload = zeros.restore(write.payload)
   var records = List<Typed>(), rest = payload[..]
   while not rest.is_empty() {
+    invariant every script: Script {
+      if carries(write, script.records) {
+        start + records.size <= end
+          and are_at(records, script.records, start)
+          and rest == record.payload_of(script.records[start + records.size..end])
+      }
+    }
+
     decreases rest.size
+
+    spec number = start + records.size
+    prove every script: Script {
+      if carries(write, script.records) {
+        number < end
+          and rest
+            == record.bytes_of(script.records[number])
+              + record.payload_of(script.records[number + 1..end])
+      }
+    } by {
+      record.payload_splits(script.records, number, number + 1, end)
+    }
 
     (next, after) = try record.split_first(rest)
     records.push(match next {
@@ -32,6 +68,14 @@ pub fn all_in(write: Frame) -> List<Typed>? {
     })
 
     rest = after
+  }
+
+  prove every script: Script {
+    if carries(write, script.records) { start + records.size == end }
+  } by {
+    if start + records.size < end {
+      record.payload_splits(script.records, start + records.size, start + records.size + 1, end)
+    }
   }
 
   if link.previous.end + records.size != link.stamp.end { return none }
