@@ -1,15 +1,21 @@
-// The writer's claims and recovery's meet here, in a proof of rules 1, 2, 3 and 6 of NOTES.md.
+// The claims of the writer, recovery and the salvage meet here, in a proof of rules 1, 2, 3, 6, 10
+// and 11 of NOTES.md.
 //
 // A Studio is a real CaptionLog and two disks. Its methods are all that can happen to them, and the
 // proof covers any number of those, in any order. Nothing runs it. What it assumes is in the
-// `proved require` lines, and what it shows is in the claims of `crash`.
+// `proved require` lines, and what it shows is in the claims of `crash` and `salvage`.
 
-import ./captionlog { CaptionLog, Damaged, DiskId, NoSuchLine, Options, Receipt, Transcript, Write }
-import ./format/frame
+import ./captionlog {
+  CaptionLog, Damaged, DiskId, NoSuchLine, Options, Receipt, Salvage, Transcript, Write,
+}
+import ./format/frame { Frame, Stamp }
 import ./format/record { Record }
 import ./proofs/disks { Disks }
 import ./proofs/protocol { Session }
+import ./proofs/sessions
 import ./recovery/ledger { Issued, Ledger }
+import ./recovery/merge
+import ./salvage/lineage
 import ./writer/dispatcher { is_probe }
 
 pub unique type Studio {
@@ -42,6 +48,11 @@ pub unique type Studio {
   }
 
   claim every write in @writes { @issued.lists(disks.frame_of(write)) }
+  claim sessions.carries_on(session_of(@log), @issued, @acknowledged)
+  claim every write in @writes {
+    any issued in @issued.writes { lineage.is_copy_of(disks.frame_of(write), issued) }
+  }
+
   claim all_in(@log.records(), @typed)
     and every write in @issued.writes { all_in(write.records, @typed) }
 
@@ -84,8 +95,48 @@ pub fn Studio.crash(edit self, options: Options, show: u64) -> Transcript fails 
   proof disks.scan_is_intact(@disks, @writes, @issued)
   (log, recovered) = captionlog.open(@disks.a, @disks.b, options, show)
   proof protocol.reopening(before, session_of(log), @issued, @acknowledged)
+  proof sessions.reopening(before, session_of(log), @issued, @acknowledged)
   @log = log
   recovered
+}
+
+// Salvages what's left of the disks. That can be any of the writes, in any order and with anything
+// between them, as today's code or older code made them.
+pub fn Studio.salvage(self, disk_a: [u8]?, disk_b: [u8]?) -> Salvage fails Damaged {
+  spec frames = frame.scan(disk_a else []) + frame.scan(disk_b else [])
+  proved require every found in frame.scan(disk_a else []) + frame.scan(disk_b else []) {
+    found.link.stamp.is_plausible() and any write in @writes { is_form_of(found, write) }
+  }
+
+  claim succeeds
+  claim every newest: Stamp {
+    if succeeds and merge.is_newest(newest, frames) {
+      records = @issued.records_at(newest)
+
+      // Rule 10.
+      result.record_count() == records.size
+        and (every number in 0..records.size {
+          if result.record(number) is some(given) {
+            given == records[number]
+          } else {
+            any gap in result.gaps { gap.has(number) }
+          }
+        })
+        and (every gap in result.gaps { gap.is_true_to(records) })
+        // Rule 11.
+        and every line in 0..result.line_count() {
+          result.line(line) is some(found) and result.reads_truly(line, found, records)
+        }
+    }
+  }
+
+  proof sessions.one_show(session_of(@log), @issued, @acknowledged, frames)
+  captionlog.salvage(disk_a, disk_b)
+}
+
+spec fn is_form_of(found: Frame, write: Write) -> Bool {
+  made = disks.frame_of(write)
+  found == made or found == Frame { ..made, counts: none }
 }
 
 pub fn Studio.new(options: Options, show: u64) -> Studio fails Damaged {
@@ -119,6 +170,7 @@ pub fn Studio.add(edit self, text: Str) {
   @log.add(text)
   @typed = proof_only(@typed + [:caption(text)])
   proof protocol.adding(before, session_of(@log), :caption(text), @issued, @acknowledged)
+  proof sessions.adding(before, session_of(@log), :caption(text), @issued, @acknowledged)
 }
 
 pub fn Studio.correct(edit self, line: Int, text: Str) fails NoSuchLine {
@@ -127,21 +179,29 @@ pub fn Studio.correct(edit self, line: Int, text: Str) fails NoSuchLine {
   spec next = Record.correction(_receipt.line, text)
   @typed = proof_only(@typed + [next])
   proof protocol.adding(before, session_of(@log), next, @issued, @acknowledged)
+  proof sessions.adding(before, session_of(@log), next, @issued, @acknowledged)
 }
 
 pub fn Studio.next_write(edit self, now: MonotonicTime) -> Write? {
   claim @writes == old @writes + if result is some(write) { [write] } else { [] }
+
+  // The ledger has the records that the log really had.
+  claim if result is some(write) {
+    @issued.records_at(write.link.stamp) == @log.records()[..write.link.stamp.end]
+  }
 
   spec before = session_of(@log)
   write = try @log.next_write(now)
   @writes = proof_only(@writes + [write])
   if is_probe(write.link) {
     proof protocol.probing(before, write.link, @issued, @acknowledged)
+    proof sessions.probing(before, write.link, @issued, @acknowledged)
     @issued = proof_only(@issued.with_write(Issued { link: write.link, records: [], recovered: 0 }))
     return write
   }
 
   proof protocol.writing(before, session_of(@log), @issued, @acknowledged)
+  proof sessions.writing(before, session_of(@log), @issued, @acknowledged)
   prove ledger.carries(disks.frame_of(write), session_of(@log).newest_write().records)
   @issued = proof_only(@issued.with_write(session_of(@log).newest_write()))
   write
@@ -156,6 +216,13 @@ pub fn Studio.confirm(edit self, write: Write, now: MonotonicTime) {
   @log.confirm(write, now)
   if @log.active_disk() is none { return }
   proof protocol.confirming(before, session_of(@log), @issued, @acknowledged)
+  proof sessions.confirming(
+    before,
+    session_of(@log),
+    @issued,
+    @acknowledged,
+    @log.records()[..@log.acknowledged()],
+  )
   @acknowledged = proof_only(@log.records()[..@log.acknowledged()])
 }
 

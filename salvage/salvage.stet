@@ -313,8 +313,27 @@ pub fn Salvage.line_count(self) -> Size { @lines.low }
 
 // Lines have the numbers that they had on air, counted from 0.
 pub fn Salvage.line(self, line: Int) -> Line? {
+  claim (result is not none) == (0 <= line < @line_count())
+  claim every script: Script {
+    if @is_true_to(script.records) and result is some(found) {
+      @reads_truly(line, found, script.records)
+    }
+  }
+
   if not (0 <= line < @line_count()) { return none }
   number = @latest.get(line) else return :lost
   last = @given.get(number) else panic("a line's last record was given")
   if number < @doubtful_before { :doubtful(last.text) } else { :sure(last.text) }
+}
+
+// A sure line reads as it did at the end, and a doubtful one as one of its own records left it.
+pub spec fn Salvage.reads_truly(self, line: Int, found: Line, records: [Record]) -> Bool {
+  end = min(@end, records.size)
+  match found {
+    :sure(text) => lines_after(records[..end]).get(line) == text
+    :doubtful(text) => any number in 0..end {
+      line_of(records, number) == line and record.text_of(records[number]) == text
+    }
+    :lost => line < lines_after(records[..end]).size
+  }
 }
