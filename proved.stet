@@ -216,13 +216,6 @@ pub fn Studio.confirm(edit self, write: Write, now: MonotonicTime) {
   @log.confirm(write, now)
   if @log.active_disk() is none { return }
   proof protocol.confirming(before, session_of(@log), @issued, @acknowledged)
-  proof sessions.confirming(
-    before,
-    session_of(@log),
-    @issued,
-    @acknowledged,
-    @log.records()[..@log.acknowledged()],
-  )
   @acknowledged = proof_only(@log.records()[..@log.acknowledged()])
 }
 

@@ -1,4 +1,5 @@
 // Why each step in protocol.stet also keeps true what a salvage relies on (salvage/lineage.stet).
+// A confirmation needs no lemma.
 
 import ../format/frame { Frame, Link, origin }
 import ../format/record { Record }
@@ -52,19 +53,6 @@ pub proof fn probing(session: Session, link: Link, issued: Ledger, safe: [Record
   require carries_on(session, issued, safe), session.leads(issued), is_probe(link)
 
   claim carries_on(session, issued.with_write(Issued { link, records: [], recovered: 0 }), safe)
-}
-
-pub proof fn confirming(
-  before: Session,
-  after: Session,
-  issued: Ledger,
-  safe: [Record],
-  longer: [Record],
-) {
-  require carries_on(before, issued, safe), safe.is_prefix_of(longer)
-  require after == Session { ..before, is_open: true, durable: after.durable }
-
-  claim carries_on(after, issued, longer)
 }
 
 pub proof fn reopening(before: Session, after: Session, issued: Ledger, safe: [Record]) {

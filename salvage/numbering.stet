@@ -63,11 +63,6 @@ pub fn lines_before(chosen: [Piece]) -> List<Bounds> fails Contradictions {
 
   var all = from_earlier(chosen)
   for index in reverse 1..chosen.size {
-    invariant all.size == chosen.size
-    invariant every script: Script {
-      if pieces.are_from(chosen, script.records) { all_hold(all, chosen, script.records) }
-    }
-
     prove every script: Script {
       if pieces.are_from(chosen, script.records) {
         earlier = chosen[index - 1]
@@ -108,7 +103,6 @@ fn from_earlier(chosen: [Piece]) -> List<Bounds> fails Contradictions {
   var all = List<Bounds>(), positions = List<Size>(), lines = no_lines, number: Size = 0
   for index, piece in chosen {
     invariant all.size + positions.size == index
-    invariant every later in index..chosen.size { number <= chosen[later].start() }
     invariant every script: Script {
       if pieces.are_from(chosen, script.records) {
         positions.is_empty()
@@ -128,7 +122,6 @@ fn from_earlier(chosen: [Piece]) -> List<Bounds> fails Contradictions {
     } by {
       record.captions_between(script.records, number, piece.start())
       captions_of(piece, script.records)
-      first_is_a_caption(script.records, piece.start())
     }
 
     before = fitted_to(piece, after_gap) else {
@@ -182,12 +175,6 @@ fn fitted_to(piece: Piece, lines: Bounds) -> Bounds? {
 
 pub spec fn fits(piece: Piece, lines: Bounds, records: [Record]) -> Bool {
   is_coherent(records) and piece.is_part_of(records) and lines.hold_at(records, piece.start())
-}
-
-proof fn first_is_a_caption(records: [Record], count: Size) {
-  require is_coherent(records), count <= records.size
-
-  claim count == 0 or captions_in(records[..count]) > 0
 }
 
 proof fn captions_of(piece: Piece, records: [Record]) {

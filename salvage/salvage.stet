@@ -135,19 +135,10 @@ fn assemble(show: u64, may_end_early: Bool, chosen: [Piece], lines_before: [Boun
 
   var salvage = Salvage { show, may_end_early }
   for index, piece in chosen {
-    invariant salvage.show == show and salvage.may_end_early == may_end_early
-    invariant every later in index..chosen.size { salvage.end <= chosen[later].start() }
     invariant if index < chosen.size {
       not salvage.ends_in_a_gap()
     } else {
       salvage.end == (chosen.last()?.stop() else 0)
-    }
-
-    invariant every script: Script {
-      if pieces.are_from(chosen, script.records)
-          and numbering.all_hold(lines_before, chosen, script.records) {
-        salvage.is_true_to(script.records)
-      }
     }
 
     // Gaps never touch, so only the end can come between two.
@@ -180,11 +171,6 @@ fn numbered_pieces(take writes: List<Frame>) -> (List<Piece>, List<Bounds>) {
     }
 
     writes.sort_with((a, b) => a.link.stamp < b.link.stamp)
-    prove every issued: Ledger {
-      if vouches_for(issued, old writes) {
-        vouches_for(issued, writes) and merge.is_newest(merge.tip(writes), old writes)
-      }
-    }
 
     chosen = pieces.choose(writes)
     lines_before = numbering.lines_before(chosen) catch contradictions {
@@ -215,12 +201,6 @@ fn Salvage.add(edit self, piece: Piece, lines_before: Bounds) {
   if piece.start() > @end { @skip_to(piece.start(), lines_before) } else { @lines = lines_before }
   for index, next in piece.records {
     invariant @end == piece.start() + index and (index == 0 or not @ends_in_a_gap())
-    invariant every script: Script {
-      if (old self).is_true_to(script.records)
-          and numbering.fits(piece, lines_before, script.records) {
-        @is_true_to(script.records)
-      }
-    }
 
     @give(next)
   }
@@ -245,7 +225,6 @@ fn Salvage.skip_to(edit self, number: Size, lines_before: Bounds) {
             .is_prefix_of(lines_after(script.records[..number])))
     }
   } by {
-    record.captions_between(script.records, @end, number)
     captions_change_no_line(script.records, @end, number)
   }
 

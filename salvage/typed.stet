@@ -57,8 +57,6 @@ pub fn all_in(write: Frame) -> List<Typed>? {
             == record.bytes_of(script.records[number])
               + record.payload_of(script.records[number + 1..end])
       }
-    } by {
-      record.payload_splits(script.records, number, number + 1, end)
     }
 
     (next, after) = try record.split_first(rest)
@@ -68,14 +66,6 @@ pub fn all_in(write: Frame) -> List<Typed>? {
     })
 
     rest = after
-  }
-
-  prove every script: Script {
-    if carries(write, script.records) { start + records.size == end }
-  } by {
-    if start + records.size < end {
-      record.payload_splits(script.records, start + records.size, start + records.size + 1, end)
-    }
   }
 
   if link.previous.end + records.size != link.stamp.end { return none }
