@@ -67,4 +67,6 @@ None.
   disks can't tell, both are unknown, and it's taken to have lost a correction.
 - A salvaged line keeps its number, and its last given record wins. It's lost if it has none, and
   doubtful if a gap that lost a correction comes after that record. A caption whose line can't be
-  told is given only as a record.
+  told is given only as a record, and that line counts as lost unless a correction of it is given.
+- If older disks can't tell how many lines there were, a salvage counts the fewest there can have been.
+- An invalid write with a good checksum still names its show, so it can make a salvage refuse two shows.

@@ -3,7 +3,7 @@
 A log for live captions that switches between two disks when one hesitates. It learns each disk's
 usual delay, reissues an overdue write on the other disk, goes back to a disk that's clearly quicker,
 and stitches one transcript together after a crash. On the simulated disks, a stall of three seconds
-delays a caption by about 10 ms.
+delays a caption by about 10 ms. If a disk fails, a salvage gives all that can still be trusted.
 
 Add it to a Stet program with `stet add PATH/TO/THIS/FOLDER local/captionlog`. To see it at work,
 run `stet build demo/main.stet -o tmp/demo && tmp/demo`.
@@ -64,8 +64,78 @@ fn main() {
   and correction as it was typed (`record`).
 - `open` takes `Options`, which [writer/options.stet](writer/options.stet) describes.
 
+## Salvaging damaged disks
+
+`recover` and `open` refuse damaged disks. `salvage` gives all that can be trusted, and says what to
+retype or check against the recording. Pass `none` for a disk that can't be read.
+
+```stet
+import local/captionlog { Salvage }
+import local/captionlog/simulation { Simulation }
+
+fn print_transcript(salvage: Salvage) {
+  for line in 0..salvage.line_count() {
+    match salvage.line(line) else panic("it's below the line count") {
+      :sure(text) => Console.print("{line}          {text}")
+      :doubtful(text) => Console.print("{line} [check]  {text}")
+      :lost => Console.print("{line} [retype]")
+    }
+  }
+
+  for number in salvage.unplaced {
+    if salvage.record(number) is some(:caption(text)) { Console.print("? [place]  {text}") }
+  }
+
+  if salvage.may_end_early { Console.print("Later captions and corrections may be missing.") }
+}
+
+fn main() {
+  var studio = Simulation.new(show: 7)
+  studio.log.add("Here is the whether.")
+  studio.commit()
+  studio.log.correct(0, "Here is the weather.")
+  studio.log.add("Rain by nine.")
+  studio.commit()
+  studio.log.add("Good night.")
+  studio.commit()
+
+  // One byte of the second write goes bad, and the spare disk can't be read.
+  disk = studio.contents(studio.log.active_disk() else panic("it's open"))
+  print_transcript(captionlog.salvage(disk.replace("Rain", "Ruin"), none))
+}
+```
+
+```
+0 [check]  Here is the whether.
+1 [retype]
+2          Good night.
+Later captions and corrections may be missing.
+```
+
+- Every line keeps the number that it had on air. It's lost if neither its caption nor a correction of
+  it is given, and doubtful if a correction was lost after its last given record.
+- Each record below `record_count()` is either given by `record`, or is in one of the `gaps`. A gap has
+  its `first` record, its `size`, and how many `captions` and `corrections` it lost.
+- Disks from before there was a salvage can't always tell what a gap held. Its two counts are then
+  none, and it's taken to have lost a correction. Captions whose line can't be told are listed in
+  `unplaced`, and their lines have no text unless they were corrected.
+- It tells the show's id (`show`), and fails only with `:mixed_shows`.
+
+**To carry on,** stop the old log, and keep its disks as they are. Open a log on two fresh, empty disks,
+with a new show id, so that an old disk that gets mixed in is refused. Then `add` every salvaged line in
+order, with a stand-in such as "[lost]" for each lost one, so that the lines keep their numbers. Retype
+those, and mend the doubtful ones, with `correct`. Old receipts don't carry over.
+
 ## Limits
 
+- A salvage knows nothing past the newest surviving write, not even a reopening that left no trace. So
+  it can end early with no warning if both disks are readable, and can end with records that such a
+  reopening dropped.
+- Older code can't read the disks that this version writes. It takes their writes for torn ones, so
+  never open them with it. Older disks still recover, open and salvage, also once new writes follow.
+- On older disks the checksum leaves out a write's version. If that one byte goes bad, and the show's
+  id is the size of the write's records plus 8, the write passes for show 0's. Recovery then sees two
+  shows, and a salvage counts the write as lost, so long as any but the show's very first write is left.
 - Logs that share an id can't be told apart. Their disks can recover as a mix, and confirming one's
   write to the other can acknowledge a caption that's on no disk.
 - A show's very first write may land late, on disks that another has taken, so it's overlooked beside
@@ -80,6 +150,10 @@ Each disk has at most one write under way, and every write of records starts at 
 acknowledged. A write carries a checksum, its show's id, its own stamp (session, era and record count)
 and the stamp of the durable write that it follows. Recovery takes the newest stamp on either disk and
 follows those links back. A stalled write that was replaced is off that path, however late it lands.
+
+A write also carries the number of lines before it, and the number of records that its log recovered.
+A salvage numbers the lines after a gap by the first. By the second, and by what later writes show to
+have been acknowledged, it tells which records a reopening kept.
 
 While the active disk usually takes over 10 ms, the log times the other with an empty write, a probe,
 at most every five seconds. If that disk takes under half as long and saves over 10 ms, new records go
@@ -104,8 +178,19 @@ it's whole on its disk, and that no log reaches 2^55 eras. It also assumes that 
 write on a disk is one that a log on them asked for, and overlaps no other. That rests on a 32-bit
 checksum, which stops accidents, but not text that was chosen to defeat it.
 
+The same proof covers a salvage of any of that log's writes, in today's format or the older one, with
+any of the others lost. It assumes the same of the disks while the log ran, and of the checksum.
+
+- The salvage doesn't fail, and ends where the newest surviving write does. Each record up to there is
+  either in a gap, or is the one that that write's log had under that number (rule 10).
+- A gap's counts, if it tells them, are right.
+- A sure line reads exactly as it did at that end (rule 11). A doubtful line has a text that the line
+  of that number once had.
+
 These are proved of the parts, without those assumptions:
 
+- On any disks, no salvaged record is both given and in a gap, and gaps are in order and never touch.
+  A salvage doesn't fail on one show's disks, and warns exactly when a disk is unreadable.
 - A write's bytes hold exactly the records that its stamps name, and they read back the same.
 - Typed text can be neither the first nor the last byte of a header, however its write is torn.
 - A transcript has a line for each caption, in order, and a line's last correction wins.
@@ -144,11 +229,17 @@ memory.
   `rewritten()` and `era()` report the numbers that the proofs are about.
 - That a scan of many torn writes stays quick, and that the log reuses its buffer without much copying.
 - That recovery refuses a damaged disk with the right failure, and that a failure names both shows.
+- That a salvage gives every record that's shown to have been kept, tells a gap's counts where it can,
+  calls no more lines lost or doubtful than it must, and refuses two shows. tests/wrecks.tests checks
+  all but the last against what was typed, in random shows with random damage.
+- That a salvage of disks that recover gives the same records and lines (rule 12), that an invalid
+  write counts as lost, and that a million captions take under ten seconds.
+- That disks in the older formats recover and open.
 - How well a disk's delay is learned.
 - The simulation, including that its crashes lose, land, cut, hole and delay writes.
 
 Checked at run time, with a panic: that options and disk profiles are in range, that no count
-overflows, and that a transcript's texts start and end between characters.
+overflows, that a salvage's line counts fit its gaps, and that a transcript's texts start and end between characters.
 
 ## Speed
 
@@ -156,8 +247,10 @@ From bench/main.stet, with five million records and disks that answer at once:
 
 | Records in a write | To log each | To recover each |
 |-|-|-|
-| 1 | 120 to 170 ns | 100 to 140 ns |
-| 1,000 | 40 to 60 ns | 30 to 40 ns |
+| 1 | 90 to 170 ns | 130 to 230 ns |
+| 1,000 | 30 to 60 ns | 25 to 40 ns |
 
 It also simulates a day of 43,200 captions, in which one write in 200 stalls for three seconds.
 Without switching, 242 captions wait over 100 ms. With it none does, and 0.6% are written twice.
+
+test/million.stet salvages a million captions, with every other write damaged, in about half a second.
