@@ -239,7 +239,8 @@ memory.
 - The simulation, including that its crashes lose, land, cut, hole and delay writes.
 
 Checked at run time, with a panic: that options and disk profiles are in range, that no count
-overflows, that a salvage's line counts fit its gaps, and that a transcript's texts start and end between characters.
+overflows, that a salvage's line counts fit its gaps, and that a transcript's texts start and end
+between characters.
 
 ## Speed
 
