@@ -1,7 +1,8 @@
 # Notes
 
 ## Open questions
-None.
+- Should a worn disk take captions while the other is stalled? The ticket doesn't say, and rule 4
+  outranks it, so it does. Those captions may then be on the worn disk alone.
 
 ## Rules that must always hold
 1. However often the log changes disks, every acknowledged caption is recovered exactly once and in
@@ -14,16 +15,24 @@ None.
 7. The next write of new records goes to the other disk if that's free and clearly quicker, unless
    more than half the share is used. That move starts an era, and never itself writes a record twice.
    Clearly quicker is a usual delay under half the active disk's, and lower by over `min_patience`.
+   A worn disk is an exception: the log doesn't go back to it for being quicker.
 8. A disk that was slow isn't written off. With a caption every 2 s and room in the share, the log is
    back within five minutes of its being quick again. To find that out it probes the spare with empty
    writes: at most one in five seconds, only while records are being added, and none while the active
-   disk's usual delay is within `min_patience`.
+   disk's usual delay is within `min_patience`. A worn disk is an exception: it isn't probed, and the
+   log stays off it for as long as it's marked.
 9. A transcript never mixes records of two show ids, and a write of another id never acknowledges my
    caption.
 10. A salvage has no silent hole: each record up to the end of the newest surviving write is given, or
     is in a gap. It never gives a record under a wrong number, or one that that write's log didn't have.
 11. A sure line reads exactly as it did at the salvage's end.
 12. On disks that recover, a salvage gives the same records and lines, with no gap and no doubt.
+13. A worn disk is never chosen for its speed. The log leaves it with its next write of new records,
+    however much of the share is used, and that starts an era. It gets records only while the other
+    disk's write is overdue (rule 4).
+14. Marking a disk or clearing the mark never itself loses a record, or writes one twice. Alone, it asks
+    for no write and starts no era. A write that's under way finishes, or is reissued, as usual.
+15. A log that's never given a mark makes the same writes at the same times as before there were marks.
 
 ## Other rules
 - Captions come from trusted staff, so a 32-bit checksum is enough to spot a torn write.
@@ -48,6 +57,12 @@ None.
 - A probe needs a record that's still waiting, and was added since the last probe. None comes within
   five seconds of an opening, or while the spare is already known to be clearly quicker.
 - A probe keeps the spare busy like any write, so a stall that meets one is reissued when it ends.
+- If the disk that isn't worn is busy, new records wait for it until its write is overdue, even though
+  the worn one is free. That takes `max_patience` if it hasn't yet answered the opening.
+- While a disk is marked, neither is probed, so that the other is kept free for records. Once the mark
+  is cleared, the log goes by the delays that it last learned, however old they are.
+- A worn disk that answers an opening first is the active disk until the first write of records, which
+  leaves it and starts another era.
 - `recover` tells id 0 for empty disks, and `open` tells the id that it was given.
 - Disks that hold nothing but one show's very first write are that show's, and another id is refused.
   That includes a newer show that opened them while they looked empty, and crashed before any write of
