@@ -140,8 +140,16 @@ pub fn CaptionLog.correct(edit self, line: Int, text: Str) -> ignorable Receipt 
   @push(line, :correction(line, text))
 }
 
-// Returns a write to start now. Call it until it returns none: after `open`, `add`, `correct` and
-// `confirm`, and when the deadline comes. It may hold no records, and only time the spare disk.
+// Keeps new records off a disk, except while the other is stalled. It copies none that are there
+// already. One disk at most is marked, so this clears the other's mark. The mark isn't saved.
+pub fn CaptionLog.mark_worn(edit self, disk: DiskId) { @dispatcher.set_worn(disk) }
+
+// Lets the log choose either disk again, by what it has learned of them.
+pub fn CaptionLog.clear_worn(edit self) { @dispatcher.set_worn(none) }
+
+// Returns a write to start now. Call it until it returns none: after `open`, `add`, `correct`,
+// `confirm`, `mark_worn` and `clear_worn`, and when the deadline comes. It may hold no records, and
+// only time the spare disk.
 pub fn CaptionLog.next_write(edit self, now: MonotonicTime) -> Write? {
   claim @acknowledged() == (old self).acknowledged()
   claim if result is some(write) { write.link.show == @dispatcher.show }
@@ -257,6 +265,9 @@ pub fn CaptionLog.era(self) -> Size { @dispatcher.newest.era }
 
 // The disk that gets the writes. It's none until one has answered.
 pub fn CaptionLog.active_disk(self) -> DiskId? { @dispatcher.active }
+
+// The disk that's marked as worn, if either is.
+pub fn CaptionLog.worn_disk(self) -> DiskId? { @dispatcher.worn }
 
 // What the log has learned of a disk. It's none until that disk has answered.
 pub fn CaptionLog.usual_delay(self, disk: DiskId) -> Duration? { @dispatcher.usual_delay(disk) }

@@ -34,6 +34,8 @@ pub type Dispatcher {
   lanes: [Lane; 2],
   // This is none until the session's opening write is durable.
   pub readonly active: DiskId?,
+  // The disk that the caller wants new records kept off.
+  pub readonly worn: DiskId?,
   // How many records were recovered, and how many there are now.
   pub readonly recovered: Size,
   pub readonly record_count: Size,
@@ -128,6 +130,7 @@ pub fn Dispatcher.new(show: u64, tip: Stamp, limits: Options) -> Dispatcher {
     limits,
     lanes: [Lane {}, Lane {}],
     active: none,
+    worn: none,
     recovered: tip.end,
     record_count: tip.end,
     durable: tip,
@@ -163,6 +166,8 @@ pub proof fn late_writes_are_older(tip: Stamp, other: Stamp) {
 }
 
 pub fn Dispatcher.add_record(edit self) { @record_count += 1 }
+
+pub fn Dispatcher.set_worn(edit self, disk: DiskId?) { @worn = disk }
 
 pub fn Dispatcher.usual_delay(self, disk: DiskId) -> Duration? { @lanes[Int(disk)].pace.usual }
 
@@ -245,13 +250,19 @@ fn Dispatcher.is_overdue(self, now: MonotonicTime) -> Bool {
   @deadline() is some(due) and now >= due
 }
 
-// Rule 7. A disk that's quick may also stall often, so half the share is kept for real stalls.
+// A move waits until all that was sent is acknowledged, so that it writes nothing twice.
 fn Dispatcher.should_move(self) -> Bool {
   active = @active else return false
   @durable.end == @newest.end < @record_count
-    and @is_clearly_quicker(active.other())
+    and @is_preferred(active.other())
     and @is_idle(active.other())
-    and @rewritten <= @share() / 2
+}
+
+// Rules 7 and 13. A disk that's quick may also stall often, so half the share is kept for real
+// stalls.
+fn Dispatcher.is_preferred(self, spare: DiskId) -> Bool {
+  if @worn is some(worn) { return spare != worn }
+  @is_clearly_quicker(spare) and @rewritten <= @share() / 2
 }
 
 fn Dispatcher.is_clearly_quicker(self, disk: DiskId) -> Bool {
@@ -273,6 +284,9 @@ pub fn Dispatcher.next_probe(edit self, now: MonotonicTime) -> Order? {
   } else {
     identical(self, old self)
   }
+
+  // A worn spare isn't worth timing, and a worn disk's spare is kept free for records.
+  if @worn is not none { return none }
 
   active = try @active
   spare = active.other()
