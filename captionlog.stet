@@ -235,7 +235,7 @@ pub fn CaptionLog.confirm(edit self, write: Write, now: MonotonicTime) {
   @backlog.release(@dispatcher.durable.end)
 }
 
-// When `next_write` will switch disks, unless a write is confirmed first.
+// When `next_write` will stop waiting for a stalled disk, unless a write is confirmed first.
 pub fn CaptionLog.deadline(self) -> MonotonicTime? { @dispatcher.deadline() }
 
 // How many records are acknowledged. They're always the first ones.
@@ -263,7 +263,7 @@ pub fn CaptionLog.rewritten(self) -> Size { @dispatcher.rewritten }
 // last that reached a disk, so a crash can set this back.
 pub fn CaptionLog.era(self) -> Size { @dispatcher.newest.era }
 
-// The disk that gets the writes. It's none until one has answered.
+// The disk that gets the writes, until the next switch. It's none until one has answered.
 pub fn CaptionLog.active_disk(self) -> DiskId? { @dispatcher.active }
 
 // The disk that's marked as worn, if either is.

@@ -184,3 +184,35 @@ test "a write that stalls on a worn disk is reissued as usual" {
   studio.log.mark_worn(:a)
   expect studio.commit() == 11ms + 5ms and copies(studio, "One.") == "b" and studio.log.era() == 2
 }
+
+test "a caption waits for the other disk's opening, though a worn disk answered first" {
+  var studio = unopened(4ms, 150ms)
+  studio.log.mark_worn(:a)
+  expect say(edit studio, "One.") == 150ms + 150ms and copies(studio, "One.") == "b"
+  expect studio.log.era() == 2
+}
+
+test "a caption waits for a probe that was under way when the active disk was marked" {
+  var studio = opened(20ms, 150ms)
+  studio.run_for(1m)
+  say(edit studio, "One.")
+  studio.log.mark_worn(:a)
+  expect say(edit studio, "Two.") == 130ms + 150ms and copies(studio, "Two.") == "b"
+}
+
+test "a disk that never answers its opening holds captions off a worn one only until it's overdue" {
+  var studio = unopened(4ms, 5ms)
+  studio.pause(:b, 1h)
+  studio.log.mark_worn(:a)
+  expect say(edit studio, "One.") == 500ms + 4ms and say(edit studio, "Two.") == 4ms
+  expect studio.log.era() == 1 and studio.log.rewritten() == 0
+}
+
+test "clearing the mark releases a caption that was waiting for the other disk" {
+  var studio = unopened(4ms, 150ms)
+  studio.log.mark_worn(:a)
+  studio.log.add("One.")
+  studio.run_for(10ms)
+  studio.log.clear_worn()
+  expect studio.commit() == 4ms and copies(studio, "One.") == "a" and studio.log.era() == 1
+}

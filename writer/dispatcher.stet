@@ -242,8 +242,16 @@ pub fn Dispatcher.next_order(edit self, now: MonotonicTime, reach: Size) -> Orde
 // no later session will get the same number.
 fn Dispatcher.next_disk(self, now: MonotonicTime) -> DiskId? {
   active = @active else return DiskId.all.first_where(disk => @is_idle(disk))
-  if @is_overdue(now) or @should_move() { return active.other() }
-  if @durable.end < @record_count and @is_idle(active) { active } else { none }
+  if @should_move() { return active.other() }
+  awaited = @awaited_disk(active)
+  if @is_overdue(now) { return awaited.other() }
+  if @durable.end < @record_count and @is_idle(awaited) { awaited } else { none }
+}
+
+// The disk that records wait for until its write is overdue. A worn disk doesn't get them just for
+// being free first (rule 13).
+fn Dispatcher.awaited_disk(self, active: DiskId) -> DiskId {
+  if @worn == active and @is_idle(active) { active.other() } else { active }
 }
 
 fn Dispatcher.is_overdue(self, now: MonotonicTime) -> Bool {
@@ -316,17 +324,17 @@ pub fn is_probe(link: Link) -> Bool {
   link.stamp.era > 0 and link == probe_link(link.show, link.stamp.era)
 }
 
-// When to leave a stalled disk, unless a write finishes first. It's none if a switch wouldn't help.
+// When to bypass a stalled disk, unless a write finishes first. It's none if that wouldn't help.
 pub fn Dispatcher.deadline(self) -> MonotonicTime? {
   // While the other disk is free, no record waits on a stalled one for long.
   claim if @blocked_since() is some(since) and (@is_idle(:a) or @is_idle(:b)) {
     result is some(due) and since + @limits.min_patience <= due <= since + @longest_wait()
   }
 
-  active = try @active
-  lane = @lanes[Int(active)]
+  awaited = @awaited_disk(try @active)
+  lane = @lanes[Int(awaited)]
   flight = try lane.flight
-  if @durable.end == @record_count or not @is_idle(active.other()) { return none }
+  if @durable.end == @record_count or not @is_idle(awaited.other()) { return none }
   is_affordable = @durable.end == @newest.end or @is_within_share()
   flight.started + if is_affordable { lane.pace.patience(@limits) } else { @limits.give_up_after }
 }
