@@ -1,6 +1,6 @@
-// Judges rules 4, 5, 7 and 8 for one session, from just what its caller sees: the texts that were
-// typed, the bytes that the log asked for, when each write began and was confirmed, and the delays
-// that the log reports.
+// Judges rules 4, 5, 7, 8, 13 and 14 for one session, from just what its caller sees: the texts
+// that were typed, the marks, the bytes that the log asked for, when each write began and was
+// confirmed, and the delays that the log reports.
 import captionlog { CaptionLog, DiskId, Options, Write }
 
 type Tally { text: Text, writes: Size = 0, is_confirmed: Bool = false }
@@ -11,6 +11,7 @@ pub type Referee {
   tallies: List<Tally> = [],
   flights: [Flight?; 2] = [none, none],
   active: DiskId? = none,
+  worn: DiskId? = none,
   switches: Size = 0,
   first_era: Size,
   last_probe: MonotonicTime? = none,
@@ -21,6 +22,9 @@ pub type Referee {
   pub readonly held_back: Size = 0,
   pub readonly moves: Size = 0,
   pub readonly probes: Size = 0,
+  pub readonly moves_off_worn: Size = 0,
+  pub readonly writes_to_worn: Size = 0,
+  pub readonly waits_beside_worn: Size = 0,
 }
 
 pub fn Referee.new(options: Options, log: CaptionLog) -> Referee {
@@ -32,6 +36,8 @@ pub fn Referee.see_record(edit self, text: Str) {
   @tallies.push(Tally { text })
   @has_typed_since_probe = true
 }
+
+pub fn Referee.see_mark(edit self, worn: DiskId?) { @worn = worn }
 
 pub fn Referee.see_write(edit self, write: Write, log: CaptionLog, now: MonotonicTime) {
   expect @flights[Int(write.disk)] is none
@@ -65,7 +71,8 @@ pub fn Referee.see_write(edit self, write: Write, log: CaptionLog, now: Monotoni
   }
 }
 
-// Rule 7: records go to a clearly quicker disk. Otherwise only a stall takes them off this one.
+// Rules 7 and 13: records leave a worn disk, or go to a clearly quicker one. Otherwise only a stall
+// takes them off this one.
 fn Referee.see_choice(
   edit self,
   disk: DiskId,
@@ -75,10 +82,18 @@ fn Referee.see_choice(
 ) {
   if @should_move(log) {
     expect disk != active
-    @moves += 1
+    if @worn == active { @moves_off_worn += 1 } else { @moves += 1 }
   } else if disk != active {
     stalled = @flights[Int(active)] else panic("a switch for no reason")
     expect now - stalled.started >= @options.min_patience
+  }
+
+  // However slow the other disk is, its write has to be much later than usual.
+  if disk == @worn {
+    stalled = @flights[Int(disk.other())] else panic("a worn disk is chosen over a free one")
+    usual = log.usual_delay(disk.other()) else @options.max_patience
+    expect now - stalled.started >= (usual * 2).clamp(@options.min_patience, @options.max_patience)
+    @writes_to_worn += 1
   }
 
   @switches += Int(disk != active)
@@ -88,6 +103,7 @@ fn Referee.see_choice(
 // Rule 8.
 fn Referee.see_probe(edit self, disk: DiskId, active: DiskId, log: CaptionLog, now: MonotonicTime) {
   expect disk != active and log.usual_delay(active) is some(usual) and usual > @options.min_patience
+  expect @worn is none
   expect @has_typed_since_probe and @tallies.any(tally => not tally.is_confirmed)
   if @last_probe is some(last) { expect now - last >= 5s }
   @last_probe = now
@@ -109,7 +125,7 @@ pub fn Referee.see_confirmation(edit self, write: Write) {
 // Call this once the log has no more writes to start.
 pub fn Referee.check(edit self, log: CaptionLog, now: MonotonicTime) {
   waiting = @tallies.filter(tally => not tally.is_confirmed)
-  expect log.rewritten() == @written_twice()
+  expect log.rewritten() == @written_twice() and log.worn_disk() == @worn
   if log.active_disk() is not none {
     expect log.record_count() - log.acknowledged() == waiting.size
   }
@@ -121,6 +137,10 @@ pub fn Referee.check(edit self, log: CaptionLog, now: MonotonicTime) {
   }
 
   expect not @should_move(log)
+  if @active is some(active) and @flights[Int(active)] is none {
+    expect @worn == active
+    @waits_beside_worn += 1
+  }
 
   // Rule 4: a record waits, and a disk is free. So the log has to ask to be woken in time.
   [started] = busy else panic("a record waits while both disks are free")
@@ -139,12 +159,15 @@ fn Referee.is_within_share(self) -> Bool {
 
 fn Referee.should_move(self, log: CaptionLog) -> Bool {
   active = @active else return false
+  can_move = @flights[Int(active.other())] is none
+    and @tallies.all(tally => tally.is_confirmed or tally.writes == 0)
+  if not can_move or @worn == active.other() { return false }
+  if @worn == active { return true }
+
   here = log.usual_delay(active) else return false
   there = log.usual_delay(active.other()) else return false
   hundredths_of_share = @options.rewrite_grace * 100 + @options.rewrite_percent * @tallies.size
   there + there < here
     and there + @options.min_patience < here
-    and @flights[Int(active.other())] is none
-    and @tallies.all(tally => tally.is_confirmed or tally.writes == 0)
     and @written_twice() * 100 <= hundredths_of_share / 2
 }

@@ -19,6 +19,8 @@ unique type World {
   // If set, each step takes time, and most of this disk's writes take one step, so that it's
   // quicker.
   quick_disk: DiskId?,
+  // If set, disks are marked as worn, and marks are cleared, at any step.
+  has_marks: Bool,
   // Every write that this show asked for, those that have yet to land, and those that have landed.
   issued: List<Write> = [],
   under_way: List<Write> = [],
@@ -122,6 +124,12 @@ fn World.wait(edit self) {
   }
 }
 
+fn World.mark(edit self) {
+  worn = DiskId.all.get(@rng.below(3))
+  if worn is some(disk) { @log.mark_worn(disk) } else { @log.clear_worn() }
+  @referee.see_mark(worn)
+}
+
 fn World.crash(edit self) {
   (log, transcript) = captionlog.open(@disks[0], @disks[1], @options, @show) catch e {
     // An older show's very first write is on the disks, and nothing of this one's.
@@ -138,6 +146,7 @@ fn World.crash(edit self) {
 
 fn World.act(edit self, step: Int, crash_chance: F64) {
   if @rng.chance(crash_chance) { @crash() }
+  if @has_marks and @rng.chance(0.1) { @mark() }
   @hurry()
   match @rng.below(12) {
     0..=2 => @type_record("<typed at {step}>")
@@ -190,7 +199,7 @@ fn World.check(edit self) {
   // Rule 9.
   if not found.is_empty() { expect transcript.show == @show }
 
-  // Rules 4, 5, 7 and 8.
+  // Rules 4, 5, 7, 8, 13 and 14.
   @referee.check(@log, @now)
 }
 
@@ -200,11 +209,12 @@ fn play(
   crash_chance: F64,
   steps: Size,
   quick_disk: DiskId? = none,
+  has_marks: Bool = false,
 ) -> World {
   show = [0, 1, seed][Int(seed % 3)]
   (log, _) = captionlog.open([], [], options, show)
   referee = Referee.new(options, log)
-  var world = World { rng: random.new(seed), options, show, log, referee, quick_disk }
+  var world = World { rng: random.new(seed), options, show, log, referee, quick_disk, has_marks }
   if seed % 2 == 0 {
     var older = captionlog.open([], [], options, show ^ 1).0
     while older.next_write(world.now) is some(write) { world.under_way.push(write) }
@@ -219,7 +229,7 @@ fn play(
   world
 }
 
-test "the rules hold after every step, whatever lands when" (seed: u64) {
+fn play_at_random(seed: u64, has_marks: Bool) {
   var rng = random.new(seed)
   options = Options {
     batch_bytes: [0, 30, 1000][rng.below(3)],
@@ -229,9 +239,15 @@ test "the rules hold after every step, whatever lands when" (seed: u64) {
 
   crash_chance = [0.005, 0.03, 0.2][rng.below(3)]
   for quick_disk in [none, some(DiskId.a)] {
-    _ = play(seed +% 1, options, crash_chance, 250, quick_disk)
+    _ = play(seed +% 1, options, crash_chance, 250, quick_disk, has_marks)
   }
 }
+
+test "the rules hold after every step, whatever lands when" (seed: u64) {
+  play_at_random(seed, false)
+}
+
+test "the rules hold too while marks come and go" (seed: u64) { play_at_random(seed, true) }
 
 test "the adversary gets a log to reissue, to wait out a stall and to give up on a disk" {
   referee = play(1, Options { rewrite_grace: 2 }, 0.0, 800).referee
@@ -241,4 +257,9 @@ test "the adversary gets a log to reissue, to wait out a stall and to give up on
 test "the adversary gets a log to probe its spare, and to go back to a quicker disk" {
   referee = play(1, Options {}, 0.0, 800, :a).referee
   expect referee.probes > 0 and referee.moves > 0
+}
+
+test "the adversary gets a log to leave a worn disk, to wait beside one and to fall back on one" {
+  referee = play(1, Options {}, 0.0, 800, :a, has_marks: true).referee
+  expect referee.moves_off_worn > 0 and referee.waits_beside_worn > 0 and referee.writes_to_worn > 0
 }
