@@ -142,10 +142,22 @@ pub fn CaptionLog.correct(edit self, line: Int, text: Str) -> ignorable Receipt 
 
 // Keeps new records off a disk, except while the other is stalled. It copies none that are there
 // already. One disk at most is marked, so this clears the other's mark. The mark isn't saved.
-pub fn CaptionLog.mark_worn(edit self, disk: DiskId) { @dispatcher.set_worn(disk) }
+pub fn CaptionLog.mark_worn(edit self, disk: DiskId) {
+  claim @worn_disk() == disk and @records() == (old self).records()
+  claim @acknowledged() == (old self).acknowledged() and @era() == (old self).era()
+  claim @dispatcher.ordered == old @dispatcher.ordered
+
+  @dispatcher.set_worn(disk)
+}
 
 // Lets the log choose either disk again, by what it has learned of them.
-pub fn CaptionLog.clear_worn(edit self) { @dispatcher.set_worn(none) }
+pub fn CaptionLog.clear_worn(edit self) {
+  claim @worn_disk() is none and @records() == (old self).records()
+  claim @acknowledged() == (old self).acknowledged() and @era() == (old self).era()
+  claim @dispatcher.ordered == old @dispatcher.ordered
+
+  @dispatcher.set_worn(none)
+}
 
 // Returns a write to start now. Call it until it returns none: after `open`, `add`, `correct`,
 // `confirm`, `mark_worn` and `clear_worn`, and when the deadline comes. It may hold no records, and
@@ -167,6 +179,25 @@ pub fn CaptionLog.next_write(edit self, now: MonotonicTime) -> Write? {
 
   // An open log whose records are all acknowledged asks for nothing, not even a probe.
   claim if @active_disk() is not none and @acknowledged() == @record_count() { result is none }
+
+  // Rule 13. A worn disk gets the empty opening, and after that only what a stall would hold up.
+  claim if result is some(write) and write.disk == @worn_disk() {
+    if @active_disk() is none {
+      dispatcher.is_opening(write.link)
+    } else {
+      (old @dispatcher).is_stalled_at(write.disk.other(), now)
+        and write.link.previous.end < write.link.stamp.end
+    }
+  }
+
+  // The log leaves it as soon as it can, whatever the share, and that writes nothing twice.
+  claim if (old @dispatcher).can_leave_worn() {
+    result is some(write)
+      and write.disk != @worn_disk()
+      and write.link.previous.end < write.link.stamp.end
+      and @era() == (old self).era() + 1
+      and @rewritten() == (old self).rewritten()
+  }
 
   // A write is one frame, whose payload is exactly the records that its link names.
   claim @records() == (old self).records()

@@ -182,6 +182,10 @@ pub fn Studio.correct(edit self, line: Int, text: Str) fails NoSuchLine {
   proof sessions.adding(before, session_of(@log), next, @issued, @acknowledged)
 }
 
+pub fn Studio.mark_worn(edit self, disk: DiskId) { @log.mark_worn(disk) }
+
+pub fn Studio.clear_worn(edit self) { @log.clear_worn() }
+
 pub fn Studio.next_write(edit self, now: MonotonicTime) -> Write? {
   claim @writes == old @writes + if result is some(write) { [write] } else { [] }
 

@@ -107,6 +107,8 @@ pub type Dispatcher {
     @show == old @show and @limits == old @limits and @recovered == old @recovered
   }
 
+  claim every method except [set_worn] { @worn == old @worn }
+
 spec fn Lane.copies_of(self, number: Int) -> Int {
   if @flight is some(flight) and number < flight.link.stamp.end { 1 } else { 0 }
 }
@@ -123,6 +125,7 @@ pub fn DiskId.other(self) -> DiskId {
 pub fn Dispatcher.new(show: u64, tip: Stamp, limits: Options) -> Dispatcher {
   claim result.newest == opening_after(tip) and result.durable == tip and result.active is none
   claim result.show == show and result.limits == limits and result.ordered.is_empty()
+  claim result.worn is none
 
   opening = opening_after(tip)
   Dispatcher {
@@ -167,7 +170,11 @@ pub proof fn late_writes_are_older(tip: Stamp, other: Stamp) {
 
 pub fn Dispatcher.add_record(edit self) { @record_count += 1 }
 
-pub fn Dispatcher.set_worn(edit self, disk: DiskId?) { @worn = disk }
+pub fn Dispatcher.set_worn(edit self, disk: DiskId?) {
+  claim identical(self, Dispatcher { ..old self, worn: disk })
+
+  @worn = disk
+}
 
 pub fn Dispatcher.usual_delay(self, disk: DiskId) -> Duration? { @lanes[Int(disk)].pace.usual }
 
@@ -189,11 +196,17 @@ pub fn Dispatcher.next_order(edit self, now: MonotonicTime, reach: Size) -> Orde
   // Only the opening's two copies share a stamp.
   claim (@newest > old @newest) == (result is not none and @active is not none)
 
-  // No record waits while the active disk is free.
-  claim if @durable.end < @record_count and @active is some(active) { not @is_idle(active) }
+  // No record waits while the active disk is free, unless that's worn and the other is busy.
+  claim if @durable.end < @record_count and @active is some(active) and @is_idle(active) {
+    @worn == active and not @is_idle(active.other())
+  }
 
   // Each switch starts an era, and happens exactly when a write is overdue or a move is called for.
-  claim (@active != old @active) == ((old self).is_overdue(now) or (old self).should_move())
+  // But if a worn disk is active and free, the overdue write is the other's, and the log stays.
+  spec is_free_and_worn =
+    old @worn is some(worn) and old @active == worn and (old self).is_idle(worn)
+  claim (@active != old @active)
+    == ((old self).is_overdue(now) and not is_free_and_worn or (old self).should_move())
   claim @newest.era == old @newest.era + Int(@active != old @active)
   claim if @active != old @active {
     result is some(order) and order.disk == @active and order.link.stamp.end == reach
@@ -206,12 +219,22 @@ pub fn Dispatcher.next_order(edit self, now: MonotonicTime, reach: Size) -> Orde
     (old self).blocked_since() is some(since) and now >= since + @limits.give_up_after
   }
 
-  // Going back to a quicker disk writes nothing twice. Only a stall does.
+  // Going back to a quicker disk writes nothing twice, and nor does leaving a worn one. Only a
+  // stall does.
   claim if @rewritten > old @rewritten {
     not (old self).should_move()
+      and old @active is some(left)
+      and (old self).is_stalled_at(left, now)
       and (old self).blocked_since() is some(since)
       and now >= since + @limits.min_patience
   }
+
+  // Rule 13.
+  claim if result is some(order) and order.disk == @worn and @active is not none {
+    (old self).is_stalled_at(order.disk.other(), now)
+  }
+
+  claim if (old self).can_leave_worn() { result is some(order) and order.disk != @worn }
 
   // No one stall rewrites a large part of the log.
   claim @rewritten - old @rewritten <= max(@share(), 32)
@@ -288,6 +311,7 @@ pub fn Dispatcher.next_probe(edit self, now: MonotonicTime) -> Order? {
       and order.link.show == @show
       and (old self).is_idle(order.disk)
       and @active == order.disk.other()
+      and @worn is none
       and @ordered == old @ordered + [order.link]
   } else {
     identical(self, old self)
@@ -391,10 +415,27 @@ spec fn Dispatcher.is_under_way(self, order: Order) -> Bool {
   @lanes[Int(order.disk)].flight is some(flight) and flight.link == order.link
 }
 
-// If records are waiting on the active disk, when its write began.
+// True if a disk's write has taken longer than the log has learned to wait for it.
+pub spec fn Dispatcher.is_stalled_at(self, disk: DiskId, now: MonotonicTime) -> Bool {
+  @flight_on(disk) is some(flight)
+    and now >= flight.started + @lanes[Int(disk)].pace.patience(@limits)
+}
+
+// True if a worn disk is active, only new records are waiting, and the other disk is free.
+pub spec fn Dispatcher.can_leave_worn(self) -> Bool {
+  @worn is some(worn)
+    and @active == worn
+    and @durable.end == @newest.end < @record_count
+    and @flight_on(worn.other()) is none
+}
+
+// If records are waiting, when the write in their way began. That's the active disk's, or the
+// other's if the active one is worn and free.
 spec fn Dispatcher.blocked_since(self) -> MonotonicTime? {
   if @durable.end == @record_count { return none }
-  @lanes[Int(try @active)].flight?.started
+  active = try @active
+  if @flight_on(active) is some(flight) { return flight.started }
+  if @worn == active { @flight_on(active.other())?.started } else { none }
 }
 
 // How long a write may hold up records while the other disk is free.
