@@ -50,8 +50,8 @@ fn main() {
 }
 ```
 
-- Call `next_write` until it returns none: after `open`, `add`, `correct` and `confirm`, and when
-  `log.deadline()` comes.
+- Call `next_write` until it returns none: after `open`, `add`, `correct`, `confirm`, `mark_worn` and
+  `clear_worn`, and when `log.deadline()` comes.
 - A write may be torn, or land late, even after a restart. But it must be appended in one run of
   bytes, and never over others. If it fails, append all of it again, and confirm it once that works.
 - Give `open` and `recover` all that's durable on both disks, and nothing that isn't, so sync a file
@@ -63,6 +63,38 @@ fn main() {
 - A transcript has its show's id (`show`), each line as corrected (`line`, `lines`), and each caption
   and correction as it was typed (`record`).
 - `open` takes `Options`, which [writer/options.stet](writer/options.stet) describes.
+
+## Steering away from a worn disk
+
+If a disk's health report turns bad, mark it as worn, and new captions and corrections go to the other.
+**This doesn't copy the captions that are already on it.** If it dies, those that only it held are lost,
+and a salvage gives the rest.
+
+```stet
+import local/captionlog/simulation { Simulation }
+
+fn main() {
+  var studio = Simulation.new(show: 7)
+  studio.log.add("Good evening.")
+  studio.commit()
+
+  studio.log.mark_worn(studio.log.active_disk() else panic("it's open"))
+  studio.log.add("Here is the news.")  // This goes to the other disk, in era 2.
+  studio.commit()
+  if studio.log.worn_disk() is some(disk) { Console.print("Disk {disk.name} is worn.") }
+
+  studio.log.clear_worn()  // The log chooses by speed again.
+}
+```
+
+- One disk at most is marked, so marking the other moves the mark. The mark isn't saved, so mark the
+  disk again after `open`. An opening's empty write still goes to both disks.
+- A write that's under way finishes as usual. The log leaves with its next write of new records, and
+  doesn't probe the worn disk or go back to it for being quicker.
+- While the other disk's write is overdue, records do go to the worn disk, so that a stall doesn't hold
+  them up. Some may then be on it alone. The log leaves again once the other disk is free.
+- It leaves a worn disk even if the share of rewrites is used up. A stall of the other disk is then
+  waited out, for up to 30 seconds, as it would be with no mark.
 
 ## Salvaging damaged disks
 
@@ -157,13 +189,14 @@ have been acknowledged, it tells which records a reopening kept.
 
 While the active disk usually takes over 10 ms, the log times the other with an empty write, a probe,
 at most every five seconds. If that disk takes under half as long and saves over 10 ms, new records go
-there, unless more than half the share of rewrites is used.
+there, unless more than half the share of rewrites is used. While a disk is marked as worn, there are
+no probes, and the mark decides in place of speed.
 
 ## What's proved
 
 [proved.stet](proved.stet) puts the real log on two disks of bytes. Captions, corrections, writes,
-probes, confirmations and crashes come in any order, and any bytes may be appended at any time. While
-the disks look empty, another show may take them over. At each crash:
+probes, marks, confirmations and crashes come in any order, and any bytes may be appended at any time.
+While the disks look empty, another show may take them over. At each crash:
 
 - The show reopens, unless the disks hold only an older show's very first write, in which case
   nothing was ever acknowledged.
@@ -208,8 +241,13 @@ These are proved of the parts, without those assumptions:
   only while those written twice number at most 32 plus 10% of those added since it was opened, or
   after that 30 s (rule 5). One reissue rewrites no more records than that share. So the total
   stays within twice the share, except that each stall of 30 s can add as much again.
-- Going back to a quicker disk rewrites nothing. A record is only reissued from a write that has been
-  under way for at least 10 ms (rule 7).
+- Going back to a quicker disk rewrites nothing, and nor does leaving a worn one. A record is only
+  reissued from a write that has been under way for at least 10 ms (rules 7 and 14).
+- Apart from the empty opening, a worn disk gets only writes of records, and only while the other disk's
+  write is overdue. If a worn disk is active, new records go to the other as soon as that's free and all
+  earlier writes' records are acknowledged, whatever the share, and that starts an era (rule 13).
+- Marking or clearing sets the mark, and leaves the records, what's acknowledged and the era as they
+  were (rule 14). A log opens with no mark.
 - An open log whose records are all acknowledged asks for no write.
 - Probes apart, stamps never go back within a session. Each switch starts the next era.
 
@@ -225,6 +263,10 @@ memory.
   earlier version saved still work.
 - Which disk counts as clearly quicker, that moves keep to half the share, how often probes go out,
   and that the log is back on a disk within five minutes (rules 7 and 8).
+- That a log with no mark makes the same writes at the same times as before there were marks (rule 15).
+  tests/unmarked.tests compares three long random shows with what the older code did.
+- That records wait for a busy disk no longer than it takes to be overdue, while a worn one is free.
+  The proof allows them 500 ms.
 - The values of the default options, that writes keep to `batch_bytes`, and that `deadline()`,
   `rewritten()` and `era()` report the numbers that the proofs are about.
 - That a scan of many torn writes stays quick, and that the log reuses its buffer without much copying.
