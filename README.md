@@ -194,66 +194,74 @@ no probes, and the mark decides in place of speed.
 
 ## What's proved
 
-[proved.stet](proved.stet) puts the real log on two disks of bytes. Captions, corrections, writes,
-probes, marks, confirmations and crashes come in any order, and any bytes may be appended at any time.
+The rules' numbers are those in [NOTES.md](NOTES.md).
+
+**After a crash.** [proved.stet](proved.stet) puts the real log on two disks of bytes. Captions,
+corrections, marks, confirmations and crashes come in any order, and any write may be torn or land late.
 While the disks look empty, another show may take them over. At each crash:
 
 - The show reopens, unless the disks hold only an older show's very first write, in which case
   nothing was ever acknowledged.
 - Its transcript begins with every record that was ever acknowledged, once each, in order, and with
-  the text that was typed, however often the log changed disks ([rules](NOTES.md) 1 and 3).
-- If the crashed log had had a write confirmed, the transcript is the first so many of that log's
-  records. No late write changes one or adds one (rule 2).
+  the text that was typed, however often the log changed disks (rules 1 and 3).
+- Once a disk has confirmed a log's opening, no late write changes one of its records or adds one. The
+  transcript is that log's records, less any unacknowledged ones lost from the end (rule 2).
 - No record is in the transcript more often than it was typed (rules 1 and 6).
 
 That proof assumes that the disks only append and lose nothing, that a write is confirmed only when
-it's whole on its disk, and that no log reaches 2^55 eras. It also assumes that whatever passes for a
-write on a disk is one that a log on them asked for, and overlaps no other. That rests on a 32-bit
-checksum, which stops accidents, but not text that was chosen to defeat it.
+it's whole on its disk, and that no log reaches 2^55 eras. It also assumes that torn or stray bytes
+never pass for a write. That rests on a 32-bit checksum, which stops accidents, but not text that was
+chosen to defeat it.
 
-The same proof covers a salvage of any of that log's writes, in today's format or the older one, with
-any of the others lost. It assumes the same of the disks while the log ran, and of the checksum.
+**In a salvage.** Say that a log ran under those assumptions, and any of its writes were lost afterward.
+Those that are left may be in today's format or the older one.
 
 - The salvage doesn't fail, and ends where the newest surviving write does. Each record up to there is
-  either in a gap, or is the one that that write's log had under that number (rule 10).
+  either in a gap, or is given under its own number, as it stood when that write was made (rule 10).
 - A gap's counts, if it tells them, are right.
 - A sure line reads exactly as it did at that end (rule 11). A doubtful line has a text that the line
   of that number once had.
 
-These are proved of the parts, without those assumptions:
+So the records and texts that a salvage gives are right. That it gives all it could, and that
+`line_count()` leaves no line out, is only tested.
+
+**Without those assumptions:**
 
 - On any disks, no salvaged record is both given and in a gap, and gaps are in order and never touch.
-  A salvage doesn't fail on one show's disks, and warns exactly when a disk is unreadable.
-- A write's bytes hold exactly the records that its stamps name, and they read back the same.
-- Typed text can be neither the first nor the last byte of a header, however its write is torn.
+  A salvage doesn't fail on one show's disks, and warns exactly when a disk is passed as `none`.
+- A write's bytes hold exactly the records that its header names, and they read back the same.
+- However a write is torn, typed text can't pass for the start or the end of a write's header.
 - A transcript has a line for each caption, in order, and a line's last correction wins.
 - A write's records are acknowledged as soon as it's confirmed to the log that made it.
-- Each write carries its log's id, and confirming it to a log of another id acknowledges nothing and
-  frees no disk. Disks recover only if all their records are of the id that the transcript tells, and
-  open only if that's the id that was given (rule 9).
+- Confirming a write to a log with another show id changes nothing. Disks recover only if all their
+  records have the id that the transcript tells, and open only if that's the id you gave (rule 9).
 - A receipt from any opening of the log is acknowledged exactly when its record and all before it
   are among the acknowledged ones, as far as a 64-bit hash of them can tell.
-- When `next_write` returns none and a record is waiting, either both disks are busy, or the write in
-  its way is under 500 ms old. That becomes 30 s if a switch would rewrite records and the log is over
-  its share (rule 4). A disk is busy from the call that returns its write to the one that confirms
-  it. Calling `next_write` at the deadline is up to you.
-- A log writes no record three times, and never rewrites one that it recovered. It reissues records
-  only while those written twice number at most 32 plus 10% of those added since it was opened, or
-  after that 30 s (rule 5). One reissue rewrites no more records than that share. So the total
-  stays within twice the share, except that each stall of 30 s can add as much again.
+- When `next_write` returns none and a record is waiting, either both disks have an unconfirmed write,
+  or the write in its way is under 500 ms old. That becomes 30 s if a switch would rewrite records and
+  the log is over its share (rule 4). Calling `next_write` at the deadline is up to you.
+- A log writes no record three times, and never rewrites one that it recovered. Its share is 32 records
+  plus 10% of those added since it was opened. It reissues records only while those written twice are
+  within the share, or after that 30 s (rule 5). One reissue rewrites no more than the share. So the
+  total stays within twice the share, and each stall of 30 s can add one share more.
 - Going back to a quicker disk rewrites nothing, and nor does leaving a worn one. A record is only
-  reissued from a write that has been under way for at least 10 ms (rules 7 and 14).
+  reissued from a write that's overdue (rules 7 and 14).
 - Apart from the empty opening, a worn disk gets only writes of records, and only while the other disk's
   write is overdue. If a worn disk is active, new records go to the other as soon as that's free and all
   earlier writes' records are acknowledged, whatever the share, and that starts an era (rule 13).
 - Marking or clearing sets the mark, and leaves the records, what's acknowledged and the era as they
-  were (rule 14). A log opens with no mark.
-- An open log whose records are all acknowledged asks for no write.
-- Probes apart, stamps never go back within a session. Each switch starts the next era.
+  were (rule 14). A log opens with no mark. That a mark stays until you change it is only tested.
+- Once a disk has confirmed the opening and every record is acknowledged, the log asks for no write.
+  That even goes for the other disk's copy of the opening, which is a bug ([REVIEWS.md](REVIEWS.md)).
+- While a log runs, its era never goes back, and each switch starts the next.
+
+The proofs only say that a write becomes overdue somewhere between 10 and 500 ms. That this follows the
+disk's usual delay is only tested. Nor do they limit how many records a worn disk gets: beside a disk
+that's always overdue, that can be all of them.
 
 The figures are the default options, and the proofs cover any others too, except that one reissue can
-rewrite 32 records even if the share is less. They're about calls that return, and not about time or
-memory.
+rewrite 32 records even if the share is less. The proofs are about calls that return, and not about how
+long they take or how much memory they use.
 
 ## What's only tested
 
