@@ -62,3 +62,51 @@ takes 4 to 6 ms unless it says otherwise. The counts in 1 and 2 are for 3,600 ca
    and b takes 25 ms and is marked. Ten seconds in, a caption is under way on a, and `next_write` returns
    none. After `clear_worn`, at the same instant, it returns a probe of b. That looks harmless, so the
    rule may only need rewording.
+
+## 2027-01-08, a second review, of 5313dde
+
+No new bug. The code hasn't changed since the review above, so its bug is still open.
+
+Tried, from a separate program:
+- 50,000 random shows with a sloppy caller. It retries torn writes, lands one twice, repeats
+  confirmations, hands a crashed log's to the next, stops calling `next_write` early, and has a clock that
+  goes back. Every acknowledged caption was recovered and salvaged, and no receipt was judged wrongly.
+- Damage at every byte of a show of 60 records and three reopenings: each bit flipped, the byte dropped,
+  all before or after it cut off, and 512 bytes erased. None of the 94,872 gave a wrong sure line, line
+  count or transcript, as far as it went.
+- Up to 3,000 random slow spells. With room in the share, the log was always back within 110 s.
+- Pasted scripts, disks whose delay grows with a write's size, frequent short hiccups, both disks pausing
+  together, endless pauses, the demo and the benchmark.
+- 20,000 salvages of one disk from each of two shows that share an id. None panicked. Such a pair with a
+  million records each took 14 s.
+
+### For the owner to decide
+
+These were all seen, and README.md or NOTES.md allows each. Options are the defaults, a disk takes 4 to
+6 ms unless it says otherwise, and a caption comes about every 2 s. The counts in 1 and 2 are for seed 1.
+
+1. **One paste on healthy disks can turn switching off for hours.** Each disk also takes 1 ms for every
+   2,000 bytes. After 3,600 captions, paste 1,000 lines of 43 bytes. No disk stalls, but the larger writes
+   are overdue, and 918 of those lines are written twice. In the next two hours, all 36 stalls of 3 s are
+   waited out, and with no paste none is. A disk that dies an hour after the paste holds a caption for
+   30 s. At 1 ms for every 5,000 bytes, nothing is written twice.
+2. **One hiccup can still slow the rest of the show** (rule 7's half share). Disk b takes 150 to 190 ms.
+   After 3,600 captions, a pauses for 50 ms just as 400 lines are pasted. Then 3,679 captions wait over
+   100 ms, though a is quick again. With a paste of 200 lines, none does.
+3. **A second `open` silently drops all that the running log saves afterward.** README.md says to use one
+   log at a time, but nothing tells of a slip. After 10 captions, a second log opens the same disks, makes
+   its opening's writes and adds nothing. The first goes on, and has all 3,600 acknowledged. Recovery and
+   a salvage both give 10 lines, with no failure, gap or warning, though every write is whole.
+4. **Opening once without a disk hides its captions even when it's back.** This follows on from 3 in the
+   review above. With 3,600 captions on a, call `open([], b, show: 7)`, as if a weren't mounted, and make
+   the opening's writes. With the real a back, recovery and a salvage give no lines and no gap.
+   `recover(a, [])` still gives all 3,600, but after one more opening of the pair, a salvage of a gives none.
+5. **A lost caption's receipt can correct another caption.** "Wrong." is lost in a crash, and "Two." takes
+   its line and is acknowledged. `correct(receipt.line, …)` with the old receipt then replaces "Two.".
+   README.md corrects by `receipt.line`, and doesn't say to ask `is_acknowledged` first after a reopening.
+6. **README.md's own loop never probes,** so rule 8 doesn't help a caller that confirms each write before
+   it asks for the next. Disk a takes 170 ms, and b takes 3 s for the opening and 5 ms from then on. Though
+   both confirmed the opening, all 3,600 captions go to a, and b gets no probe.
+7. **Healthy disks that are read on air can look damaged.** Read the active disk, let one caption land on
+   it and the next switch to the other, and then read that. `recover` fails with `:missing_write`, and a
+   salvage has a gap. README.md asks for all that's durable, but doesn't say that the log has to stop first.
