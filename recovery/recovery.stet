@@ -41,6 +41,14 @@ pub fn recover(disk_a: [u8], disk_b: [u8], given: u64? = none) -> Recovered fail
   claim if succeeds { shows.belong_to(frames, result.transcript.show) }
   claim if succeeds and given is some(show) { result.transcript.show == show }
 
+  // Rule 16: on any disks, it has all that was acknowledged before each write of records began.
+  claim if succeeds {
+    every found in frames {
+      found.link.previous.end >= found.link.stamp.end
+        or found.link.previous.end <= result.transcript.record_count()
+    }
+  }
+
   // Rule 9: no other show has a record on these disks.
   claim if succeeds {
     every found in frames {

@@ -1,5 +1,6 @@
-// Checks rules 10 to 12 against what was really typed. A show runs with many stalls and crashes,
-// and its writes land at any time. Then some of them are damaged, and a disk may be unreadable.
+// Checks rules 10 to 12 and 16 to 18 against what was really typed. A show runs with many stalls
+// and crashes, and its writes land at any time. A second log may be opened by mistake. Then some
+// writes are damaged, and a disk may be unreadable.
 import captionlog { CaptionLog, DiskId, Gap, Line, Salvage, Write }
 import random
 import ../format/frame { Counts, Link, Stamp, origin }
@@ -9,8 +10,9 @@ import ./forecast { without_counts }
 // Each text is unique, so a record that was dropped can't pass for the one that took its number.
 data Typed { line: Size, is_caption: Bool, text: Text }
 
-// A write, and all the records that its log had at its end. Older code left the counts out.
-data Made { write: Write, link: Link, records: List<Typed>, is_older: Bool }
+// A write, all the records that its log had at its end, and how many of them it had recovered.
+// Older code left the counts out.
+data Made { write: Write, link: Link, records: List<Typed>, recovered: Size, is_older: Bool }
 
 fn Made.bytes(self) -> List<u8> {
   if @is_older { without_counts(@write.bytes) } else { @write.bytes }
@@ -22,6 +24,20 @@ fn Made.has_records(self) -> Bool { @link.previous.end < @link.stamp.end }
 
 // A probe is older than any other write, and has no records.
 fn newest(writes: [Made]) -> Made? { writes.max_by(made => made.link.stamp) }
+
+fn furthest(writes: [Made]) -> Made? {
+  writes.max_by(made => (made.link.stamp.end, made.link.stamp))
+}
+
+// An older write only tells that its log recovered none of its own records.
+fn are_split(writes: [Made]) -> Bool {
+  writes.any(made => {
+    made.has_records() and writes.any(later => {
+      recovered = if later.is_older { later.link.previous.end } else { later.recovered }
+      later.session() > made.session() and recovered < made.link.previous.end
+    })
+  })
+}
 
 fn contents(writes: [Made], disk: DiskId) -> List<u8> {
   writes.filter(made => made.write.disk == disk).flat_map(made => made.bytes())
@@ -35,6 +51,7 @@ unique type Show {
   older_logs: Int,
   now: MonotonicTime = MonotonicTime.distant_past(),
   typed: List<Typed> = [],
+  recovered: Size = 0,
   under_way: List<Made> = [],
   landed: List<Made> = [],
 }
@@ -62,6 +79,7 @@ fn Show.land(edit self) {
 fn Show.crash(edit self) {
   @log = captionlog.open(contents(@landed, :a), contents(@landed, :b), show: @id).0
   @typed = newest(@landed)?.records else []
+  @recovered = @typed.size
   @older_logs -= 1
 }
 
@@ -79,6 +97,7 @@ fn Show.act(edit self, step: Int, crash_chance: F64) {
       write,
       link,
       records: @typed[..link.stamp.end],
+      recovered: @recovered,
       is_older: @older_logs > 0,
     })
   }
@@ -86,8 +105,9 @@ fn Show.act(edit self, step: Int, crash_chance: F64) {
 
 // True if what's left shows that a write's copy of a record is the newest write's too. Either it
 // was acknowledged or each later session tells that it recovered it, or it's the newest session's.
-fn is_shown_kept(number: Int, made: Made, left: [Made], last: Made) -> Bool {
-  is_acknowledged = left.any(other => {
+// Across a split, being acknowledged shows nothing.
+fn is_shown_kept(number: Int, made: Made, left: [Made], last: Made, is_split: Bool) -> Bool {
+  is_acknowledged = not is_split and left.any(other => {
     other.session() == made.session() and other.has_records() and number < other.link.previous.end
   })
 
@@ -116,9 +136,12 @@ fn check_records(salvage: Salvage, left: [Made], truth: [Typed]) {
   }
 
   last = newest(left) else return
+  is_split = are_split(left)
   for made in left {
     for number in made.link.previous.end..made.link.stamp.end {
-      if is_shown_kept(number, made, left, last) { expect salvage.record(number) is not none }
+      if is_shown_kept(number, made, left, last, is_split) {
+        expect salvage.record(number) is not none
+      }
     }
   }
 }
@@ -176,7 +199,8 @@ fn check_against_recovery(salvage: Salvage, a: [u8], b: [u8]) {
   for line, text in transcript.lines() { expect salvage.line(line) == Line.sure(text) }
 }
 
-fn Show.wreck(edit self) {
+// A slip is a log that was opened by mistake.
+fn Show.wreck(edit self, has_slipped: Bool = false) {
   damage_chance = [0.0, 0.05, 0.3, 0.7][@rng.below(4)]
   unreadable: DiskId? = if @rng.chance(0.3) { DiskId.all[@rng.below(2)] } else { none }
   lost_session = @rng.below(12)
@@ -199,24 +223,72 @@ fn Show.wreck(edit self) {
     if unreadable == :b { none } else { disks[1] },
   )
 
-  truth = newest(left)?.records else []
   expect salvage.may_end_early == (unreadable is not none)
+  check_against_recovery(salvage, disks[0], disks[1])
+
+  is_split = are_split(left)
+  expect has_slipped or not is_split
+  if is_split {
+    expect captionlog.recover(disks[0], disks[1]) fails _
+    end = furthest(left) else panic("split disks have writes")
+    left.retain(made => made.link.stamp <= end.link.stamp)
+  } else if are_split(@landed) {
+    // The damage has hidden the slip, so only the salvage's end can be relied on.
+    expect salvage.record_count() == (newest(left)?.records.size else 0)
+    return
+  }
+
+  truth = newest(left)?.records else []
   check_records(salvage, left, truth)
   check_gaps(salvage, truth, not left.any(made => made.is_older))
   check_lines(salvage, truth)
-  check_against_recovery(salvage, disks[0], disks[1])
+}
+
+fn Show.new(seed: u64) -> Show {
+  var rng = random.new(seed)
+  id = u64([0, 7][rng.below(2)])
+  older_logs = [0, 0, 2, 1000][rng.below(4)]
+  Show { rng, id, log: captionlog.open([], [], show: id).0, older_logs }
 }
 
 test "a salvage gives all that can be trusted and nothing else, whatever is damaged" (seed: u64) {
-  var rng = random.new(seed)
-  id = [0, 7][rng.below(2)]
-  older_logs = [0, 0, 2, 1000][rng.below(4)]
-  crash_chance = [0.02, 0.1, 0.3][rng.below(3)]
-  var show = Show { rng, id: u64(id), log: captionlog.open([], [], show: u64(id)).0, older_logs }
+  var show = Show.new(seed)
+  crash_chance = [0.02, 0.1, 0.3][show.rng.below(3)]
   for step in 0..150 {
     show.act(step, crash_chance)
     if step % 5 == 4 { show.wreck() }
   }
+}
+
+// Opens a second log, which sees none of the first's later writes. It may find a disk blank.
+fn Show.slip(edit self) -> Show {
+  // Both disks get the first's opening, so that the two logs' sessions have different numbers.
+  while not @under_way.is_empty() { @land() }
+
+  var second = Show.new(u64(@rng.below(1000)))
+  second.id = @id
+  second.older_logs = @older_logs
+  blank = DiskId.all.get(@rng.below(3))
+  second.landed = @landed.filter(made => made.write.disk != blank)
+  second.crash() catch _ {
+    second.landed = @landed
+    second.crash()
+  }
+
+  second
+}
+
+test "a mistaken opening hides no record that a write shows was acknowledged" (seed: u64) {
+  var first = Show.new(seed)
+  crash_chance = [0.0, 0.02, 0.1][first.rng.below(3)]
+  for step in 0..first.rng.between(1, 60) { first.act(step, crash_chance) }
+
+  var second = first.slip()
+  shared = second.landed.size
+  for step in 100..first.rng.between(100, 160) { first.act(step, 0.0) }
+  for step in 200..first.rng.between(200, 300) { second.act(step, crash_chance) }
+  first.landed.extend(second.landed[shared..])
+  for _ in 0..10 { first.wreck(has_slipped: true) }
 }
 
 // Mostly small, so that writes meet, and sometimes as large as a header allows.
