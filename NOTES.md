@@ -33,6 +33,13 @@
 14. Marking a disk or clearing the mark never itself loses a record, or writes one twice. Alone, it asks
     for no write and starts no era. A write that's under way finishes, or is reissued, as usual.
 15. A log that's never given a mark makes the same writes at the same times as before there were marks.
+16. Recovery never succeeds with fewer records than a whole write on those disks shows were acknowledged.
+    A write of records shows that all before its first were. If that's more than a later opening
+    recovered, the disks are *split*, and recovery and opening refuse them.
+17. With one log at a time, each opened on both undamaged disks, no stall, crash or later damage makes
+    them count as split.
+18. A salvage tells that disks are split. It then ends at the write that reaches the most records, the
+    newest on a tie, and overlooks newer ones. Rules 10 and 11 speak of that write.
 
 ## Other rules
 - Captions come from trusted staff, so a 32-bit checksum is enough to spot a torn write.
@@ -42,6 +49,9 @@
   the log is reopened every 32 records.
 - A stalled write can land after a crash and a restart. That is why a disk only appends.
 - Recovery fails on a damaged history, so that a transcript never has a silent hole.
+- Any write of a later log can show a split, even if its opening is lost. Two logs that took the same
+  session number are split if a newer write ends before what an older one shows was acknowledged.
+- Disks that are both split and damaged are refused as split. Two shows, or the wrong one, come first.
 - A correction replaces a whole line, and the last one wins. One for a line that doesn't exist is refused.
 - A caption is any text, even an empty one or one with line breaks. The log limits neither its size
   nor how many records wait while both disks are stalled.
@@ -77,7 +87,8 @@
   damaged or invalid write counts as lost. It warns about its end only if a disk is unreadable.
 - A reopening's empty write can be a salvage's end, but a probe can't.
 - Any whole copy of a record will do. But one from before a reopening is in a gap unless what's left
-  shows that it was kept.
+  shows that it was kept. If the writes up to the salvage's end are split, having been acknowledged
+  doesn't show that.
 - Gaps are in order and never touch. Each tells how many captions and corrections it lost. If older
   disks can't tell, both are unknown, and it's taken to have lost a correction.
 - A salvaged line keeps its number, and its last given record wins. It's lost if it has none, and

@@ -59,6 +59,9 @@ fn main() {
 - Use one log at a time on a pair of disks, and give each show an id of its own, which can be any u64.
   Disks of two shows fail with `:mixed_shows`, another show's fail with `:wrong_show`, and `confirm`
   ignores another show's write. The default is 0, which is also the id of disks from before ids.
+- A log that's opened beside a running one, or with a disk missing, can lack records that were
+  acknowledged. Once a write shows that, the disks are *split*: `recover` and `open` fail with `:split`,
+  and you have to salvage them.
 - Some writes hold no records, and only time the spare disk. Make and confirm them like any other.
 - A transcript has its show's id (`show`), each line as corrected (`line`, `lines`), and each caption
   and correction as it was typed (`record`).
@@ -98,8 +101,8 @@ fn main() {
 
 ## Salvaging damaged disks
 
-`recover` and `open` refuse damaged disks. `salvage` gives all that can be trusted, and says what to
-retype or check against the recording. Pass `none` for a disk that can't be read.
+`recover` and `open` refuse damaged or split disks. `salvage` gives all that can be trusted, and says
+what to retype or check against the recording. Pass `none` for a disk that can't be read.
 
 ```stet
 import local/captionlog { Salvage }
@@ -119,6 +122,7 @@ fn print_transcript(salvage: Salvage) {
   }
 
   if salvage.may_end_early { Console.print("Later captions and corrections may be missing.") }
+  if salvage.is_split { Console.print("Another log's captions may be left out.") }
 }
 
 fn main() {
@@ -151,6 +155,8 @@ Later captions and corrections may be missing.
 - Disks from before there was a salvage can't always tell what a gap held. Its two counts are then
   none, and it's taken to have lost a correction. Captions whose line can't be told are listed in
   `unplaced`, and their lines have no text unless they were corrected.
+- `is_split` tells that the disks are split. The salvage then ends at the write that reaches the most
+  records, the newest on a tie, and overlooks newer writes. What only the other log had is left out.
 - It tells the show's id (`show`), and fails only with `:mixed_shows`.
 
 **To carry on,** stop the old log, and keep its disks as they are. Open a log on two fresh, empty disks,
@@ -160,6 +166,11 @@ those, and mend the doubtful ones, with `correct`. Old receipts don't carry over
 
 ## Limits
 
+- A slip that no write shows goes unnoticed. A write of records only shows that those before it were
+  acknowledged, so if a running log makes just one more after a second has opened, its records are
+  silently dropped. Damage can hide a slip too, and a salvage may then mix the two logs' records.
+- Opening with a blank disk in place of the active one goes unnoticed as well, and gives a transcript
+  without its newest records. The split only shows once the real disk is back.
 - A salvage knows nothing past the newest surviving write, not even a reopening that left no trace. So
   it can end early with no warning if both disks are readable, and can end with records that such a
   reopening dropped.
@@ -169,7 +180,8 @@ those, and mend the doubtful ones, with `correct`. Old receipts don't carry over
   id is the size of the write's records plus 8, the write passes for show 0's. Recovery then sees two
   shows, and a salvage counts the write as lost, so long as any but the show's very first write is left.
 - Logs that share an id can't be told apart. Their disks can recover as a mix, and confirming one's
-  write to the other can acknowledge a caption that's on no disk.
+  write to the other can acknowledge a caption that's on no disk. Two logs on one pair of disks can
+  also recover or salvage as a mix, if the second was opened without seeing the first's opening.
 - A show's very first write may land late, on disks that another has taken, so it's overlooked beside
   another show's writes. A spare that has had nothing else can therefore pass for any show's spare.
   [NOTES.md](NOTES.md) says what happens if both disks hold only such writes.
@@ -216,6 +228,7 @@ chosen to defeat it.
 **In a salvage.** Say that a log ran under those assumptions, and any of its writes were lost afterward.
 Those that are left may be in today's format or the older one.
 
+- The disks don't count as split, for recovery or for a salvage (rule 17).
 - The salvage doesn't fail, and ends where the newest surviving write does. Each record up to there is
   either in a gap, or is given under its own number, as it stood when that write was made (rule 10).
 - A gap's counts, if it tells them, are right.
@@ -227,6 +240,9 @@ So the records and texts that a salvage gives are right. That it gives all it co
 
 **Without those assumptions:**
 
+- On any disks, recovery never succeeds with fewer records than a whole write shows were acknowledged.
+  It fails with `:split` exactly when the right show's disks are split (rule 16). A salvage never calls
+  other disks split.
 - On any disks, no salvaged record is both given and in a gap, and gaps are in order and never touch.
   A salvage doesn't fail on one show's disks, and warns exactly when a disk is passed as `none`.
 - A write's bytes hold exactly the records that its header names, and they read back the same.
@@ -282,6 +298,8 @@ long they take or how much memory they use.
 - That a salvage gives every record that's shown to have been kept, tells a gap's counts where it can,
   calls no more lines lost or doubtful than it must, and refuses two shows. tests/wrecks.tests checks
   all but the last against what was typed, in random shows with random damage.
+- That a salvage tells of a split, and all that it gives of split disks (rule 18). tests/wrecks.tests
+  checks those too, in random shows with one mistaken opening.
 - That a salvage of disks that recover gives the same records and lines (rule 12), that an invalid
   write counts as lost, and that a million captions take under ten seconds.
 - That disks in the older formats recover and open.

@@ -69,7 +69,8 @@ pub type Write {
     and frame.spells(@bytes, @link, @counts, @bytes[frame.header_size(@link.show)..])
   claim not @bytes[frame.header_size(@link.show)..].has(0)
 
-// Merges the contents of both disks into one transcript. It refuses disks of two shows.
+// Merges the contents of both disks into one transcript. It refuses disks of two shows, and split
+// ones, on which a log was opened without records that another had acknowledged.
 pub fn recover(disk_a: [u8], disk_b: [u8]) -> Transcript fails Damaged {
   recovery.recover(disk_a, disk_b).transcript
 }

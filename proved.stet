@@ -1,5 +1,5 @@
-// The claims of the writer, recovery and the salvage meet here, in a proof of rules 1, 2, 3, 6, 10
-// and 11 of NOTES.md.
+// The claims of the writer, recovery and the salvage meet here, in a proof of rules 1, 2, 3, 6, 10,
+// 11 and 17 of NOTES.md.
 //
 // A Studio is a real CaptionLog and two disks. Its methods are all that can happen to them, and the
 // proof covers any number of those, in any order. Nothing runs it. What it assumes is in the
@@ -15,6 +15,7 @@ import ./proofs/protocol { Session }
 import ./proofs/sessions
 import ./recovery/ledger { Issued, Ledger }
 import ./recovery/merge
+import ./recovery/splits
 import ./salvage/lineage
 import ./writer/dispatcher { is_probe }
 
@@ -93,6 +94,7 @@ pub fn Studio.crash(edit self, options: Options, show: u64) -> Transcript fails 
 
   spec before = session_of(@log)
   proof disks.scan_is_intact(@disks, @writes, @issued)
+  proof sessions.one_show(before, @issued, @acknowledged, frames)
   (log, recovered) = captionlog.open(@disks.a, @disks.b, options, show)
   proof protocol.reopening(before, session_of(log), @issued, @acknowledged)
   proof sessions.reopening(before, session_of(log), @issued, @acknowledged)
@@ -109,6 +111,10 @@ pub fn Studio.salvage(self, disk_a: [u8]?, disk_b: [u8]?) -> Salvage fails Damag
   }
 
   claim succeeds
+
+  // Rule 17. Recovery fails as split only on frames that have a split.
+  claim not splits.has_split(frames) and if succeeds { not result.is_split }
+
   claim every newest: Stamp {
     if succeeds and merge.is_newest(newest, frames) {
       records = @issued.records_at(newest)

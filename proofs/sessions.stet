@@ -5,6 +5,7 @@ import ../format/frame { Frame, Link, origin }
 import ../format/record { Record }
 import ../recovery/ledger { Issued, Ledger }
 import ../recovery/shows
+import ../recovery/splits
 import ../salvage/lineage { acknowledged_by, agree }
 import ../writer/dispatcher { is_probe }
 import ./protocol { Session }
@@ -19,6 +20,8 @@ pub spec fn carries_on(session: Session, issued: Ledger, safe: [Record]) -> Bool
         or stamp.end <= session.newest.end and write.records.is_prefix_of(session.records))
       and (stamp.session + 1 != session.opening.session
         or agree(session.records, write.records, session.opening.end))
+      and (stamp.session >= session.opening.session
+        or acknowledged_by(write) <= session.opening.end)
       and acknowledged_by(write) <= safe.size
       and agree(write.records, safe, acknowledged_by(write))
       and (stamp.session > 0 or stamp.end == 0)
@@ -57,13 +60,14 @@ pub proof fn probing(session: Session, link: Link, issued: Ledger, safe: [Record
 
 pub proof fn reopening(before: Session, after: Session, issued: Ledger, safe: [Record]) {
   require carries_on(before, issued, safe), before.leads(issued), after.leads(issued)
-  require after.durable >= before.anchor(), not after.is_open
+  require after.durable >= before.anchor(), not after.is_open, after.secures(issued, safe)
   require after.records == issued.records_at(after.durable)
 
   claim carries_on(after, issued, safe)
 }
 
-// Whichever of the writes are left, they're one show's, and a salvage can rely on them.
+// Whichever of the writes are left, they're one show's and aren't split, and a salvage can rely on
+// them.
 pub proof fn one_show(session: Session, issued: Ledger, safe: [Record], frames: [Frame]) {
   require carries_on(session, issued, safe), session.leads(issued)
   require every found in frames {
@@ -71,8 +75,9 @@ pub proof fn one_show(session: Session, issued: Ledger, safe: [Record], frames: 
       and any write in issued.writes { lineage.is_copy_of(found, write) }
   }
 
-  claim lineage.vouches_for(issued, frames), shows.admit(frames, none)
+  claim lineage.vouches_for(issued, frames), shows.admit(frames, none), not splits.has_split(frames)
 
+  lineage.never_split(issued, frames)
   prove shows.belong_to(frames, session.show)
     or shows.belong_to(frames, frames.first()?.link.show else 0)
 }

@@ -27,10 +27,9 @@ pub fn stitch(take frames: List<Frame>) -> List<Frame> fails Missing {
   path_to_last(frames)
 }
 
-fn path_to_last(sorted: [Frame]) -> List<Frame> fails Missing {
-  proved require every i in 0..sorted.size {
-    every j in 0..i { sorted[j].link.stamp <= sorted[i].link.stamp }
-  }
+// The same, for frames that are already in order.
+pub fn path_to_last(sorted: [Frame]) -> List<Frame> fails Missing {
+  proved require is_oldest_first(sorted)
 
   claim if is_intact(sorted) { succeeds }
   claim if succeeds { is_unbroken(result) and tip(result) == tip(sorted) }
@@ -65,6 +64,12 @@ pub fn tip(history: [Frame]) -> Stamp {
   claim result == if history.size == 0 { origin } else { history[history.size - 1].link.stamp }
 
   if history.last() is some(newest) { newest.link.stamp } else { origin }
+}
+
+pub spec fn is_oldest_first(writes: [Frame]) -> Bool {
+  every i in 0..writes.size {
+    every j in 0..i { writes[j].link.stamp <= writes[i].link.stamp }
+  }
 }
 
 pub spec fn is_newest(stamp: Stamp, frames: [Frame]) -> Bool {

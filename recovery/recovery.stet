@@ -8,6 +8,7 @@ import ../format/zeros
 import ./ledger { Ledger, Script, carries, tells }
 import ./merge
 import ./shows
+import ./splits
 import ./transcript { Transcript }
 
 // Why some disks can't be used. A write is named by how many records the log had at its end.
@@ -17,6 +18,7 @@ pub type Damaged =
   | invalid_write(Size)
   | mixed_shows(u64, u64)
   | wrong_show(u64, u64)
+  | split
 
 pub Damaged is Shown {
   fn text(self) -> Text {
@@ -25,6 +27,7 @@ pub Damaged is Shown {
       :invalid_write(end) => "the write that ends after {end} records wasn't made by this log"
       :mixed_shows(one, other) => "the disks hold writes of both show {one} and show {other}"
       :wrong_show(found, given) => "the disks belong to show {found}, and not to show {given}"
+      :split => "the disks are split: a log was opened without records that were acknowledged"
     }
   }
 }
@@ -49,6 +52,8 @@ pub fn recover(disk_a: [u8], disk_b: [u8], given: u64? = none) -> Recovered fail
     }
   }
 
+  claim (fails Damaged(:split)) == (shows.admit(frames, given) and splits.has_split(frames))
+
   // Rule 9: no other show has a record on these disks.
   claim if succeeds {
     every found in frames {
@@ -58,14 +63,17 @@ pub fn recover(disk_a: [u8], disk_b: [u8], given: u64? = none) -> Recovered fail
 
   // If the frames are a log's writes, it gets just the records that the newest one's log had.
   claim every issued: Ledger {
-    if issued.explains(frames) and merge.is_intact(frames) and shows.admit(frames, given) {
+    if issued.explains(frames)
+        and merge.is_intact(frames)
+        and shows.admit(frames, given)
+        and not splits.has_split(frames) {
       succeeds and result.transcript.records() == issued.records_at(result.tip)
     }
   }
 
   scanned = frame.scan(disk_a) + frame.scan(disk_b)
   show = shows.identify(scanned, given)
-  history = merge.stitch(scanned) catch missing { fail Damaged.missing_write(missing.stamp.end) }
+  history = history_in(scanned)
 
   prove every issued: Ledger {
     if issued.explains(frames) { tells(history, issued.records_at(merge.tip(history))) }
@@ -76,7 +84,22 @@ pub fn recover(disk_a: [u8], disk_b: [u8], given: u64? = none) -> Recovered fail
   Recovered { transcript: transcribe(show, history), tip: merge.tip(history) }
 }
 
+fn history_in(take frames: List<Frame>) -> List<Frame> fails Damaged {
+  claim (fails Damaged(:split)) == splits.has_split(old frames)
+  claim if merge.is_intact(old frames) and not splits.has_split(old frames) { succeeds }
+  claim if succeeds {
+    merge.is_unbroken(result)
+      and (every kept in result { (old frames).has(kept) })
+      and every found in old frames { found.link.stamp <= merge.tip(result) }
+  }
+
+  frames.sort_with((a, b) => a.link.stamp < b.link.stamp)
+  if splits.are_split(frames) { fail Damaged.split }
+  merge.path_to_last(frames) catch missing { fail Damaged.missing_write(missing.stamp.end) }
+}
+
 fn transcribe(show: u64, history: [Frame]) -> Transcript fails Damaged {
+  claim never (fails Damaged(:split))
   claim if succeeds {
     result.show == show and result.record_count() == merge.tip(history).end
   }

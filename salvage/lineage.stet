@@ -4,6 +4,7 @@
 import ../format/frame { Frame }
 import ../format/record { Record }
 import ../recovery/ledger { Issued, Ledger }
+import ../recovery/splits
 
 // True if two lists have the same records among their first `count`, as far as both go.
 pub spec fn agree(one: [Record], other: [Record], count: Int) -> Bool {
@@ -15,8 +16,8 @@ pub spec fn acknowledged_by(write: Issued) -> Int {
   if write.link.previous.end < write.link.stamp.end { write.link.previous.end } else { 0 }
 }
 
-// The writes of one session agree, what a session recovered is from the one before it, and every
-// later write has what was acknowledged.
+// The writes of one session agree, what a session recovered is from the one before it, every later
+// session recovered what was acknowledged, and every later write has it.
 pub spec fn holds(issued: Ledger) -> Bool {
   every write in issued.writes {
     session = write.link.stamp.session
@@ -27,6 +28,7 @@ pub spec fn holds(issued: Ledger) -> Bool {
             or agree(write.records, other.records, write.records.size))
           and (other.link.stamp.session + 1 != session
             or agree(write.records, other.records, write.recovered))
+          and (other.link.stamp.session <= session or acknowledged_by(write) <= other.recovered)
           and (other.link.stamp < write.link.stamp
             or acknowledged_by(write) <= other.records.size
               and agree(write.records, other.records, acknowledged_by(write)))
@@ -49,4 +51,10 @@ pub spec fn vouches_for(issued: Ledger, frames: [Frame]) -> Bool {
   issued.is_sound() and holds(issued) and every found in frames {
     found.link.stamp.is_plausible() and any write in issued.writes { is_copy_of(found, write) }
   }
+}
+
+pub proof fn never_split(issued: Ledger, frames: [Frame]) {
+  require vouches_for(issued, frames)
+
+  claim not splits.has_split(frames)
 }

@@ -6,6 +6,8 @@
 //
 // - those that the next session recovered, as far as that session's were kept in turn
 // - those before the start of one of its own writes of records, since they were acknowledged
+//
+// On split disks a reopening has dropped acknowledged records too, so only the first kind counts.
 
 must only panic explicitly
 
@@ -13,6 +15,7 @@ import ../format/frame { Frame }
 import ../format/record { Record }
 import ../recovery/ledger { Ledger, Script }
 import ../recovery/merge
+import ../recovery/splits
 import ../recovery/transcript
 import ./lineage { agree, is_copy_of, vouches_for }
 import ./typed { Typed }
@@ -39,12 +42,6 @@ pub spec fn are_from(pieces: [Piece], records: [Record]) -> Bool {
     and every piece in pieces { piece.is_part_of(records) }
 }
 
-pub spec fn is_oldest_first(writes: [Frame]) -> Bool {
-  every i in 0..writes.size {
-    every j in 0..i { writes[j].link.stamp <= writes[i].link.stamp }
-  }
-}
-
 pub spec fn are_in_order(pieces: [Piece]) -> Bool {
   every i in 0..pieces.size {
     every j in 0..i { pieces[j].stop() <= pieces[i].start() }
@@ -53,7 +50,7 @@ pub spec fn are_in_order(pieces: [Piece]) -> Bool {
 
 // Takes valid writes, oldest first. The last piece is all of the newest write.
 pub fn choose(sorted: [Frame]) -> List<Piece> {
-  proved require is_oldest_first(sorted)
+  proved require merge.is_oldest_first(sorted)
   proved require every write in sorted { write.link.previous.end <= write.link.stamp.end }
 
   claim are_in_order(result)
@@ -95,7 +92,7 @@ pub fn choose(sorted: [Frame]) -> List<Piece> {
 }
 
 fn around_holes(sorted: [Frame]) -> List<Piece> {
-  proved require is_oldest_first(sorted)
+  proved require merge.is_oldest_first(sorted)
   proved require every write in sorted { write.link.previous.end <= write.link.stamp.end }
 
   claim are_in_order(result)
@@ -104,6 +101,7 @@ fn around_holes(sorted: [Frame]) -> List<Piece> {
   }
 
   newest = merge.tip(sorted)
+  is_split = splits.are_split(sorted)
   var pieces = List<Piece>(), session = newest.session
 
   // This session's first `kept` records are the newest write's too, and it recovered at least
@@ -152,7 +150,7 @@ fn around_holes(sorted: [Frame]) -> List<Piece> {
     // A log that died while opening shares its number with the next, and may have recovered less.
     if start < (recovered else 0) { continue }
     recovered = recovered_by(write)
-    if start < stamp.end { kept = max(kept, start) }
+    if start < stamp.end and not is_split { kept = max(kept, start) }
 
     prove every issued: Ledger {
       if vouches_for(issued, sorted) { is_kept(issued, session, kept, issued.records_at(newest)) }

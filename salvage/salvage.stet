@@ -8,6 +8,7 @@ import ../recovery/ledger { Ledger, Script }
 import ../recovery/merge
 import ../recovery/recovery { Damaged }
 import ../recovery/shows
+import ../recovery/splits
 import ../recovery/transcript { is_coherent, lines_after }
 import ./lineage { vouches_for }
 import ./numbering { Bounds }
@@ -38,6 +39,9 @@ pub type Salvage {
   pub readonly show: u64,
   // This warns that a disk was unreadable, so later captions and corrections may be missing.
   pub readonly may_end_early: Bool,
+  // This tells that a log was opened without records that another had acknowledged. The salvage
+  // then ends at the write that reaches the most records, and overlooks newer ones.
+  pub readonly is_split: Bool,
   pub readonly gaps: List<Gap> = [],
   // The records that are captions whose line older disks can't tell.
   pub readonly unplaced: List<Size> = [],
@@ -87,6 +91,7 @@ pub fn of(disk_a: [u8]?, disk_b: [u8]?) -> Salvage fails Damaged {
   spec frames = frame.scan(disk_a else []) + frame.scan(disk_b else [])
   claim if shows.admit(frames, none) { succeeds and shows.belong_to(frames, result.show) }
   claim if succeeds { result.may_end_early == (disk_a is none or disk_b is none) }
+  claim if succeeds and result.is_split { splits.has_split(frames) }
 
   // If the frames are any of a log's writes, it tells the truth about the newest one's records.
   claim every issued: Ledger {
@@ -107,12 +112,15 @@ pub fn of(disk_a: [u8]?, disk_b: [u8]?) -> Salvage fails Damaged {
     shows.identify(writes, none)
   }
 
-  (chosen, lines_before) = numbered_pieces(valid_among(writes))
-  assemble(show, disk_a is none or disk_b is none, chosen, lines_before)
+  (chosen, lines_before, is_split) = numbered_pieces(valid_among(writes))
+  assemble(show, disk_a is none or disk_b is none, is_split, chosen, lines_before)
 }
 
 fn valid_among(take writes: List<Frame>) -> List<Frame> {
-  claim every write in result { write.link.previous.end <= write.link.stamp.end }
+  claim every write in result {
+    write.link.previous.end <= write.link.stamp.end and (old writes).has(write)
+  }
+
   claim every issued: Ledger {
     if vouches_for(issued, old writes) { result == old writes }
   }
@@ -121,10 +129,18 @@ fn valid_among(take writes: List<Frame>) -> List<Frame> {
   writes
 }
 
-fn assemble(show: u64, may_end_early: Bool, chosen: [Piece], lines_before: [Bounds]) -> Salvage {
+fn assemble(
+  show: u64,
+  may_end_early: Bool,
+  is_split: Bool,
+  chosen: [Piece],
+  lines_before: [Bounds],
+) -> Salvage {
   proved require pieces.are_in_order(chosen) and lines_before.size == chosen.size
 
-  claim result.show == show and result.may_end_early == may_end_early
+  claim result.show == show
+    and result.may_end_early == may_end_early
+    and result.is_split == is_split
   claim result.end == (chosen.last()?.stop() else 0)
   claim every script: Script {
     if pieces.are_from(chosen, script.records)
@@ -133,7 +149,7 @@ fn assemble(show: u64, may_end_early: Bool, chosen: [Piece], lines_before: [Boun
     }
   }
 
-  var salvage = Salvage { show, may_end_early }
+  var salvage = Salvage { show, may_end_early, is_split }
   for index, piece in chosen {
     invariant if index < chosen.size {
       not salvage.ends_in_a_gap()
@@ -149,12 +165,15 @@ fn assemble(show: u64, may_end_early: Bool, chosen: [Piece], lines_before: [Boun
   salvage
 }
 
+// Returns the pieces, the lines before each, and whether the writes are split.
+//
 // A write whose lines contradict those before it is invalid too, so this starts again without it.
 // No log makes such a write.
-fn numbered_pieces(take writes: List<Frame>) -> (List<Piece>, List<Bounds>) {
+fn numbered_pieces(take writes: List<Frame>) -> (List<Piece>, List<Bounds>, Bool) {
   proved require every write in writes { write.link.previous.end <= write.link.stamp.end }
 
   claim pieces.are_in_order(result.0) and result.1.size == result.0.size
+  claim if result.2 { splits.has_split(old writes) }
   claim every issued: Ledger {
     every newest: Stamp {
       if vouches_for(issued, old writes) and merge.is_newest(newest, old writes) {
@@ -165,22 +184,39 @@ fn numbered_pieces(take writes: List<Frame>) -> (List<Piece>, List<Bounds>) {
   }
 
   loop {
-    invariant every write in writes { write.link.previous.end <= write.link.stamp.end }
+    invariant every write in writes {
+      write.link.previous.end <= write.link.stamp.end and (old writes).has(write)
+    }
+
     invariant every issued: Ledger {
       if vouches_for(issued, old writes) { writes == old writes }
     }
 
     writes.sort_with((a, b) => a.link.stamp < b.link.stamp)
 
-    chosen = pieces.choose(writes)
+    is_split = splits.are_split(writes)
+    prove every issued: Ledger {
+      if vouches_for(issued, old writes) { not is_split }
+    } by {
+      lineage.never_split(issued, writes)
+    }
+
+    chosen = pieces.choose(if is_split { up_to_furthest(writes) } else { writes })
     lines_before = numbering.lines_before(chosen) catch contradictions {
       invalid = Set.of(contradictions.positions.map(index => chosen[index].write))
       writes.retain(write => not invalid.has(write))
       continue
     }
 
-    return (chosen, lines_before)
+    return (chosen, lines_before, is_split)
   }
+}
+
+// Leaves out the writes that are newer than the last one to reach the most records.
+fn up_to_furthest(sorted: [Frame]) -> [Frame] {
+  furthest = sorted.find_max_by(write => (write.link.stamp.end, write.link.stamp))
+    else panic("split disks have writes")
+  sorted[..furthest + 1]
 }
 
 spec fn Salvage.ends_in_a_gap(self) -> Bool {

@@ -1,4 +1,5 @@
-// A captioner's booth, in which each write takes an exact time. More than one log can use its disks.
+// A captioner's booth, in which each write takes an exact time. More than one log can use its
+// disks.
 import captionlog { CaptionLog, Salvage, Transcript, Write }
 
 pub data Pending { write: Write, due: MonotonicTime }

@@ -219,7 +219,7 @@ test "an opening that came to nothing doesn't show that a record was kept" {
     == "One. - Three."
 }
 
-test "a reopening without one disk drops even acknowledged records, and they stay dropped" {
+test "a reopening without one disk splits the disks, and neither log's records stand in for the other's" {
   whole = forecast.written_now()
   var disks = Disks {}
   disks.a = whole.a[..whole.a.find_bytes("Rain by nine.") else panic("no such record")]
@@ -230,7 +230,18 @@ test "a reopening without one disk drops even acknowledged records, and they sta
   }
 
   salvage = captionlog.salvage(damaged(disks.a, "Two."), whole.b)
-  expect texts(salvage) == "Good evening. Here is the whether. - Three."
+  expect salvage.is_split and salvage.record_count() == 6
+  expect_forecast_records(salvage, [0, 1, 2, 3, 4, 5])
+
+  // Now the reopened log has got as far.
+  for text in ["Four.", "Five."] {
+    log.add(text)
+    disks.save(edit log)
+  }
+
+  later = captionlog.salvage(damaged(disks.a, "Two."), whole.b)
+  expect later.is_split
+    and texts(later) == "Good evening. Here is the whether. - Three. Four. Five."
 }
 
 test "a probe isn't the end" {

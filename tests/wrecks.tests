@@ -105,7 +105,7 @@ fn Show.act(edit self, step: Int, crash_chance: F64) {
 
 // True if what's left shows that a write's copy of a record is the newest write's too. Either it
 // was acknowledged or each later session tells that it recovered it, or it's the newest session's.
-// Across a split, being acknowledged shows nothing.
+// On split disks, being acknowledged shows nothing.
 fn is_shown_kept(number: Int, made: Made, left: [Made], last: Made, is_split: Bool) -> Bool {
   is_acknowledged = not is_split and left.any(other => {
     other.session() == made.session() and other.has_records() and number < other.link.previous.end
@@ -227,14 +227,13 @@ fn Show.wreck(edit self, has_slipped: Bool = false) {
   check_against_recovery(salvage, disks[0], disks[1])
 
   is_split = are_split(left)
-  expect has_slipped or not is_split
+  expect salvage.is_split == is_split and (has_slipped or not is_split)
+  expect (captionlog.recover(disks[0], disks[1]) fails :split) == is_split
   if is_split {
-    expect captionlog.recover(disks[0], disks[1]) fails _
     end = furthest(left) else panic("split disks have writes")
     left.retain(made => made.link.stamp <= end.link.stamp)
   } else if are_split(@landed) {
-    // The damage has hidden the slip, so only the salvage's end can be relied on.
-    expect salvage.record_count() == (newest(left)?.records.size else 0)
+    // The damage has hidden the slip, so the salvage can take one log's records for the other's.
     return
   }
 
