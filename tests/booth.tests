@@ -8,6 +8,8 @@ pub data Booth {
   a: List<u8> = [],
   b: List<u8> = [],
   delays: [Duration; 2] = [4ms, 5ms],
+  // If set, the caller confirms each write before it asks for the next, as README.md's loop does.
+  is_one_at_a_time: Bool = false,
   now: MonotonicTime = MonotonicTime.distant_past(),
   pending: List<Pending> = [],
 }
@@ -59,11 +61,11 @@ pub fn Booth.run_for(edit self, edit log: CaptionLog, length: Duration) {
 
 // Takes the log's writes, and moves on to the next landing or deadline, if there's one by `until`.
 fn Booth.step(edit self, edit log: CaptionLog, until: MonotonicTime) -> Bool {
-  while log.next_write(@now) is some(write) {
+  while (@pending.is_empty() or not @is_one_at_a_time) and log.next_write(@now) is some(write) {
     @pending.push(Pending { write, due: @now + @delays[Int(write.disk)] })
   }
 
-  deadline = log.deadline()
+  deadline = if @is_one_at_a_time { none } else { log.deadline() }
   if @pending.find_min_by(waiting => waiting.due) is some(first)
       and @pending[first].due <= min(deadline else until, until) {
     Pending { write, due } = @pending.remove(first)

@@ -1,0 +1,30 @@
+// Both disks get each opening, even if the caller confirms each write before it asks for the next.
+import captionlog
+import ../format/frame
+import ./booth { Booth, is_sure_of }
+
+fn sessions_opened_on(disk: [u8]) -> List<Size> {
+  frame.scan(disk).filter(write => write.payload.is_empty()).map(write => write.link.stamp.session)
+}
+
+test "a disk that has every caption is enough, however often the show was opened" {
+  var booth = Booth { is_one_at_a_time: true }
+  for texts in [["One."][..], [], ["Two."]] {
+    var log = captionlog.open(booth.a, booth.b, show: 7).0
+    log.mark_worn(:a)
+    for text in texts { log.add(text) }
+    booth.run_for(edit log, 2s)
+  }
+
+  expect is_sure_of(captionlog.salvage(none, booth.b), ["One.", "Two."])
+  expect captionlog.recover([], booth.b).lines() == ["One.", "Two."]
+  expect sessions_opened_on(booth.a) == [1, 2, 3] and sessions_opened_on(booth.b) == [1, 2, 3]
+}
+
+test "README.md's example leaves its opening on the spare" {
+  var booth = Booth { is_one_at_a_time: true }, log = captionlog.open([], [], show: 7).0
+  receipt = log.add("Good evening.")
+  booth.run_for(edit log, 2s)
+  expect log.is_acknowledged(receipt) and sessions_opened_on(booth.b) == [1]
+  expect captionlog.salvage(none, booth.b).show == 7
+}
