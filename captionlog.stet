@@ -178,6 +178,16 @@ pub fn CaptionLog.next_write(edit self, now: MonotonicTime) -> Write? {
     @dispatcher.is_prompt_at(now) and identical(@dispatcher, old @dispatcher)
   }
 
+  // Rule 19: the first two writes are the opening, one for each disk, and no later one is.
+  claim if DiskId.all.get((old @dispatcher).ordered.size) is some(disk) {
+    result is some(write)
+      and write.disk == disk
+      and dispatcher.is_opening(write.link)
+      and write.link.stamp == @dispatcher.opening
+  } else {
+    result?.link.stamp != @dispatcher.opening
+  }
+
   // An open log whose records are all acknowledged asks for nothing, not even a probe.
   claim if @active_disk() is not none and @acknowledged() == @record_count() { result is none }
 

@@ -1,4 +1,4 @@
-// Judges rules 4, 5, 7, 8, 13 and 14 for one session, from just what its caller sees: the texts
+// Judges rules 4, 5, 7, 8, 13, 14 and 19 for one session, from just what its caller sees: the texts
 // that were typed, the marks, the bytes that the log asked for, when each write began and was
 // confirmed, and the delays that the log reports.
 import captionlog { CaptionLog, DiskId, Options, Write }
@@ -10,6 +10,8 @@ pub type Referee {
   options: Options,
   tallies: List<Tally> = [],
   flights: [Flight?; 2] = [none, none],
+  // The first write that each disk was asked for.
+  openings: [List<u8>?; 2] = [none, none],
   active: DiskId? = none,
   worn: DiskId? = none,
   switches: Size = 0,
@@ -41,7 +43,11 @@ pub fn Referee.see_mark(edit self, worn: DiskId?) { @worn = worn }
 
 pub fn Referee.see_write(edit self, write: Write, log: CaptionLog, now: MonotonicTime) {
   expect @flights[Int(write.disk)] is none
-  if @active is some(active) {
+  if @openings.has(none) {
+    @see_opening(write)
+  } else {
+    active = @active else panic("a write comes before either opening is confirmed")
+    expect write.bytes != @openings[0]
     if @tallies.any(tally => write.bytes.contains(tally.text)) {
       @see_choice(write.disk, active, log, now)
     } else {
@@ -69,6 +75,14 @@ pub fn Referee.see_write(edit self, write: Write, log: CaptionLog, now: Monotoni
     tally.writes += 1
     expect tally.writes <= 2 and not tally.is_confirmed
   }
+}
+
+// Rule 19.
+fn Referee.see_opening(edit self, write: Write) {
+  expect @openings[Int(write.disk)] is none
+  expect not @tallies.any(tally => write.bytes.contains(tally.text))
+  if @openings[Int(write.disk.other())] is some(first) { expect write.bytes == first }
+  @openings[Int(write.disk)] = write.bytes
 }
 
 // Rules 7 and 13: records leave a worn disk, or go to a clearly quicker one. Otherwise only a stall
@@ -125,6 +139,7 @@ pub fn Referee.see_confirmation(edit self, write: Write) {
 // Call this once the log has no more writes to start.
 pub fn Referee.check(edit self, log: CaptionLog, now: MonotonicTime) {
   waiting = @tallies.filter(tally => not tally.is_confirmed)
+  expect not @openings.has(none)
   expect log.rewritten() == @written_twice() and log.worn_disk() == @worn
   if log.active_disk() is not none {
     expect log.record_count() - log.acknowledged() == waiting.size

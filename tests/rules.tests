@@ -21,6 +21,8 @@ unique type World {
   quick_disk: DiskId?,
   // If set, disks are marked as worn, and marks are cleared, at any step.
   has_marks: Bool,
+  // How often a write lands and is confirmed before the next is asked for.
+  haste: F64,
   // Every write that this show asked for, those that have yet to land, and those that have landed.
   issued: List<Write> = [],
   under_way: List<Write> = [],
@@ -110,8 +112,11 @@ fn World.hurry(edit self) {
   @now += 5ms
   if @rng.chance(0.01) { @quick_disk = disk.other() }
   if @rng.chance(0.2) { return }
-  write = @under_way.remove(@under_way.find_last_where(write => write.disk == disk) else return)
-  @disks[Int(disk)].extend(write.bytes)
+  @finish(@under_way.remove(@under_way.find_last_where(write => write.disk == disk) else return))
+}
+
+fn World.finish(edit self, write: Write) {
+  @disks[Int(write.disk)].extend(write.bytes)
   @log.confirm(write, @now)
   @referee.see_confirmation(write)
 }
@@ -159,7 +164,12 @@ fn World.act(edit self, step: Int, crash_chance: F64) {
   while @log.next_write(@now) is some(write) {
     @referee.see_write(write, @log, @now)
     @issued.push(write)
-    @under_way.push(write)
+    if @haste > 0.0 and @rng.chance(@haste) {
+      @now += [1ms, 30ms, 1s][@rng.below(3)]
+      @finish(write)
+    } else {
+      @under_way.push(write)
+    }
   }
 }
 
@@ -199,7 +209,7 @@ fn World.check(edit self) {
   // Rule 9.
   if not found.is_empty() { expect transcript.show == @show }
 
-  // Rules 4, 5, 7, 8, 13 and 14.
+  // Rules 4, 5, 7, 8, 13, 14 and 19.
   @referee.check(@log, @now)
 }
 
@@ -210,11 +220,22 @@ fn play(
   steps: Size,
   quick_disk: DiskId? = none,
   has_marks: Bool = false,
+  haste: F64 = 0.0,
 ) -> World {
   show = [0, 1, seed][Int(seed % 3)]
   (log, _) = captionlog.open([], [], options, show)
   referee = Referee.new(options, log)
-  var world = World { rng: random.new(seed), options, show, log, referee, quick_disk, has_marks }
+  var world = World {
+    rng: random.new(seed),
+    options,
+    show,
+    log,
+    referee,
+    quick_disk,
+    has_marks,
+    haste,
+  }
+
   if seed % 2 == 0 {
     var older = captionlog.open([], [], options, show ^ 1).0
     while older.next_write(world.now) is some(write) { world.under_way.push(write) }
@@ -229,7 +250,7 @@ fn play(
   world
 }
 
-fn play_at_random(seed: u64, has_marks: Bool) {
+fn play_at_random(seed: u64, has_marks: Bool, haste: F64 = 0.0) {
   var rng = random.new(seed)
   options = Options {
     batch_bytes: [0, 30, 1000][rng.below(3)],
@@ -239,7 +260,7 @@ fn play_at_random(seed: u64, has_marks: Bool) {
 
   crash_chance = [0.005, 0.03, 0.2][rng.below(3)]
   for quick_disk in [none, some(DiskId.a)] {
-    _ = play(seed +% 1, options, crash_chance, 250, quick_disk, has_marks)
+    _ = play(seed +% 1, options, crash_chance, 250, quick_disk, has_marks, haste)
   }
 }
 
@@ -248,6 +269,10 @@ test "the rules hold after every step, whatever lands when" (seed: u64) {
 }
 
 test "the rules hold too while marks come and go" (seed: u64) { play_at_random(seed, true) }
+
+test "the rules hold too if writes are confirmed before the next is asked for" (seed: u64) {
+  play_at_random(seed, seed % 4 < 2, if seed % 5 == 0 { 1.0 } else { 0.5 })
+}
 
 test "the adversary gets a log to reissue, to wait out a stall and to give up on a disk" {
   referee = play(1, Options { rewrite_grace: 2 }, 0.0, 800).referee
