@@ -32,7 +32,8 @@
     disk's write is overdue (rule 4).
 14. Marking a disk or clearing the mark never itself loses a record, or writes one twice. Alone, it asks
     for no write and starts no era. A write that's under way finishes, or is reissued, as usual.
-15. A log that's never given a mark makes the same writes at the same times as before there were marks.
+15. A log that's never given a mark makes the same writes at the same times as before there were marks,
+    except where rule 19 needs otherwise.
 16. Recovery never succeeds with fewer records than a whole write on those disks shows were acknowledged.
     A write of records shows that all before its first were. If that's more than a later opening
     recovered, the disks are *split*, and recovery and opening refuse them.
@@ -40,6 +41,8 @@
     them count as split.
 18. A salvage tells that disks are split. It then ends at the write that reaches the most records, the
     newest on a tie, and overlooks newer ones. Rules 10 and 11 speak of that write.
+19. Each disk is asked for every opening once, before any other write from that log, whether I confirm
+    each write at once or take them all first.
 
 ## Other rules
 - Captions come from trusted staff, so a 32-bit checksum is enough to spot a torn write.

@@ -263,12 +263,14 @@ So the records and texts that a salvage gives are right. That it gives all it co
 - Going back to a quicker disk rewrites nothing, and nor does leaving a worn one. A record is only
   reissued from a write that's overdue (rules 7 and 14).
 - Apart from the empty opening, a worn disk gets only writes of records, and only while the other disk's
-  write is overdue. If a worn disk is active, new records go to the other as soon as that's free and all
-  earlier writes' records are acknowledged, whatever the share, and that starts an era (rule 13).
+  write is overdue. If a worn disk is active, new records go to the other as soon as that has been asked
+  for the opening and is free, and all earlier writes' records are acknowledged. That's whatever the
+  share, and it starts an era (rule 13).
 - Marking or clearing sets the mark, and leaves the records, what's acknowledged and the era as they
   were (rule 14). A log opens with no mark. That a mark stays until you change it is only tested.
-- Once a disk has confirmed the opening and every record is acknowledged, the log asks for no write.
-  That even goes for the other disk's copy of the opening, which is a bug ([REVIEWS.md](REVIEWS.md)).
+- A log's first two writes are its opening, one for each disk, whenever you confirm the first. It never
+  asks for the opening again (rule 19).
+- After those, a log whose records are all acknowledged asks for no write.
 - While a log runs, its era never goes back, and each switch starts the next.
 
 The proofs only say that a write becomes overdue somewhere between 10 and 500 ms. That this follows the

@@ -188,12 +188,14 @@ pub fn CaptionLog.next_write(edit self, now: MonotonicTime) -> Write? {
     result?.link.stamp != @dispatcher.opening
   }
 
-  // An open log whose records are all acknowledged asks for nothing, not even a probe.
-  claim if @active_disk() is not none and @acknowledged() == @record_count() { result is none }
+  // After those, a log whose records are all acknowledged asks for nothing, not even a probe.
+  claim if (old @dispatcher).ordered.size >= 2 and @acknowledged() == @record_count() {
+    result is none
+  }
 
   // Rule 13. A worn disk gets the empty opening, and after that only what a stall would hold up.
   claim if result is some(write) and write.disk == @worn_disk() {
-    if @active_disk() is none {
+    if (old @dispatcher).ordered.size < 2 {
       dispatcher.is_opening(write.link)
     } else {
       (old @dispatcher).is_stalled_at(write.disk.other(), now)

@@ -36,13 +36,14 @@ test "a caption is acknowledged when its write is confirmed, and not before" {
   expect not log.is_acknowledged(receipt)
   log.confirm(write, at(8ms))
   expect log.is_acknowledged(receipt) and disks.text() == "hello"
-  expect log.usual_delay(:a) == 1ms and log.usual_delay(:b) is none
+  expect log.usual_delay(:a) == 1ms and log.usual_delay(:b) == 0s
 }
 
 test "a caption that's typed before the log is open stays out of the opening write" {
   var disks = Disks {}, log = open([], []).0
   log.add("eager")
   opening = log.stall()
+  expect log.usual_delay(:a) is none
   disks.land(opening)
   expect disks.text() == ""
   log.confirm(opening, at(0s))
@@ -286,6 +287,7 @@ test "a write counts the lines before its first record, and the records that its
   writes = frame.scan(stalled.bytes + disks.b).filter(found => found.link.stamp.session == 2)
   expect writes.map(found => (found.link.stamp.end, found.counts)) == [
     (4, Counts { lines: 1, recovered: 2 }),
+    (2, Counts { lines: 1, recovered: 2 }),  // Disk b's copy of the opening.
     (5, Counts { lines: 1, recovered: 2 }),
     (6, Counts { lines: 4, recovered: 2 }),
     (7, Counts { lines: 4, recovered: 2 }),

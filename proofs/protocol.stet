@@ -29,9 +29,12 @@ pub spec fn Session.is_well_formed(self) -> Bool {
     and @durable <= @newest
     and @opening <= @newest
     and 0 < @opening.session == @newest.session
-    and (@is_open
-      or @newest == @opening
-        and is_opening(Link { show: @show, previous: @durable, stamp: @opening }))
+    and (@is_open or @has_only_opened())
+}
+
+// True if it has written no records yet, so that a write of its newest stamp is its opening.
+pub spec fn Session.has_only_opened(self) -> Bool {
+  @newest == @opening and is_opening(Link { show: @show, previous: @durable, stamp: @opening })
 }
 
 // True if a session has the last word over every write that was ever made, landed or not.
@@ -85,7 +88,7 @@ pub spec fn Session.newest_write(self) -> Issued {
 pub proof fn writing(before: Session, after: Session, issued: Ledger, safe: [Record]) {
   require before.leads(issued), before.secures(issued, safe), after.is_well_formed()
   require after == Session { ..before, newest: after.newest }, after.newest.end >= before.newest.end
-  require after.newest > before.newest or not before.is_open
+  require after.newest > before.newest or before.has_only_opened()
 
   spec longer = issued.with_write(after.newest_write())
   claim after.leads(longer), after.secures(longer, safe)

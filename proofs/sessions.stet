@@ -46,7 +46,7 @@ pub proof fn writing(before: Session, after: Session, issued: Ledger, safe: [Rec
     before.secures(issued, safe),
     after.is_well_formed()
   require after == Session { ..before, newest: after.newest }, after.newest.end >= before.newest.end
-  require after.newest > before.newest or not before.is_open
+  require after.newest > before.newest or before.has_only_opened()
   require safe.size >= before.durable.end or not before.is_open
 
   claim carries_on(after, issued.with_write(after.newest_write()), safe)

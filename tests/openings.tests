@@ -2,6 +2,7 @@
 import captionlog
 import ../format/frame
 import ./booth { Booth, is_sure_of }
+import ./forecast { Disks }
 
 fn sessions_opened_on(disk: [u8]) -> List<Size> {
   frame.scan(disk).filter(write => write.payload.is_empty()).map(write => write.link.stamp.session)
@@ -27,4 +28,13 @@ test "README.md's example leaves its opening on the spare" {
   booth.run_for(edit log, 2s)
   expect log.is_acknowledged(receipt) and sessions_opened_on(booth.b) == [1]
   expect captionlog.salvage(none, booth.b).show == 7
+}
+
+test "a caption doesn't wait for the second opening to be confirmed" {
+  var disks = Disks {}, log = captionlog.open([], [], show: 7).0
+  receipt = log.add("Good evening.")
+  disks.confirm(edit log, disks.stall(edit log))
+  expect disks.stall(edit log).disk == :b
+  disks.save(edit log)
+  expect log.is_acknowledged(receipt) and log.usual_delay(:b) is none
 }

@@ -246,16 +246,17 @@ test "a reopening without one disk splits the disks, and neither log's records s
 
 test "a probe isn't the end" {
   var disks = Disks {}, log = captionlog.open([], [], show: 7).0
-  opening = disks.stall(edit log)
+  openings = [disks.stall(edit log), disks.stall(edit log)]
   disks.now += 1s
-  disks.confirm(edit log, opening)
+  for opening in openings { disks.confirm(edit log, opening) }
   disks.now += 5s
   log.add("stalls")
   _ = disks.stall(edit log)
   disks.land(disks.stall(edit log))
 
-  salvage = captionlog.salvage(none, disks.b)
-  expect frame.scan(disks.b).size == 1 and salvage.show == 7 and salvage.record_count() == 0
+  b = without(disks.b, openings[1])
+  salvage = captionlog.salvage(none, b)
+  expect frame.scan(b).size == 1 and salvage.show == 7 and salvage.record_count() == 0
 }
 
 test "disks of two shows are refused" {

@@ -32,6 +32,8 @@ pub type Dispatcher {
   pub readonly show: u64,
   limits: Options,
   lanes: [Lane; 2],
+  // The next disk to ask for the opening. It's none once both have been asked.
+  pub readonly unasked: DiskId?,
   // This is none until the session's opening write is durable.
   pub readonly active: DiskId?,
   // The disk that the caller wants new records kept off.
@@ -65,8 +67,15 @@ pub type Dispatcher {
   claim @durable <= @newest and @opening <= @newest and 0 < @opening.session == @newest.session
   claim @opening.end == @recovered and (@durable >= @opening or @durable.end == @recovered)
 
-  // Only the opening is written until a disk has finished it.
-  claim if @active is none {
+  // Only the opening is written until both disks have been asked for it, and one has finished it.
+  claim @unasked == DiskId.all.get(@ordered.size)
+  claim every disk: DiskId {
+    if Int(disk) >= @ordered.size { @lanes[Int(disk)].flight is none and @active != disk }
+  }
+
+  claim if @active is none and @unasked != :a { @lanes[0].flight is not none }
+  claim if @active is none and @unasked is none { @lanes[1].flight is not none }
+  claim if @active is none or @unasked is not none {
     opening = Link { show: @show, previous: @durable, stamp: @opening }
     is_opening(opening)
       and @newest == @opening
@@ -132,6 +141,7 @@ pub fn Dispatcher.new(show: u64, tip: Stamp, limits: Options) -> Dispatcher {
     show,
     limits,
     lanes: [Lane {}, Lane {}],
+    unasked: :a,
     active: none,
     worn: none,
     recovered: tip.end,
@@ -193,11 +203,16 @@ pub fn Dispatcher.next_order(edit self, now: MonotonicTime, reach: Size) -> Orde
 
   claim @ordered == old @ordered + if result is some(order) { [order.link] } else { [] }
 
-  // Only the opening's two copies share a stamp.
-  claim (@newest > old @newest) == (result is not none and @active is not none)
+  // The opening's two copies come first, and only they share a stamp.
+  spec is_opened = old @unasked is none
+  claim if not is_opened { result?.disk == old @unasked }
+  claim (@newest > old @newest) == (result is not none and is_opened)
 
   // No record waits while the active disk is free, unless that's worn and the other is busy.
-  claim if @durable.end < @record_count and @active is some(active) and @is_idle(active) {
+  claim if is_opened
+      and @durable.end < @record_count
+      and @active is some(active)
+      and @is_idle(active) {
     @worn == active and not @is_idle(active.other())
   }
 
@@ -206,7 +221,8 @@ pub fn Dispatcher.next_order(edit self, now: MonotonicTime, reach: Size) -> Orde
   spec is_free_and_worn =
     old @worn is some(worn) and old @active == worn and (old self).is_idle(worn)
   claim (@active != old @active)
-    == ((old self).is_overdue(now) and not is_free_and_worn or (old self).should_move())
+    == (is_opened
+      and ((old self).is_overdue(now) and not is_free_and_worn or (old self).should_move()))
   claim @newest.era == old @newest.era + Int(@active != old @active)
   claim if @active != old @active {
     result is some(order) and order.disk == @active and order.link.stamp.end == reach
@@ -230,7 +246,7 @@ pub fn Dispatcher.next_order(edit self, now: MonotonicTime, reach: Size) -> Orde
   }
 
   // Rule 13.
-  claim if result is some(order) and order.disk == @worn and @active is not none {
+  claim if result is some(order) and order.disk == @worn and is_opened {
     (old self).is_stalled_at(order.disk.other(), now)
   }
 
@@ -240,8 +256,8 @@ pub fn Dispatcher.next_order(edit self, now: MonotonicTime, reach: Size) -> Orde
   claim @rewritten - old @rewritten <= max(@share(), 32)
 
   disk = try @next_disk(now)
-  if @active is some(active) {
-    if disk != active {
+  if @unasked is none {
+    if disk != @active {
       @active = disk
       @newest.era = successor(@newest.era)
       reissued = @newest.end - @durable.end
@@ -250,6 +266,7 @@ pub fn Dispatcher.next_order(edit self, now: MonotonicTime, reach: Size) -> Orde
 
     @newest.end = reach
   } else {
+    @unasked = DiskId.all.get(Int(disk) + 1)
     @last_empty_write = now
   }
 
@@ -264,7 +281,8 @@ pub fn Dispatcher.next_order(edit self, now: MonotonicTime, reach: Size) -> Orde
 // becomes the active disk. No record may go out before then: only a durable write makes sure that
 // no later session will get the same number.
 fn Dispatcher.next_disk(self, now: MonotonicTime) -> DiskId? {
-  active = @active else return DiskId.all.first_where(disk => @is_idle(disk))
+  if @unasked is some(disk) { return disk }
+  active = try @active
   if @should_move() { return active.other() }
   awaited = @awaited_disk(active)
   if @is_overdue(now) { return awaited.other() }
@@ -304,6 +322,8 @@ fn Dispatcher.is_clearly_quicker(self, disk: DiskId) -> Bool {
 
 // Returns a probe to start now, if one is due. Records come first, so call `next_order` before it.
 pub fn Dispatcher.next_probe(edit self, now: MonotonicTime) -> Order? {
+  proved require @unasked is none
+
   claim @durable == old @durable and @newest == old @newest and @active == old @active
   claim @rewritten == old @rewritten
   claim if result is some(order) {
@@ -421,10 +441,12 @@ pub spec fn Dispatcher.is_stalled_at(self, disk: DiskId, now: MonotonicTime) -> 
     and now >= flight.started + @lanes[Int(disk)].pace.patience(@limits)
 }
 
-// True if a worn disk is active, only new records are waiting, and the other disk is free.
+// True if a worn disk is active, only new records are waiting, and the other disk is free. It isn't
+// while it has yet to be asked for the opening.
 pub spec fn Dispatcher.can_leave_worn(self) -> Bool {
   @worn is some(worn)
     and @active == worn
+    and @unasked is none
     and @durable.end == @newest.end < @record_count
     and @flight_on(worn.other()) is none
 }
