@@ -87,10 +87,26 @@ pub spec fn line_of(records: [Record], number: Size) -> Int {
   }
 }
 
+// True if a disk can be read, and is empty or ends in a whole write. One that only passes for show
+// 0's, because its version is damaged, isn't whole.
+spec fn ends_well(disk: [u8]?, show: u64) -> Bool {
+  bytes = disk else return false
+  bytes.is_empty() or any start in 0..bytes.size {
+    any last: Frame {
+      frame.lies_at(bytes, start, last)
+        and start + last.header_size() + last.payload.size == bytes.size
+        and (show == 0 or not last.may_have_lost_its_id())
+    }
+  }
+}
+
 pub fn of(disk_a: [u8]?, disk_b: [u8]?) -> Salvage fails Damaged {
   spec frames = frame.scan(disk_a else []) + frame.scan(disk_b else [])
   claim if shows.admit(frames, none) { succeeds and shows.belong_to(frames, result.show) }
-  claim if succeeds { result.may_end_early == (disk_a is none or disk_b is none) }
+  claim if succeeds {
+    result.may_end_early == not (ends_well(disk_a, result.show) and ends_well(disk_b, result.show))
+  }
+
   claim if succeeds and result.is_split { splits.has_split(frames) }
 
   // If the frames are any of a log's writes, it tells the truth about the newest one's records.

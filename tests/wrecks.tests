@@ -205,11 +205,13 @@ fn Show.wreck(edit self, has_slipped: Bool = false) {
   unreadable: DiskId? = if @rng.chance(0.3) { DiskId.all[@rng.below(2)] } else { none }
   lost_session = @rng.below(12)
 
-  var disks = [List<u8>(), List<u8>()], left = List<Made>()
+  var disks = [List<u8>(), List<u8>()], left = List<Made>(), is_last_damaged = [false, false]
   for made in @landed {
     if made.write.disk == unreadable { continue }
     var bytes = made.bytes()
-    if made.session() == lost_session or @rng.chance(damage_chance) {
+    is_damaged = made.session() == lost_session or @rng.chance(damage_chance)
+    is_last_damaged[Int(made.write.disk)] = is_damaged
+    if is_damaged {
       bytes[@rng.below(bytes.size)] ^= u8(@rng.between(1, 255))
     } else {
       left.push(made)
@@ -223,7 +225,7 @@ fn Show.wreck(edit self, has_slipped: Bool = false) {
     if unreadable == :b { none } else { disks[1] },
   )
 
-  expect salvage.may_end_early == (unreadable is not none)
+  expect salvage.may_end_early == (unreadable is not none or is_last_damaged.has(true))
   check_against_recovery(salvage, disks[0], disks[1])
 
   is_split = are_split(left)
