@@ -87,7 +87,9 @@
   salvage, also once new writes follow theirs. A write is 16 bytes longer than before there was a salvage.
 - A receipt's fingerprint never changes with the code, and is the same whatever the show's id.
 - A salvage tells the id, and refuses two shows, as recovery does. Nothing else makes it fail, and a
-  damaged or invalid write counts as lost. It warns about its end only if a disk is unreadable.
+  damaged or invalid write counts as lost. It warns that it may end early if either disk is unreadable,
+  or ends in bytes that aren't a whole write, even after an ordinary tear. An invalid write with a good
+  checksum is whole.
 - A reopening's empty write can be a salvage's end, but a probe can't.
 - Any whole copy of a record will do. But one from before a reopening is in a gap unless what's left
   shows that it was kept. If the writes up to the salvage's end are split, having been acknowledged

@@ -155,6 +155,8 @@ Later captions and corrections may be missing.
 - Disks from before there was a salvage can't always tell what a gap held. Its two counts are then
   none, and it's taken to have lost a correction. Captions whose line can't be told are listed in
   `unplaced`, and their lines have no text unless they were corrected.
+- `may_end_early` warns that a disk is unreadable, or ends in bytes that aren't a whole write. That may
+  be an ordinary tear, but a bad last sector looks the same, so check the end against the recording.
 - `is_split` tells that the disks are split. The salvage then ends at the write that reaches the most
   records, the newest on a tie, and overlooks newer writes. What only the other log had is left out.
 - It tells the show's id (`show`), and fails only with `:mixed_shows`.
@@ -172,8 +174,8 @@ those, and mend the doubtful ones, with `correct`. Old receipts don't carry over
 - Opening with a blank disk in place of the active one goes unnoticed as well, and gives a transcript
   without its newest records. The split only shows once the real disk is back.
 - A salvage knows nothing past the newest surviving write, not even a reopening that left no trace. So
-  it can end early with no warning if both disks are readable, and can end with records that such a
-  reopening dropped.
+  it can end early with no warning if each disk is empty or ends in a whole write, and can end with
+  records that such a reopening dropped.
 - Older code can't read the disks that this version writes. It takes their writes for torn ones, so
   never open them with it. Older disks still recover, open and salvage, also once new writes follow.
 - On older disks the checksum leaves out a write's version. If that one byte goes bad, and the show's
@@ -185,8 +187,9 @@ those, and mend the doubtful ones, with `correct`. Old receipts don't carry over
 - A show's very first write may land late, on disks that another has taken, so it's overlooked beside
   another show's writes. A spare that has had nothing else can therefore pass for any show's spare.
   [NOTES.md](NOTES.md) says what happens if both disks hold only such writes.
-- Recovery fails if a write that a later one follows has gone bad. But if the newest write rots, that
-  looks like a tear, and the transcript silently ends before it.
+- Recovery fails if a write that a later one follows has gone bad. But damage at a disk's end looks
+  like a tear, and the transcript silently ends before it. That can cost many writes: one bad sector of
+  4,096 bytes takes 32 captions of 43 bytes. Only a salvage warns of it.
 
 ## How it works
 
@@ -244,7 +247,8 @@ So the records and texts that a salvage gives are right. That it gives all it co
   It fails with `:split` exactly when the right show's disks are split (rule 16). A salvage never calls
   other disks split.
 - On any disks, no salvaged record is both given and in a gap, and gaps are in order and never touch.
-  A salvage doesn't fail on one show's disks, and warns exactly when a disk is passed as `none`.
+  A salvage doesn't fail on one show's disks, and warns exactly when a disk is passed as `none`, or
+  ends in bytes that aren't a whole write.
 - A write's bytes hold exactly the records that its header names, and they read back the same.
 - However a write is torn, typed text can't pass for the start or the end of a write's header.
 - A transcript has a line for each caption, in order, and a line's last correction wins.

@@ -141,7 +141,8 @@ pub fn scan(disk: [u8]) -> List<Frame> {
   frames
 }
 
-fn decode(bytes: [u8]) -> Frame? {
+// Returns the frame that these bytes begin with, if it's whole.
+pub fn decode(bytes: [u8]) -> Frame? {
   claim if result is some(frame) { lies_at(bytes, 0, frame) }
   claim every frame: Frame {
     if lies_at(bytes, 0, frame) { result == frame }

@@ -37,7 +37,8 @@ pub type Line = sure(Str) | doubtful(Str) | lost
 // Only what survives takes memory, however much was lost.
 pub type Salvage {
   pub readonly show: u64,
-  // This warns that a disk was unreadable, so later captions and corrections may be missing.
+  // This warns that a disk was unreadable, or ends in bytes that aren't a whole write. Later
+  // captions and corrections may then be missing.
   pub readonly may_end_early: Bool,
   // This tells that a log was opened without records that another had acknowledged. The salvage
   // then ends at the write that reaches the most records, and overlooks newer ones.
@@ -87,16 +88,18 @@ pub spec fn line_of(records: [Record], number: Size) -> Int {
   }
 }
 
-// True if a disk can be read, and is empty or ends in a whole write. One that only passes for show
-// 0's, because its version is damaged, isn't whole.
+// True if a disk can be read, and is empty or ends in a whole write.
 spec fn ends_well(disk: [u8]?, show: u64) -> Bool {
-  bytes = disk else return false
-  bytes.is_empty() or any start in 0..bytes.size {
-    any last: Frame {
-      frame.lies_at(bytes, start, last)
-        and start + last.header_size() + last.payload.size == bytes.size
-        and (show == 0 or not last.may_have_lost_its_id())
-    }
+  disk is some(bytes)
+    and (bytes.is_empty() or any start in 0..bytes.size { ends_from(bytes, start, show) })
+}
+
+// A write that only passes for show 0's, because its version is damaged, isn't whole.
+spec fn ends_from(disk: [u8], start: Int, show: u64) -> Bool {
+  any last: Frame {
+    frame.lies_at(disk, start, last)
+      and start + last.header_size() + last.payload.size == disk.size
+      and (show == 0 or not last.may_have_lost_its_id())
   }
 }
 
@@ -129,7 +132,23 @@ pub fn of(disk_a: [u8]?, disk_b: [u8]?) -> Salvage fails Damaged {
   }
 
   (chosen, lines_before, is_split) = numbered_pieces(valid_among(writes))
-  assemble(show, disk_a is none or disk_b is none, is_split, chosen, lines_before)
+  may_end_early = may_lack_its_end(disk_a, show) or may_lack_its_end(disk_b, show)
+  assemble(show, may_end_early, is_split, chosen, lines_before)
+}
+
+fn may_lack_its_end(disk: [u8]?, show: u64) -> Bool {
+  claim result == not ends_well(disk, show)
+
+  bytes = disk else return true
+  for start in reverse 0..bytes.size {
+    invariant every later in start..bytes.size { not ends_from(bytes, later, show) }
+
+    last = frame.decode(bytes[start..]) else continue
+    is_at_end = start + last.header_size() + last.payload.size == bytes.size
+    if is_at_end and (show == 0 or not last.may_have_lost_its_id()) { return false }
+  }
+
+  not bytes.is_empty()
 }
 
 fn valid_among(take writes: List<Frame>) -> List<Frame> {

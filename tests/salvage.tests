@@ -69,7 +69,7 @@ test "whole disks give everything, in either order, and so does a spare copy of 
   expect captionlog.recover(disks.a, spoiled) fails :missing_write(3)
 }
 
-test "without disk b, one gap is left, and only an unreadable disk brings the warning" {
+test "without disk b, one gap is left, and an empty disk doesn't bring the warning" {
   disks = forecast.written_now()
   b: List<u8>? = each(none, some([]))
   salvage = captionlog.salvage(disks.a, b)
@@ -277,7 +277,8 @@ test "disks with no writes give nothing" (seed: u64) {
     expect salvage.record_count() == 0 and salvage.gaps.is_empty() and salvage.show == 0
   }
 
-  expect not captionlog.salvage(a, b).may_end_early and captionlog.salvage(none, none).may_end_early
+  expect captionlog.salvage(a, b).may_end_early == (size > 0)
+  expect captionlog.salvage(none, none).may_end_early
 }
 
 test "a write that contradicts itself is lost, even if it's the newest" {
@@ -355,5 +356,12 @@ test "an older write whose version is damaged is lost, and isn't taken for show 
   var older = without_counts(disks.a)
   older[older.find_all_bytes("CL2")[1] + 2] = '1'
   expect captionlog.recover(older, []) fails :mixed_shows(0, 12)
-  expect lines(captionlog.salvage(older, [])) == "- Two"
+  salvage = captionlog.salvage(older, [])
+  expect lines(salvage) == "- Two" and not salvage.may_end_early
+
+  // As the last write, it brings the warning.
+  older = without_counts(disks.a)
+  older[older.find_all_bytes("CL2")[2] + 2] = '1'
+  shorter = captionlog.salvage(older, [])
+  expect lines(shorter) == "One" and shorter.may_end_early
 }
