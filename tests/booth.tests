@@ -8,6 +8,9 @@ pub data Booth {
   a: List<u8> = [],
   b: List<u8> = [],
   delays: [Duration; 2] = [4ms, 5ms],
+  // A write takes this much longer for every 2,000 bytes, and the next one stalls for this long.
+  per_2000_bytes: Duration = 0s,
+  next_stall: Duration = 0s,
   // If set, the caller confirms each write before it asks for the next, as README.md's loop does.
   is_one_at_a_time: Bool = false,
   now: MonotonicTime = MonotonicTime.distant_past(),
@@ -62,7 +65,8 @@ pub fn Booth.run_for(edit self, edit log: CaptionLog, length: Duration) {
 // Takes the log's writes, and moves on to the next landing or deadline, if there's one by `until`.
 fn Booth.step(edit self, edit log: CaptionLog, until: MonotonicTime) -> Bool {
   while (@pending.is_empty() or not @is_one_at_a_time) and log.next_write(@now) is some(write) {
-    @pending.push(Pending { write, due: @now + @delays[Int(write.disk)] })
+    delay = @delays[Int(write.disk)] + @per_2000_bytes * write.bytes.size / 2000
+    @pending.push(Pending { write, due: @now + delay + replace(edit @next_stall, 0s) })
   }
 
   deadline = if @is_one_at_a_time { none } else { log.deadline() }
