@@ -1,5 +1,6 @@
 // Many lines are added at once, on disks where a larger write takes longer.
 import captionlog { CaptionLog }
+import random
 import ./booth { Booth, captions }
 
 // Returns how long the lines took to be acknowledged.
@@ -29,4 +30,25 @@ test "a stall during a paste is bypassed" {
 
   booth.run_for(edit log, 5s)
   expect booth.recovered_lines() == captions("Ann", 0, 4600)
+}
+
+// Each disk writes at least 1 MB/s, and no write takes it as long as the longest patience.
+test "whatever is pasted, only a stall gets a record written twice" (seed: u64) {
+  var rng = random.new(seed)
+  delays = [rng.between(1, 200) * [10us, 1ms][rng.below(2)], rng.between(1, 200) * 100us]
+  per_2000_bytes = [0s, 1ms, 2ms, rng.below(2000) * 1us][rng.below(4)]
+  var booth = Booth { delays, per_2000_bytes }, log = booth.open()
+  for _ in 0..10 {
+    booth.broadcast(edit log, rng.below(60))
+    size = rng.below(1 << rng.below(17))
+    for _ in 0..=rng.below(min(1500, 300_000 / (size + 1))) { log.add("x".repeat(size)) }
+    _ = booth.commit(edit log)
+    expect log.rewritten() == 0
+  }
+
+  // However large the write, it's overdue within the longest patience.
+  booth.run_for(edit log, 1s)
+  log.add("x".repeat(rng.below(1 << rng.below(22))))
+  _ = log.next_write(booth.now) else panic("no write")
+  expect log.deadline() is some(due) and due <= booth.now + 500ms
 }
