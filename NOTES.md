@@ -33,7 +33,7 @@
 14. Marking a disk or clearing the mark never itself loses a record, or writes one twice. Alone, it asks
     for no write and starts no era. A write that's under way finishes, or is reissued, as usual.
 15. A log that's never given a mark makes the same writes at the same times as before there were marks,
-    except where rule 19 needs otherwise.
+    except where rules 19 and 20 need otherwise.
 16. Recovery never succeeds with fewer records than a whole write on those disks shows were acknowledged.
     A write of records shows that all before its first were. If that's more than a later opening
     recovered, the disks are *split*, and recovery and opening refuse them.
@@ -43,6 +43,9 @@
     newest on a tie, and overlooks newer ones. Rules 10 and 11 speak of that write.
 19. Each disk is asked for every opening once, before any other write from that log, whether I confirm
     each write at once or take them all first.
+20. With the default options and a healthy disk that writes at least 1 MB/s, a write's size alone doesn't
+    pass for a stall, unless it takes `max_patience`. Every write is overdue after that. A write of
+    under 2,000 bytes gets no extra time.
 
 ## Other rules
 - Captions come from trusted staff, so a 32-bit checksum is enough to spot a torn write.
@@ -66,6 +69,7 @@
   no caption is written and `acknowledged()` is 0. From then on, all that was recovered is there to stay.
 - That era follows the last one on the disks. If a crash lost some switches' writes, `era()` repeats or
   goes back. Those writes still lose to the new log's, if they land.
+- A disk's usual delay is learned from all its writes, large ones too, so a paste raises it for a while.
 - Disks that always take longer than `max_patience` are always overdue, so they use up the share.
 - A probe needs a record that's still waiting, and was added since the last probe. None comes within
   five seconds of an opening, or while the spare is already known to be clearly quicker.

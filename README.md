@@ -176,6 +176,9 @@ those, and mend the doubtful ones, with `correct`. Old receipts don't carry over
 - A salvage knows nothing past the newest surviving write, not even a reopening that left no trace. So
   it can end early with no warning if each disk is empty or ends in a whole write, and can end with
   records that such a reopening dropped.
+- A large write's extra time allows for disks that write at least 1 MB/s. On slower ones a paste can
+  still pass for a stall and use up the share, so lower `batch_bytes` or raise `min_patience`. On any
+  disk, a write that takes 500 ms (`max_patience`) is overdue, however large it is.
 - Older code can't read the disks that this version writes. It takes their writes for torn ones, so
   never open them with it. Older disks still recover, open and salvage, also once new writes follow.
 - On older disks the checksum leaves out a write's version. If that one byte goes bad, and the show's
@@ -197,6 +200,9 @@ Each disk has at most one write under way, and every write of records starts at 
 acknowledged. A write carries a checksum, its show's id, its own stamp (session, era and record count)
 and the stamp of the durable write that it follows. Recovery takes the newest stamp on either disk and
 follows those links back. A stalled write that was replaced is off that path, however late it lands.
+
+A write is overdue once it has taken much longer than is usual for its disk, plus 2 ms for every full
+2,000 bytes in it. That's never before 10 ms, and always by 500 ms.
 
 A write also carries the number of lines before it, and the number of records that its log recovered.
 A salvage numbers the lines after a gap by the first. By the second, and by what later writes show to
@@ -277,8 +283,8 @@ So the records and texts that a salvage gives are right. That it gives all it co
 - After those, a log whose records are all acknowledged asks for no write.
 - While a log runs, its era never goes back, and each switch starts the next.
 
-The proofs only say that a write becomes overdue somewhere between 10 and 500 ms. That this follows the
-disk's usual delay is only tested. Nor do they limit how many records a worn disk gets: beside a disk
+The proofs only say that a write is overdue by 500 ms, and that until then it isn't reissued within
+10 ms plus the extra time for its size. That this follows the disk's usual delay is only tested. Nor do they limit how many records a worn disk gets: beside a disk
 that's always overdue, that can be all of them.
 
 The figures are the default options, and the proofs cover any others too, except that one reissue can
@@ -309,7 +315,7 @@ long they take or how much memory they use.
 - That a salvage of disks that recover gives the same records and lines (rule 12), that an invalid
   write counts as lost, and that a million captions take under ten seconds.
 - That disks in the older formats recover and open.
-- How well a disk's delay is learned.
+- How well a disk's delay is learned, and that a paste on healthy disks writes nothing twice (rule 20).
 - The simulation, including that its crashes lose, land, cut, hole and delay writes.
 
 Checked at run time, with a panic: that options and disk profiles are in range, that no count

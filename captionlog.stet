@@ -171,7 +171,8 @@ pub fn CaptionLog.next_write(edit self, now: MonotonicTime) -> Write? {
   claim if result is some(write) {
     @dispatcher.ordered == old @dispatcher.ordered + [write.link]
       and (old @dispatcher).link_on(write.disk) is none
-      and @dispatcher.flight_on(write.disk) == Flight { link: write.link, started: now }
+      and @dispatcher.flight_on(write.disk)
+        == Flight { link: write.link, started: now, extra: 2ms * (write.bytes.size / 2000) }
       and @dispatcher.flight_on(write.disk.other())
         == (old @dispatcher).flight_on(write.disk.other())
   } else {
@@ -235,7 +236,9 @@ pub fn CaptionLog.next_write(edit self, now: MonotonicTime) -> Write? {
   proof record.payload_has_no_marks(@backlog.records[@backlog.released()..@backlog.sent])
   lines = @backlog.lines_released() else @line_count
   counts = Counts { lines, recovered: @dispatcher.recovered }
-  write_for(order, counts, zeros.hide(@backlog.outstanding()))
+  write = write_for(order, counts, zeros.hide(@backlog.outstanding()))
+  @dispatcher.allow_for(write.disk, write.bytes.size)
+  write
 }
 
 fn write_for(order: Order, counts: Counts, payload: [u8]) -> Write {

@@ -52,3 +52,21 @@ test "whatever is pasted, only a stall gets a record written twice" (seed: u64) 
   _ = log.next_write(booth.now) else panic("no write")
   expect log.deadline() is some(due) and due <= booth.now + 500ms
 }
+
+// How long a write of this many bytes may take, on a disk that gives a small one 12 ms.
+fn patience_for(bytes: Int) -> Duration {
+  var booth = Booth {}, log = booth.open()
+  log.add("x".repeat(bytes - 89))
+  expect log.next_write(booth.now)?.bytes.size == bytes
+  (log.deadline() else panic("no deadline")) - booth.now
+}
+
+test patience_for {
+  89        => 12ms
+  1999      => 12ms
+  2000      => 14ms
+  3999      => 14ms
+  64_000    => 76ms
+  487_999   => 498ms
+  5_000_000 => 500ms
+}

@@ -18,13 +18,17 @@ const min_batch_records = 32
 
 const probe_interval = 5s
 
+// A large write gets more time, as if a disk wrote only 1 MB/s.
+const step_bytes = 2000
+const step_time = 2ms
+
 pub type DiskId = a | b
 
 // A write that the caller has to make.
 pub data Order { disk: DiskId, link: Link }
 
-// A write that has been asked for, and not yet confirmed.
-pub data Flight { link: Link, started: MonotonicTime }
+// A write that has been asked for, and not yet confirmed. It gets `extra` time for its size.
+pub data Flight { link: Link, started: MonotonicTime, extra: Duration = 0s } where extra >= 0s
 
 type Lane { flight: Flight? = none, pace: Pace = Pace.new() }
 
@@ -277,6 +281,12 @@ pub fn Dispatcher.next_order(edit self, now: MonotonicTime, reach: Size) -> Orde
   Order { disk, link }
 }
 
+// Gives the write that was just ordered the time that its size calls for.
+pub fn Dispatcher.allow_for(edit self, disk: DiskId, bytes: Size) {
+  edit flight = @lanes[Int(disk)].flight else panic("a write was just ordered")
+  flight.extra = step_time * (bytes / step_bytes)
+}
+
 // A session opens with one empty write, which goes to both disks, and the first to finish it
 // becomes the active disk. No record may go out before then: only a durable write makes sure that
 // no later session will get the same number.
@@ -380,7 +390,8 @@ pub fn Dispatcher.deadline(self) -> MonotonicTime? {
   flight = try lane.flight
   if @durable.end == @record_count or not @is_idle(awaited.other()) { return none }
   is_affordable = @durable.end == @newest.end or @is_within_share()
-  flight.started + if is_affordable { lane.pace.patience(@limits) } else { @limits.give_up_after }
+  patience = min(lane.pace.patience(@limits) + flight.extra, @limits.max_patience)
+  flight.started + if is_affordable { patience } else { @limits.give_up_after }
 }
 
 // This looks only at past reissues, so that a stall in a first burst is bypassed like any other.
@@ -435,10 +446,12 @@ spec fn Dispatcher.is_under_way(self, order: Order) -> Bool {
   @lanes[Int(order.disk)].flight is some(flight) and flight.link == order.link
 }
 
-// True if a disk's write has taken longer than the log has learned to wait for it.
+// True if a disk's write has taken longer than the log has learned to wait for one of its size.
 pub spec fn Dispatcher.is_stalled_at(self, disk: DiskId, now: MonotonicTime) -> Bool {
   @flight_on(disk) is some(flight)
-    and now >= flight.started + @lanes[Int(disk)].pace.patience(@limits)
+    and now
+      >= flight.started
+        + min(@lanes[Int(disk)].pace.patience(@limits) + flight.extra, @limits.max_patience)
 }
 
 // True if a worn disk is active, only new records are waiting, and the other disk is free. It isn't

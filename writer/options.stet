@@ -4,8 +4,8 @@ type Percent = Int where 0 <= it <= 100
 
 pub data Options {
   // A write is never overdue before `min_patience`, and always is after `max_patience`. In between,
-  // that depends on what the log has learned about the disk. A disk that saves no more than
-  // `min_patience` isn't worth moving to.
+  // that depends on its size, and on what the log has learned about the disk. A disk that saves no
+  // more than `min_patience` isn't worth moving to.
   min_patience: Duration = 10ms,
   max_patience: Duration = 500ms,
 
