@@ -1,5 +1,8 @@
 // Rule 8, whether the caller confirms each write at once or takes them all first.
-import ./booth { Booth, captions }
+import captionlog { CaptionLog }
+import random
+import ../format/frame
+import ./booth { Booth, caption, captions }
 
 test "README.md's loop returns to a quick disk" {
   var booth = Booth { delays: [170ms, 3s] }, log = booth.open()
@@ -9,4 +12,56 @@ test "README.md's loop returns to a quick disk" {
   expect waits[0] == 170ms and waits[150..].all(wait => wait == 5ms)
   expect log.era() == 2 and log.rewritten() == 0
   expect booth.recovered_lines() == captions("Ann", 0, 3600)
+}
+
+// Adds a caption every two seconds, whether or not the last is acknowledged.
+fn keep_typing(edit booth: Booth, edit log: CaptionLog, count: Size) {
+  for _ in 0..count {
+    log.add(caption("Ann", log.line_count))
+    booth.run_for(edit log, 2s)
+  }
+}
+
+fn probes_on(booth: Booth) -> Size {
+  frame.scan(booth.a + booth.b).count(write => write.link.stamp.session == 0)
+}
+
+// The steady disk may be so slow that a caption is always waiting for it. But not if the caller
+// takes every write first, since the log would then reissue them all, and have no room in its
+// share.
+test "however a disk was slow, and whenever writes are confirmed, it's found again" (seed: u64) {
+  var rng = random.new(seed)
+  is_one_at_a_time = each(false, true)
+  steady = rng.between(21, if is_one_at_a_time and rng.chance(0.5) { 4000 } else { 400 }) * 1ms
+  quick = [1ms, steady / 2 - 1us][rng.below(2)]
+  slow = steady + [1ms, 3s, 20s][rng.below(3)]
+  side = rng.below(2)
+
+  var booth = Booth { delays: [steady; 2], is_one_at_a_time }
+  booth.delays[side] = slow
+  var log = booth.open()
+  keep_typing(edit booth, edit log, rng.between(1, 100))
+  booth.delays[side] = quick
+  keep_typing(edit booth, edit log, 150)
+  for _ in 0..10 {
+    expect log.active_disk() is some(disk) and Int(disk) == side
+    keep_typing(edit booth, edit log, 1)
+  }
+}
+
+test "once typing stops, a log asks for one more probe at most" (count: u8) {
+  var booth = Booth { delays: [170ms, 171ms], is_one_at_a_time: each(false, true) }
+  var log = booth.open()
+  booth.broadcast(edit log, Int(count) % 10)
+  log.add("Good night.")
+  _ = booth.commit(edit log)
+  before = probes_on(booth)
+  for _ in 0..10 { booth.run_for(edit log, 1m) }
+  expect probes_on(booth) <= before + 1
+
+  // Recovered records are no reason for one.
+  after = probes_on(booth)
+  log = booth.open()
+  for _ in 0..10 { booth.run_for(edit log, 1m) }
+  expect probes_on(booth) == after
 }
