@@ -20,7 +20,8 @@
    back within five minutes of its being quick again. To find that out it probes the spare with empty
    writes: at most one in five seconds, only while records are being added, and none while the active
    disk's usual delay is within `min_patience`. A worn disk is an exception: it isn't probed, and the
-   log stays off it for as long as it's marked.
+   log stays off it for as long as it's marked. All this holds whether I confirm each write at once or
+   take them all first. A log that has gone idle asks for one more probe at most.
 9. A transcript never mixes records of two show ids, and a write of another id never acknowledges my
    caption.
 10. A salvage has no silent hole: each record up to the end of the newest surviving write is given, or
@@ -33,7 +34,7 @@
 14. Marking a disk or clearing the mark never itself loses a record, or writes one twice. Alone, it asks
     for no write and starts no era. A write that's under way finishes, or is reissued, as usual.
 15. A log that's never given a mark makes the same writes at the same times as before there were marks,
-    except where rules 19 and 20 need otherwise.
+    except where rules 8, 19 and 20 need otherwise.
 16. Recovery never succeeds with fewer records than a whole write on those disks shows were acknowledged.
     A write of records shows that all before its first were. If that's more than a later opening
     recovered, the disks are *split*, and recovery and opening refuse them.
@@ -71,8 +72,10 @@
   goes back. Those writes still lose to the new log's, if they land.
 - A disk's usual delay is learned from all its writes, large ones too, so a paste raises it for a while.
 - Disks that always take longer than `max_patience` are always overdue, so they use up the share.
-- A probe needs a record that's still waiting, and was added since the last probe. None comes within
-  five seconds of an opening, or while the spare is already known to be clearly quicker.
+- A probe needs a record that was added since the last probe. That has to be still waiting, or have been
+  acknowledged before `next_write` next returned none. In that case the probe goes before any new
+  records, if the active disk is free. None comes within five seconds of an opening, or while the spare
+  is already known to be clearly quicker.
 - A probe keeps the spare busy like any write, so a stall that meets one is reissued when it ends.
 - If the disk that isn't worn is busy, new records wait for it until its write is overdue, even though
   the worn one is free. That takes `max_patience` if it hasn't yet answered the opening.

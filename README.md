@@ -63,6 +63,8 @@ fn main() {
   acknowledged. Once a write shows that, the disks are *split*: `recover` and `open` fail with `:split`,
   and you have to salvage them.
 - Some writes hold no records, and only time the spare disk. Make and confirm them like any other.
+  You can confirm each write before you ask for the next, or take them all first. But if you wait for
+  each one, your captions also wait for these, and for any stall.
 - A transcript has its show's id (`show`), each line as corrected (`line`, `lines`), and each caption
   and correction as it was typed (`record`).
 - `open` takes `Options`, which [writer/options.stet](writer/options.stet) describes.
@@ -280,7 +282,8 @@ So the records and texts that a salvage gives are right. That it gives all it co
   were (rule 14). A log opens with no mark. That a mark stays until you change it is only tested.
 - A log's first two writes are its opening, one for each disk, whenever you confirm the first. It never
   asks for the opening again (rule 19).
-- After those, a log whose records are all acknowledged asks for no write.
+- After those, a log whose records are all acknowledged asks for one probe at most, and then for nothing
+  until a record is added.
 - While a log runs, its era never goes back, and each switch starts the next.
 
 The proofs only say that a write is overdue by 500 ms, and that until then it isn't reissued within
@@ -298,9 +301,10 @@ long they take or how much memory they use.
 - That different records get different hashes in their receipts, and that receipts and disks that an
   earlier version saved still work.
 - Which disk counts as clearly quicker, that moves keep to half the share, how often probes go out,
-  and that the log is back on a disk within five minutes (rules 7 and 8).
-- That a log with no mark makes the same writes at the same times as before there were marks (rule 15).
-  tests/unmarked.tests compares three long random shows with what the older code did.
+  and that the log is back on a disk within five minutes, whenever you confirm its writes (rules 7 and 8).
+- That a log with no mark makes the same writes at the same times as before there were marks, if you
+  take them all before you confirm any and each is under 2,000 bytes (rule 15). tests/unmarked.tests
+  compares three long random shows with what the older code did.
 - That records wait for a busy disk no longer than it takes to be overdue, while a worn one is free.
   The proof allows them 500 ms.
 - The values of the default options, that writes keep to `batch_bytes`, and that `deadline()`,

@@ -176,7 +176,7 @@ pub fn CaptionLog.next_write(edit self, now: MonotonicTime) -> Write? {
       and @dispatcher.flight_on(write.disk.other())
         == (old @dispatcher).flight_on(write.disk.other())
   } else {
-    @dispatcher.is_prompt_at(now) and identical(@dispatcher, old @dispatcher)
+    @dispatcher.is_prompt_at(now) and @dispatcher.is_as_before(old @dispatcher)
   }
 
   // Rule 19: the first two writes are the opening, one for each disk, and no later one is.
@@ -189,9 +189,12 @@ pub fn CaptionLog.next_write(edit self, now: MonotonicTime) -> Write? {
     result?.link.stamp != @dispatcher.opening
   }
 
-  // After those, a log whose records are all acknowledged asks for nothing, not even a probe.
+  // After those, a log whose records are all acknowledged asks for one probe at most.
   claim if (old @dispatcher).ordered.size >= 2 and @acknowledged() == @record_count() {
-    result is none
+    @dispatcher.has_had_its_chance()
+      and if result is some(write) {
+        dispatcher.is_probe(write.link) and not (old @dispatcher).has_had_its_chance()
+      }
   }
 
   // Rule 13. A worn disk gets the empty opening, and after that only what a stall would hold up.
@@ -227,7 +230,13 @@ pub fn CaptionLog.next_write(edit self, now: MonotonicTime) -> Write? {
         == if dispatcher.is_probe(write.link) { 0 } else { @dispatcher.opening.end }
   }
 
-  order = @dispatcher.next_order(now, @backlog.reach()) else {
+  next = if @dispatcher.owes_probe(now) {
+    none
+  } else {
+    @dispatcher.next_order(now, @backlog.reach())
+  }
+
+  order = next else {
     probe = try @dispatcher.next_probe(now)
     return write_for(probe, Counts { lines: 0, recovered: 0 }, [])
   }

@@ -33,7 +33,10 @@ test "however a disk was slow, and whenever writes are confirmed, it's found aga
   var rng = random.new(seed)
   is_one_at_a_time = each(false, true)
   steady = rng.between(21, if is_one_at_a_time and rng.chance(0.5) { 4000 } else { 400 }) * 1ms
-  quick = [1ms, steady / 2 - 1us][rng.below(2)]
+
+  // Rule 7 goes by the usual delay, and one of over a second is only approached from below.
+  margin = if steady > 1s { 50ms } else { 1us }
+  quick = [1ms, steady / 2 - margin][rng.below(2)]
   slow = steady + [1ms, 3s, 20s][rng.below(3)]
   side = rng.below(2)
 

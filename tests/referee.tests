@@ -18,6 +18,8 @@ pub type Referee {
   first_era: Size,
   last_probe: MonotonicTime? = none,
   has_typed_since_probe: Bool = false,
+  // True until the log has next said that it has no more writes to start.
+  has_just_typed: Bool = false,
   // How often each case of the rules came up.
   pub readonly reissued_in_share: Size = 0,
   pub readonly reissued_past_share: Size = 0,
@@ -37,6 +39,7 @@ pub fn Referee.new(options: Options, log: CaptionLog) -> Referee {
 pub fn Referee.see_record(edit self, text: Str) {
   @tallies.push(Tally { text })
   @has_typed_since_probe = true
+  @has_just_typed = true
 }
 
 pub fn Referee.see_mark(edit self, worn: DiskId?) { @worn = worn }
@@ -118,7 +121,8 @@ fn Referee.see_choice(
 fn Referee.see_probe(edit self, disk: DiskId, active: DiskId, log: CaptionLog, now: MonotonicTime) {
   expect disk != active and log.usual_delay(active) is some(usual) and usual > @options.min_patience
   expect @worn is none
-  expect @has_typed_since_probe and @tallies.any(tally => not tally.is_confirmed)
+  expect @has_typed_since_probe
+    and (@has_just_typed or @tallies.any(tally => not tally.is_confirmed))
   if @last_probe is some(last) { expect now - last >= 5s }
   @last_probe = now
   @has_typed_since_probe = false
@@ -139,6 +143,7 @@ pub fn Referee.see_confirmation(edit self, write: Write) {
 // Call this once the log has no more writes to start.
 pub fn Referee.check(edit self, log: CaptionLog, now: MonotonicTime) {
   waiting = @tallies.filter(tally => not tally.is_confirmed)
+  @has_just_typed = false
   expect not @openings.has(none)
   expect log.rewritten() == @written_twice() and log.worn_disk() == @worn
   if log.active_disk() is not none {

@@ -53,12 +53,15 @@ pub type Dispatcher {
   // When the last empty write began, and how many records there were at the last probe.
   last_empty_write: MonotonicTime?,
   probed_count: Size,
+  // How many records there were when the log last had the chance to probe.
+  count_at_last_chance: Size,
   // The stamp of this session's first write, all that it has started, and those that have finished.
   pub readonly opening: ProofOnly<Stamp>,
   pub readonly ordered: ProofOnly<List<Link>>,
   finished: ProofOnly<List<Link>>,
 }
   claim @recovered <= @durable.end <= @newest.end <= @record_count
+  claim @recovered <= @count_at_last_chance <= @record_count
   claim every lane in @lanes {
     if lane.flight is some(flight) {
       flight.link.show == @show
@@ -121,6 +124,7 @@ pub type Dispatcher {
   }
 
   claim every method except [set_worn] { @worn == old @worn }
+  claim every method except [next_probe] { @count_at_last_chance == old @count_at_last_chance }
 
 spec fn Lane.copies_of(self, number: Int) -> Int {
   if @flight is some(flight) and number < flight.link.stamp.end { 1 } else { 0 }
@@ -155,6 +159,7 @@ pub fn Dispatcher.new(show: u64, tip: Stamp, limits: Options) -> Dispatcher {
     rewritten: 0,
     last_empty_write: none,
     probed_count: 0,
+    count_at_last_chance: tip.end,
     opening: proof_only(opening),
     ordered: proof_only([]),
     finished: proof_only([]),
@@ -330,7 +335,8 @@ fn Dispatcher.is_clearly_quicker(self, disk: DiskId) -> Bool {
   usual * 2 < rival and rival - usual > @limits.min_patience
 }
 
-// Returns a probe to start now, if one is due. Records come first, so call `next_order` before it.
+// Returns a probe to start now, if one is due. Records come first, so call `next_order` before it,
+// unless one is owed.
 pub fn Dispatcher.next_probe(edit self, now: MonotonicTime) -> Order? {
   proved require @unasked is none
 
@@ -344,21 +350,19 @@ pub fn Dispatcher.next_probe(edit self, now: MonotonicTime) -> Order? {
       and @worn is none
       and @ordered == old @ordered + [order.link]
   } else {
-    identical(self, old self)
+    @is_as_before(old self)
   }
 
-  // A worn spare isn't worth timing, and a worn disk's spare is kept free for records.
-  if @worn is not none { return none }
+  claim if (old self).owes_probe(now) { result is not none }
 
-  active = try @active
-  spare = active.other()
-  has_new_record_waiting = @record_count > max(@durable.end, @probed_count)
-  if not has_new_record_waiting { return none }
-  if @usual_delay(active) is some(usual) and usual <= @limits.min_patience { return none }
-  if @last_empty_write is some(last) and now < last + probe_interval { return none }
+  // An idle log has one more chance at most.
+  claim @has_had_its_chance()
+  claim if (old self).has_had_its_chance() and @durable.end == @record_count { result is none }
 
-  // A spare that's known to be quicker is kept free for records.
-  if not @is_idle(spare) or @is_clearly_quicker(spare) { return none }
+  has_new_record = @has_missed_a_chance() or @record_count > max(@durable.end, @probed_count)
+  @count_at_last_chance = @record_count
+  if not has_new_record { return none }
+  spare = try @disk_to_probe(now)
 
   link = probe_link(@show, @record_count)
   @last_empty_write = now
@@ -366,6 +370,37 @@ pub fn Dispatcher.next_probe(edit self, now: MonotonicTime) -> Order? {
   @lanes[Int(spare)].flight = Flight { link, started: now }
   @ordered = proof_only(@ordered + [link])
   Order { disk: spare, link }
+}
+
+// A caller that confirms each write before it asks for the next gives the log no chance to probe
+// while that write's records are waiting.
+fn Dispatcher.has_missed_a_chance(self) -> Bool { @durable.end > @count_at_last_chance }
+
+// Such a caller may always have more records waiting, so the probe goes before them. But not if
+// they might need the spare.
+pub fn Dispatcher.owes_probe(self, now: MonotonicTime) -> Bool {
+  @has_missed_a_chance() and @disk_to_probe(now) is some(spare) and @is_idle(spare.other())
+}
+
+fn Dispatcher.disk_to_probe(self, now: MonotonicTime) -> DiskId? {
+  // A worn spare isn't worth timing, and a worn disk's spare is kept free for records.
+  if @worn is not none { return none }
+
+  active = try @active
+  spare = active.other()
+  if @usual_delay(active) is some(usual) and usual <= @limits.min_patience { return none }
+  if @last_empty_write is some(last) and now < last + probe_interval { return none }
+
+  // A spare that's known to be quicker is kept free for records.
+  if @is_idle(spare) and not @is_clearly_quicker(spare) { spare } else { none }
+}
+
+// True if the log has had the chance to probe since the last record was added.
+pub spec fn Dispatcher.has_had_its_chance(self) -> Bool { @count_at_last_chance == @record_count }
+
+// True if nothing has changed, except that a chance to probe has passed.
+pub spec fn Dispatcher.is_as_before(self, before: Dispatcher) -> Bool {
+  identical(self, Dispatcher { ..before, count_at_last_chance: @count_at_last_chance })
 }
 
 // No log has session 0, so a probe is older than any other write, and recovery passes it by. Its
