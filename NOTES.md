@@ -1,8 +1,7 @@
 # Notes
 
 ## Open questions
-- Should a worn disk take captions while the other is stalled? The ticket doesn't say, and rule 4
-  outranks it, so it does. Those captions may then be on the worn disk alone.
+None.
 
 ## Rules that must always hold
 1. However often the log changes disks, every acknowledged caption is recovered exactly once and in
@@ -30,9 +29,10 @@
 12. On disks that recover, a salvage gives the same records and lines, with no gap and no doubt.
 13. A worn disk is never chosen for its speed. The log leaves it with its next write of new records,
     however much of the share is used, and that starts an era. It gets records only while the other
-    disk's write is overdue (rule 4).
+    disk's write is overdue (rule 4), and those may then be on it alone.
 14. Marking a disk or clearing the mark never itself loses a record, or writes one twice. Alone, it asks
-    for no write and starts no era. A write that's under way finishes, or is reissued, as usual.
+    for no write and starts no era, except that clearing the mark can release a probe that's due. A write
+    that's under way finishes, or is reissued, as usual.
 15. A log that's never given a mark makes the same writes at the same times as before there were marks,
     except where rules 8, 19 and 20 need otherwise.
 16. Recovery never succeeds with fewer records than a whole write on those disks shows were acknowledged.

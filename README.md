@@ -95,7 +95,8 @@ fn main() {
 - One disk at most is marked, so marking the other moves the mark. The mark isn't saved, so mark the
   disk again after `open`. An opening's empty write still goes to both disks.
 - A write that's under way finishes as usual. The log leaves with its next write of new records, and
-  doesn't probe the worn disk or go back to it for being quicker.
+  doesn't probe the worn disk or go back to it for being quicker. Clearing the mark can release a probe
+  that's due.
 - While the other disk's write is overdue, records do go to the worn disk, so that a stall doesn't hold
   them up. Some may then be on it alone. The log leaves again once the other disk is free.
 - It leaves a worn disk even if the share of rewrites is used up. A stall of the other disk is then

@@ -162,6 +162,17 @@ test "neither disk is probed while one is marked" {
   expect writes_on(studio, :a) == 3
 }
 
+test "clearing the mark releases a probe that's due" {
+  var studio = opened(20ms, 25ms)
+  studio.log.mark_worn(:b)
+  studio.run_for(10s)
+  studio.log.add("One.")
+  studio.run_for(1ms)
+  studio.log.clear_worn()
+  studio.run_for(25ms)
+  expect writes_on(studio, :b) == 2 and copies(studio, "One.") == "a" and studio.log.era() == 1
+}
+
 // After just its opening, a write to b is overdue in 15 ms.
 test "a worn disk takes captions while the other is stalled, and is left again after" {
   var studio = opened()
