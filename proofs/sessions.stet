@@ -77,7 +77,6 @@ pub proof fn one_show(session: Session, issued: Ledger, safe: [Record], frames: 
 
   claim lineage.vouches_for(issued, frames), shows.admit(frames, none), not splits.has_split(frames)
 
-  lineage.never_split(issued, frames)
   prove shows.belong_to(frames, session.show)
     or shows.belong_to(frames, frames.first()?.link.show else 0)
 }

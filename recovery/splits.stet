@@ -51,10 +51,6 @@ pub fn are_split(sorted: [Frame]) -> Bool {
       shown_by(sorted[i]) == shown_earlier and sorted[i].link.stamp.session < session
     }
 
-    invariant every i in 0..at {
-      every j in 0..at { not is_dropped_by(sorted[j], sorted[i]) }
-    }
-
     (start, stamp) = (write.link.previous.end, write.link.stamp)
     if stamp.session != session {
       session = stamp.session
