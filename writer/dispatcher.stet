@@ -483,10 +483,9 @@ spec fn Dispatcher.is_under_way(self, order: Order) -> Bool {
 
 // True if a disk's write has taken longer than the log has learned to wait for one of its size.
 pub spec fn Dispatcher.is_stalled_at(self, disk: DiskId, now: MonotonicTime) -> Bool {
-  @flight_on(disk) is some(flight)
-    and now
-      >= flight.started
-        + min(@lanes[Int(disk)].pace.patience(@limits) + flight.extra, @limits.max_patience)
+  flight = @flight_on(disk) else return false
+  allowed = @lanes[Int(disk)].pace.patience(@limits) + flight.extra
+  now >= flight.started + min(allowed, @limits.max_patience)
 }
 
 // True if a worn disk is active, only new records are waiting, and the other disk is free. It isn't
