@@ -17,7 +17,7 @@ must only panic explicitly
 
 import crc
 
-const start_byte: u8 = 0xff
+pub const start_byte: u8 = 0xff
 const checksum_at = 4
 const stamp_at = 8
 const previous_at = 32

@@ -141,6 +141,7 @@ fn may_lack_its_end(disk: [u8]?, show: u64) -> Bool {
 
   bytes = disk else return true
   for start in reverse 0..bytes.size {
+    if bytes[start] != frame.start_byte { continue }
     last = frame.decode(bytes[start..]) else continue
     is_at_end = start + last.header_size() + last.payload.size == bytes.size
     if is_at_end and (show == 0 or not last.may_have_lost_its_id()) { return false }
