@@ -204,12 +204,12 @@ acknowledged. A write carries a checksum, its show's id, its own stamp (session,
 and the stamp of the durable write that it follows. Recovery takes the newest stamp on either disk and
 follows those links back. A stalled write that was replaced is off that path, however late it lands.
 
-A write is overdue once it has taken much longer than is usual for its disk, plus 2 ms for every full
-2,000 bytes in it. That's never before 10 ms, and always by 500 ms.
-
 A write also carries the number of lines before it, and the number of records that its log recovered.
 A salvage numbers the lines after a gap by the first. By the second, and by what later writes show to
 have been acknowledged, it tells which records a reopening kept.
+
+A write is overdue once it has taken much longer than is usual for its disk, plus 2 ms for every full
+2,000 bytes in it. That's never before 10 ms, and always by 500 ms.
 
 While the active disk usually takes over 10 ms, the log times the other with an empty write, a probe,
 at most every five seconds. If that disk takes under half as long and saves over 10 ms, new records go
@@ -253,8 +253,8 @@ So the records and texts that a salvage gives are right. That it gives all it co
 **Without those assumptions:**
 
 - On any disks, recovery never succeeds with fewer records than a whole write shows were acknowledged.
-  It fails with `:split` exactly when the right show's disks are split (rule 16). A salvage never calls
-  other disks split.
+  It fails with `:split` exactly when the right show's disks are split (rule 16). A salvage only
+  calls disks split if they are.
 - On any disks, no salvaged record is both given and in a gap, and gaps are in order and never touch.
   A salvage doesn't fail on one show's disks, and warns exactly when a disk is passed as `none`, or
   ends in bytes that aren't a whole write.
@@ -288,8 +288,9 @@ So the records and texts that a salvage gives are right. That it gives all it co
 - While a log runs, its era never goes back, and each switch starts the next.
 
 The proofs only say that a write is overdue by 500 ms, and that until then it isn't reissued within
-10 ms plus the extra time for its size. That this follows the disk's usual delay is only tested. Nor do they limit how many records a worn disk gets: beside a disk
-that's always overdue, that can be all of them.
+10 ms plus the extra time for its size. That this follows the disk's usual delay is only tested. Nor do
+they limit how many records a worn disk gets: beside a disk that's always overdue, that can be all of
+them.
 
 The figures are the default options, and the proofs cover any others too, except that one reissue can
 rewrite 32 records even if the share is less. The proofs are about calls that return, and not about how
@@ -302,7 +303,8 @@ long they take or how much memory they use.
 - That different records get different hashes in their receipts, and that receipts and disks that an
   earlier version saved still work.
 - Which disk counts as clearly quicker, that moves keep to half the share, how often probes go out,
-  and that the log is back on a disk within five minutes, whenever you confirm its writes (rules 7 and 8).
+  and that the log is back on a disk within five minutes, whenever you confirm its writes (rules 7
+  and 8).
 - That a log with no mark makes the same writes at the same times as before there were marks, if you
   take them all before you confirm any and each is under 2,000 bytes (rule 15). tests/unmarked.tests
   compares three long random shows with what the older code did.
