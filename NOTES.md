@@ -14,39 +14,32 @@ None.
 7. The next write of new records goes to the other disk if that's free and clearly quicker, unless
    more than half the share is used. That move starts an era, and never itself writes a record twice.
    Clearly quicker is a usual delay under half the active disk's, and lower by over `min_patience`.
-   A worn disk is an exception: the log doesn't go back to it for being quicker.
 8. A disk that was slow isn't written off. With a caption every 2 s and room in the share, the log is
-   back within five minutes of its being quick again. To find that out it probes the spare with empty
-   writes: at most one in five seconds, only while records are being added, and none while the active
-   disk's usual delay is within `min_patience`. A worn disk is an exception: it isn't probed, and the
-   log stays off it for as long as it's marked. All this holds whether I confirm each write at once or
-   take them all first. A log that has gone idle asks for one more probe at most.
+   back within five minutes of its being quick again, whenever I confirm its writes. To find that out
+   it probes the spare: at most once in five seconds, only while records are being added, and never
+   while the active disk's usual delay is within `min_patience`. A log that has gone idle asks for one
+   more probe at most.
 9. A transcript never mixes records of two show ids, and a write of another id never acknowledges my
    caption.
-10. A salvage has no silent hole: each record up to the end of the newest surviving write is given, or
-    is in a gap. It never gives a record under a wrong number, or one that that write's log didn't have.
-11. A sure line reads exactly as it did at the salvage's end.
-12. On disks that recover, a salvage gives the same records and lines, with no gap and no doubt.
-13. A worn disk is never chosen for its speed. The log leaves it with its next write of new records,
-    however much of the share is used, and that starts an era. It gets records only while the other
-    disk's write is overdue (rule 4), and those may then be on it alone.
-14. Marking a disk or clearing the mark never itself loses a record, or writes one twice. Alone, it asks
-    for no write and starts no era, except that clearing the mark can release a probe that's due. A write
-    that's under way finishes, or is reissued, as usual.
-15. A log that's never given a mark makes the same writes at the same times as before there were marks,
-    except where rules 8, 19 and 20 need otherwise.
-16. Recovery never succeeds with fewer records than a whole write on those disks shows were acknowledged.
+10. A salvage ends at the newest surviving write. If the disks are split, it says so, and ends at the
+    write that reaches the most records, the newest on a tie. Each record up to that end is in a gap,
+    or is given under its own number, as that write's log had it. A sure line reads exactly as it did
+    at that end.
+11. On disks that recover, a salvage gives the same records and lines, with no gap and no doubt.
+12. A worn disk's mark overrides rules 7 and 8: the disk is never probed, or chosen for its speed. The
+    log leaves it with its next write of new records, however much of the share is used, and that
+    starts an era. It gets records only while the other disk's write is overdue (rule 4), and those may
+    then be on it alone. Marking or clearing never itself loses a record, writes one twice, starts an
+    era or asks for a write, except that clearing can release a probe that's due. A write that's under
+    way finishes, or is reissued, as usual.
+13. Recovery never succeeds with fewer records than a whole write on those disks shows were acknowledged.
     A write of records shows that all before its first were. If that's more than a later opening
-    recovered, the disks are *split*, and recovery and opening refuse them.
-17. With one log at a time, each opened on both undamaged disks, no stall, crash or later damage makes
-    them count as split.
-18. A salvage tells that disks are split. It then ends at the write that reaches the most records, the
-    newest on a tie, and overlooks newer ones. Rules 10 and 11 speak of that write.
-19. Each disk is asked for every opening once, before any other write from that log, whether I confirm
-    each write at once or take them all first.
-20. With the default options and a healthy disk that writes at least 1 MB/s, a write's size alone doesn't
-    pass for a stall, unless it takes `max_patience`. Every write is overdue after that. A write of
-    under 2,000 bytes gets no extra time.
+    recovered, the disks are *split*, and recovery and opening refuse them. With one log at a time, each
+    opened on both undamaged disks, no stall, crash or later damage makes them count as split.
+14. Each disk is asked for every opening once, before any other write from that log, whenever I confirm
+    its writes.
+15. With the default options and a healthy disk that writes at least 1 MB/s, a write's size alone doesn't
+    pass for a stall, unless it takes `max_patience`. Every write is overdue after that.
 
 ## Other rules
 - Captions come from trusted staff, so a 32-bit checksum is enough to spot a torn write.

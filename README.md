@@ -240,11 +240,11 @@ chosen to defeat it.
 **In a salvage.** Say that a log ran under those assumptions, and any of its writes were lost afterward.
 Those that are left may be in today's format or the older one.
 
-- The disks don't count as split, for recovery or for a salvage (rule 17).
+- The disks don't count as split, for recovery or for a salvage (rule 13).
 - The salvage doesn't fail, and ends where the newest surviving write does. Each record up to there is
   either in a gap, or is given under its own number, as it stood when that write was made (rule 10).
 - A gap's counts, if it tells them, are right.
-- A sure line reads exactly as it did at that end (rule 11). A doubtful line has a text that the line
+- A sure line reads exactly as it did at that end (rule 10). A doubtful line has a text that the line
   of that number once had.
 
 So the records and texts that a salvage gives are right. That it gives all it could, and that
@@ -253,7 +253,7 @@ So the records and texts that a salvage gives are right. That it gives all it co
 **Without those assumptions:**
 
 - On any disks, recovery never succeeds with fewer records than a whole write shows were acknowledged.
-  It fails with `:split` exactly when the right show's disks are split (rule 16). A salvage only
+  It fails with `:split` exactly when the right show's disks are split (rule 13). A salvage only
   calls disks split if they are.
 - On any disks, no salvaged record is both given and in a gap, and gaps are in order and never touch.
   A salvage doesn't fail on one show's disks, and warns exactly when a disk is passed as `none`, or
@@ -274,15 +274,15 @@ So the records and texts that a salvage gives are right. That it gives all it co
   within the share, or after that 30 s (rule 5). One reissue rewrites no more than the share. So the
   total stays within twice the share, and each stall of 30 s can add one share more.
 - Going back to a quicker disk rewrites nothing, and nor does leaving a worn one. A record is only
-  reissued from a write that's overdue (rules 7 and 14).
+  reissued from a write that's overdue (rules 7 and 12).
 - Apart from the empty opening, a worn disk gets only writes of records, and only while the other disk's
   write is overdue. If a worn disk is active, new records go to the other as soon as that has been asked
   for the opening and is free, and all earlier writes' records are acknowledged. That's whatever the
-  share, and it starts an era (rule 13).
+  share, and it starts an era (rule 12).
 - Marking or clearing sets the mark, and leaves the records, what's acknowledged and the era as they
-  were (rule 14). A log opens with no mark. That a mark stays until you change it is only tested.
+  were (rule 12). A log opens with no mark. That a mark stays until you change it is only tested.
 - A log's first two writes are its opening, one for each disk, whenever you confirm the first. It never
-  asks for the opening again (rule 19).
+  asks for the opening again (rule 14).
 - After those, a log whose records are all acknowledged asks for one probe at most, and then for nothing
   until a record is added.
 - While a log runs, its era never goes back, and each switch starts the next.
@@ -306,7 +306,7 @@ long they take or how much memory they use.
   and that the log is back on a disk within five minutes, whenever you confirm its writes (rules 7
   and 8).
 - That a log with no mark makes the same writes at the same times as before there were marks, if you
-  take them all before you confirm any and each is under 2,000 bytes (rule 15). tests/unmarked.tests
+  take them all before you confirm any and each is under 2,000 bytes. tests/digests.tests
   compares three long random shows with what the older code did.
 - That records wait for a busy disk no longer than it takes to be overdue, while a worn one is free.
   The proof allows them 500 ms.
@@ -317,12 +317,12 @@ long they take or how much memory they use.
 - That a salvage gives every record that's shown to have been kept, tells a gap's counts where it can,
   calls no more lines lost or doubtful than it must, and refuses two shows. tests/wrecks.tests checks
   all but the last against what was typed, in random shows with random damage.
-- That a salvage tells of a split, and all that it gives of split disks (rule 18). tests/wrecks.tests
+- That a salvage tells of a split, and all that it gives of split disks (rule 10). tests/wrecks.tests
   checks those too, in random shows with one mistaken opening.
-- That a salvage of disks that recover gives the same records and lines (rule 12), that an invalid
+- That a salvage of disks that recover gives the same records and lines (rule 11), that an invalid
   write counts as lost, and that a million captions take under ten seconds.
 - That disks in the older formats recover and open.
-- How well a disk's delay is learned, and that a paste on healthy disks writes nothing twice (rule 20).
+- How well a disk's delay is learned, and that a paste on healthy disks writes nothing twice (rule 15).
 - The simulation, including that its crashes lose, land, cut, hole and delay writes.
 
 Checked at run time, with a panic: that options and disk profiles are in range, that no count

@@ -179,7 +179,7 @@ pub fn CaptionLog.next_write(edit self, now: MonotonicTime) -> Write? {
     @dispatcher.is_prompt_at(now) and @dispatcher.is_as_before(old @dispatcher)
   }
 
-  // Rule 19: the first two writes are the opening, one for each disk, and no later one is.
+  // Rule 14: the first two writes are the opening, one for each disk, and no later one is.
   claim if DiskId.all.get((old @dispatcher).ordered.size) is some(disk) {
     result is some(write)
       and write.disk == disk
@@ -197,7 +197,7 @@ pub fn CaptionLog.next_write(edit self, now: MonotonicTime) -> Write? {
       }
   }
 
-  // Rule 13. A worn disk gets the empty opening, and after that only what a stall would hold up.
+  // Rule 12. A worn disk gets the empty opening, and after that only what a stall would hold up.
   claim if result is some(write) and write.disk == @worn_disk() {
     if (old @dispatcher).ordered.size < 2 {
       dispatcher.is_opening(write.link)

@@ -1,5 +1,5 @@
-// The claims of the writer, recovery and the salvage meet here, in a proof of rules 1, 2, 3, 6, 10,
-// 11 and 17 of NOTES.md.
+// The claims of the writer, recovery and the salvage meet here, in a proof of rules 1, 2, 3, 6, 10
+// and 13 of NOTES.md.
 //
 // A Studio is a real CaptionLog and two disks. Its methods are all that can happen to them, and the
 // proof covers any number of those, in any order. Nothing runs it. What it assumes is in the
@@ -112,14 +112,14 @@ pub fn Studio.salvage(self, disk_a: [u8]?, disk_b: [u8]?) -> Salvage fails Damag
 
   claim succeeds
 
-  // Rule 17. Recovery fails as split only on frames that have a split.
+  // Rule 13. Recovery fails as split only on frames that have a split.
   claim not splits.has_split(frames) and if succeeds { not result.is_split }
 
   claim every newest: Stamp {
     if succeeds and merge.is_newest(newest, frames) {
       records = @issued.records_at(newest)
 
-      // Rule 10.
+      // Rule 10: each record is right or is in a gap, and each line reads truly.
       result.record_count() == records.size
         and (every number in 0..records.size {
           if result.record(number) is some(given) {
@@ -129,7 +129,6 @@ pub fn Studio.salvage(self, disk_a: [u8]?, disk_b: [u8]?) -> Salvage fails Damag
           }
         })
         and (every gap in result.gaps { gap.is_true_to(records) })
-        // Rule 11.
         and every line in 0..result.line_count() {
           result.line(line) is some(found) and result.reads_truly(line, found, records)
         }

@@ -44,7 +44,7 @@ pub fn recover(disk_a: [u8], disk_b: [u8], given: u64? = none) -> Recovered fail
   claim if succeeds { shows.belong_to(frames, result.transcript.show) }
   claim if succeeds and given is some(show) { result.transcript.show == show }
 
-  // Rule 16: on any disks, it has all that was acknowledged before each write of records began.
+  // Rule 13: on any disks, it has all that was acknowledged before each write of records began.
   claim if succeeds {
     every found in frames {
       found.link.previous.end >= found.link.stamp.end

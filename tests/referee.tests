@@ -1,4 +1,4 @@
-// Judges rules 4, 5, 7, 8, 13, 14 and 19 for one session, from just what its caller sees: the texts
+// Judges rules 4, 5, 7, 8, 12 and 14 for one session, from just what its caller sees: the texts
 // that were typed, the marks, the bytes that the log asked for, when each write began and was
 // confirmed, and the delays that the log reports.
 import captionlog { CaptionLog, DiskId, Options, Write }
@@ -80,7 +80,7 @@ pub fn Referee.see_write(edit self, write: Write, log: CaptionLog, now: Monotoni
   }
 }
 
-// Rule 19.
+// Rule 14.
 fn Referee.see_opening(edit self, write: Write) {
   expect @openings[Int(write.disk)] is none
   expect not @tallies.any(tally => write.bytes.contains(tally.text))
@@ -88,7 +88,7 @@ fn Referee.see_opening(edit self, write: Write) {
   @openings[Int(write.disk)] = write.bytes
 }
 
-// Rules 7 and 13: records leave a worn disk, or go to a clearly quicker one. Otherwise only a stall
+// Rules 7 and 12: records leave a worn disk, or go to a clearly quicker one. Otherwise only a stall
 // takes them off this one.
 fn Referee.see_choice(
   edit self,

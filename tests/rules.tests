@@ -209,7 +209,7 @@ fn World.check(edit self) {
   // Rule 9.
   if not found.is_empty() { expect transcript.show == @show }
 
-  // Rules 4, 5, 7, 8, 13, 14 and 19.
+  // Rules 4, 5, 7, 8, 12 and 14.
   @referee.check(@log, @now)
 }
 

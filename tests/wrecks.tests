@@ -1,4 +1,4 @@
-// Checks rules 10 to 12 and 16 to 18 against what was really typed. A show runs with many stalls
+// Checks rules 10, 11 and 13 against what was really typed. A show runs with many stalls
 // and crashes, and its writes land at any time. A second log may be opened by mistake. Then some
 // writes are damaged, and a disk may be unreadable.
 import captionlog { CaptionLog, DiskId, Gap, Line, Salvage, Write }

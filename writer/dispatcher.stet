@@ -254,7 +254,7 @@ pub fn Dispatcher.next_order(edit self, now: MonotonicTime, reach: Size) -> Orde
       and now >= since + @limits.min_patience
   }
 
-  // Rule 13.
+  // Rule 12.
   claim if result is some(order) and order.disk == @worn and is_opened {
     (old self).is_stalled_at(order.disk.other(), now)
   }
@@ -305,7 +305,7 @@ fn Dispatcher.next_disk(self, now: MonotonicTime) -> DiskId? {
 }
 
 // The disk that records wait for until its write is overdue. A worn disk doesn't get them just for
-// being free first (rule 13).
+// being free first (rule 12).
 fn Dispatcher.awaited_disk(self, active: DiskId) -> DiskId {
   if @worn == active and @is_idle(active) { active.other() } else { active }
 }
@@ -322,7 +322,7 @@ fn Dispatcher.should_move(self) -> Bool {
     and @is_idle(active.other())
 }
 
-// Rules 7 and 13. A disk that's quick may also stall often, so half the share is kept for real
+// Rules 7 and 12. A disk that's quick may also stall often, so half the share is kept for real
 // stalls.
 fn Dispatcher.is_preferred(self, spare: DiskId) -> Bool {
   if @worn is some(worn) { return spare != worn }

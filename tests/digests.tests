@@ -1,4 +1,5 @@
-// Rule 15. The digests here were made by the code from before a disk could be marked as worn.
+// Pins every write of three long shows, with its bytes, its disk and its time. An earlier version
+// made the digests, so a change that alters one has changed what the log does.
 import captionlog { DiskId, Options, Write }
 import random
 
