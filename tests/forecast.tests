@@ -1,45 +1,6 @@
 // A short forecast of show 7, in which each disk stalls once. Each record has a write of its own.
-import captionlog { CaptionLog, Write }
-import codec
-import ../format/frame
-
-pub data Disks {
-  a: List<u8> = [],
-  b: List<u8> = [],
-  now: MonotonicTime = MonotonicTime.distant_past(),
-}
-
-pub fn Disks.land(edit self, write: Write) {
-  if write.disk == :a { @a.extend(write.bytes) } else { @b.extend(write.bytes) }
-}
-
-pub fn Disks.confirm(edit self, edit log: CaptionLog, write: Write) {
-  @land(write)
-  log.confirm(write, @now)
-}
-
-// Takes the log's next write, and doesn't land it.
-pub fn Disks.stall(self, edit log: CaptionLog) -> Write {
-  log.next_write(@now) else panic("no write")
-}
-
-pub fn Disks.save(edit self, edit log: CaptionLog) {
-  while log.next_write(@now) is some(write) { @confirm(edit log, write) }
-}
-
-// The next write stalls, and lands after its reissue is confirmed.
-pub fn Disks.save_after_stall(edit self, edit log: CaptionLog) {
-  stalled = @stall(edit log)
-  @now += 10ms
-  @save(edit log)
-  @confirm(edit log, stalled)
-}
-
-pub fn Disks.open(edit self) -> CaptionLog {
-  var log = captionlog.open(@a, @b, show: 7).0
-  for opening in [@stall(edit log), @stall(edit log)] { @confirm(edit log, opening) }
-  log
-}
+import captionlog
+import ./rig { Disks, from_base64, without_counts }
 
 pub const forecast_lines: List<Text> = [
   "Good evening.",
@@ -63,7 +24,7 @@ pub const forecast_records: List<(Size?, Text)> = [
 
 // Disk a gets records 0 to 2 and 5 to 7, and disk b gets 2 to 5.
 pub fn written_now() -> Disks {
-  var disks = Disks {}, log = disks.open()
+  var disks = Disks {}, log = disks.open(show: 7)
   for number, (corrects, text) in forecast_records {
     if corrects is some(line) { log.correct(line, text) } else { log.add(text) }
     if number is 2 | 5 { disks.save_after_stall(edit log) } else { disks.save(edit log) }
@@ -74,9 +35,7 @@ pub fn written_now() -> Disks {
 
 // The same forecast, as the code from before there was a salvage wrote it. Never change these
 // bytes.
-pub fn written_before() -> Disks { Disks { a: decoded(saved_a), b: decoded(saved_b) } }
-
-fn decoded(lines: [Str]) -> List<u8> { codec.from_base64(lines.join("")) else panic("not base64") }
+pub fn written_before() -> Disks { Disks { a: from_base64(saved_a), b: from_base64(saved_b) } }
 
 const saved_a = [
   "/0NMMoUVcDwBAAAAAAAAAAEAAAAAAAAAAAAAAAAAAAAAAAAAAAAAAAAAAAAAAAAAAAAAAAAAAAAHAAAAAAAAAAAAAAAA",
@@ -106,16 +65,11 @@ test "the forecast recovers and opens, whichever code wrote it" {
   expect transcript.show == 7 and transcript.record_count() == 8
   expect transcript.lines().join("|") == forecast_lines.join("|")
 
-  var log = disks.open()
+  var log = disks.open(show: 7)
   log.add("Stay tuned.")
   disks.save(edit log)
   lines = captionlog.recover(disks.a, disks.b).lines().join("|")
   expect lines == forecast_lines.join("|") + "|Stay tuned."
-}
-
-// A disk as the code from before there was a salvage would have written it.
-pub fn without_counts(disk: [u8]) -> List<u8> {
-  frame.scan(disk).flat_map(found => frame.encode(found.link, found.payload, none))
 }
 
 test "the forecast has the writes that it always did, and each has grown by 16 bytes" {

@@ -2,7 +2,7 @@
 import captionlog
 import ../format/frame
 import ./booth { Booth, is_sure_of }
-import ./forecast { Disks }
+import ./rig { Disks }
 
 fn sessions_opened_on(disk: [u8]) -> List<Size> {
   frame.scan(disk).filter(write => write.payload.is_empty()).map(write => write.link.stamp.session)

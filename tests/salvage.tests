@@ -2,7 +2,8 @@
 import captionlog { Gap, Salvage, Write }
 import random
 import ../format/frame { Counts, Link, Stamp }
-import ./forecast { Disks, forecast_lines, forecast_records, without_counts }
+import ./forecast { forecast_lines, forecast_records }
+import ./rig { Disks, without_counts }
 
 // Changes one byte of the write that holds this text.
 fn damaged(disk: [u8], text: Str) -> List<u8> {
@@ -131,17 +132,17 @@ test "older disks tell what a gap held if it was the first record, or a correcti
 
 test "a new write tells what a gap in the older ones held, even if it's empty" {
   var disks = forecast.written_before()
-  _ = disks.open()
+  _ = disks.open(show: 7)
   salvage = captionlog.salvage(disks.a, none)
   expect salvage.line(5) == :sure("Good night.") and salvage.unplaced.is_empty()
   expect salvage.gaps == [Gap { first: 3, size: 2, captions: 1, corrections: 1 }]
 }
 
 test "the losses on both sides of a reopening are one gap" {
-  var disks = forecast.written_now(), log = disks.open()
+  var disks = forecast.written_now(), log = disks.open(show: 7)
   log.correct(0, "Hello.")
   disks.save(edit log)
-  _ = disks.open()
+  _ = disks.open(show: 7)
   salvage = captionlog.salvage(damaged(damaged(disks.a, "Good night."), "Hello."), disks.b)
   expect salvage.gaps == [Gap { first: 7, size: 2, captions: 1, corrections: 1 }]
   expect salvage.record_count() == 9
@@ -150,7 +151,7 @@ test "the losses on both sides of a reopening are one gap" {
 // "Wrong." stalls on a, and lands after a reopening on b has dropped it. This returns the disks and
 // both copies of the reopening's write.
 fn reopened() -> (Disks, Write, Write) {
-  var disks = Disks {}, log = disks.open()
+  var disks = Disks {}, log = disks.open(show: 7)
   log.add("One.")
   disks.save(edit log)
   log.add("Wrong.")
@@ -195,7 +196,7 @@ test "only a write's counts show that a session's last record was kept, once the
 }
 
 test "an opening that came to nothing doesn't show that a record was kept" {
-  var disks = Disks {}, first = disks.open()
+  var disks = Disks {}, first = disks.open(show: 7)
   first.add("One.")
   disks.save(edit first)
   first.add("Wrong.")
@@ -208,7 +209,7 @@ test "an opening that came to nothing doesn't show that a record was kept" {
   (winner, loser) = (disks.stall(edit second), disks.stall(edit third))
   disks.land(winner)
 
-  var log = disks.open()
+  var log = disks.open(show: 7)
   for text in ["Two.", "Three."] {
     log.add(text)
     disks.save(edit log)
@@ -223,7 +224,7 @@ test "a reopening without one disk splits the disks, and neither log's records s
   whole = forecast.written_now()
   var disks = Disks {}
   disks.a = whole.a[..whole.a.find_bytes("Rain by nine.") else panic("no such record")]
-  var log = disks.open()
+  var log = disks.open(show: 7)
   for text in ["Two.", "Three."] {
     log.add(text)
     disks.save(edit log)
@@ -320,7 +321,7 @@ test "another copy stands in for a write that corrects a line that isn't there" 
 }
 
 test "an empty line isn't lost, and a correction after the gap makes a line sure again" {
-  var disks = Disks {}, log = disks.open()
+  var disks = Disks {}, log = disks.open(show: 7)
   for text in ["", "one", "two"] { log.add(text) }
   for text in ["first", "second", "third"] {
     disks.save(edit log)

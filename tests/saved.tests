@@ -1,29 +1,27 @@
 // Disks and receipts outlive the code. These were saved from an earlier version of it, so if a test
 // here fails, mend the code, and never the numbers.
 import captionlog { Receipt }
-import codec
+import ./rig { from_base64 }
 
 // Two captions and a correction, which stalled on disk a and was reissued on disk b.
-const saved_a = [
+const saved_a = from_base64([
   "/0NMMWIKJJcBAAAAAAAAAAEAAAAAAAAAAAAAAAAAAAAAAAAAAAAAAAAAAAAAAAAAAAAAAAAAAAAAAAAAAAAAAP9DTDGpu3W8",
   "AQAAAAAAAAABAAAAAAAAAAEAAAAAAAAAAAAAAAAAAAAAAAAAAAAAAAAAAAAAAAAAFQAAAAAAAABIZXJlIGlzIHRoZSB3aGV0",
   "aGVyLv7/Q0wxbnnpQwEAAAAAAAAAAQAAAAAAAAACAAAAAAAAAAEAAAAAAAAAAQAAAAAAAAABAAAAAAAAABgAAAAAAAAA/TAg",
   "SGVyZSBpcyB0aGUgd2VhdGhlci7+",
-]
+])
 
-const saved_b = [
+const saved_b = from_base64([
   "/0NMMWIKJJcBAAAAAAAAAAEAAAAAAAAAAAAAAAAAAAAAAAAAAAAAAAAAAAAAAAAAAAAAAAAAAAAAAAAAAAAAAP9DTDFnkByu",
   "AQAAAAAAAAACAAAAAAAAAAMAAAAAAAAAAQAAAAAAAAABAAAAAAAAAAEAAAAAAAAAHgAAAAAAAAD9MCBIZXJlIGlzIHRoZSB3",
   "ZWF0aGVyLv5SYWluLv4=",
-]
+])
 
 const saved_receipts = [
   Receipt { line: 0, record: 0, fingerprint: 13739010959596612720 },
   Receipt { line: 0, record: 1, fingerprint: 12649653703021506606 },
   Receipt { line: 1, record: 2, fingerprint: 17386233474595358558 },
 ]
-
-fn disk(lines: [Str]) -> List<u8> { codec.from_base64(lines.join("")) else panic("not base64") }
 
 test "a caption and its correction get the receipts that they always did" {
   var log = captionlog.open([], [], show: each(0, 7)).0
@@ -32,7 +30,7 @@ test "a caption and its correction get the receipts that they always did" {
 }
 
 test "saved disks open, and their saved receipts are acknowledged" {
-  (opened, transcript) = captionlog.open(disk(saved_a), disk(saved_b))
+  (opened, transcript) = captionlog.open(saved_a, saved_b)
   expect transcript.lines() == ["Here is the weather.", "Rain."] and transcript.show == 0
 
   var log = opened
@@ -42,9 +40,9 @@ test "saved disks open, and their saved receipts are acknowledged" {
 }
 
 test "saved disks are show 0's" {
-  transcript = captionlog.recover(disk(saved_a), disk(saved_b))
+  transcript = captionlog.recover(saved_a, saved_b)
   expect transcript.lines() == ["Here is the weather.", "Rain."] and transcript.show == 0
-  expect captionlog.open(disk(saved_a), disk(saved_b), show: 7) fails :wrong_show(0, 7)
+  expect captionlog.open(saved_a, saved_b, show: 7) fails :wrong_show(0, 7)
 }
 
 // Each fingerprint goes into the next, so the last one stands for them all.

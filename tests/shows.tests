@@ -1,41 +1,17 @@
 // Several shows run at once, and their disks and writes get mixed up.
 import captionlog { CaptionLog, Damaged, DiskId, Write }
 import random
-
-fn at(elapsed: Duration) -> MonotonicTime { MonotonicTime.distant_past() + elapsed }
-
-type Disks { a: List<u8> = [], b: List<u8> = [] }
-
-fn Disks.land(edit self, write: Write) {
-  if write.disk == :a { @a.extend(write.bytes) } else { @b.extend(write.bytes) }
-}
-
-fn writes_of(edit log: CaptionLog, elapsed: Duration = 0s) -> List<Write> {
-  var writes = List<Write>()
-  while log.next_write(at(elapsed)) is some(write) { writes.push(write) }
-  writes
-}
-
-fn Disks.save(edit self, edit log: CaptionLog, elapsed: Duration = 0s) {
-  for write in writes_of(edit log, elapsed) {
-    @land(write)
-    log.confirm(write, at(elapsed))
-  }
-}
-
-fn Disks.open(edit self, show: u64) -> CaptionLog {
-  var log = captionlog.open(@a, @b, show: show).0
-  @save(edit log)
-  log
-}
+import ./rig { Disks, at }
 
 // Logs eight lines, and switches from disk a to b at the third.
 fn eight_lines(show: u64, title: Str) -> Disks {
-  var disks = Disks {}, log = disks.open(show)
+  var disks = Disks {}, log = disks.open(show: show)
   for line in 0..8 {
     log.add("{title} {line}")
-    if line == 2 { _ = writes_of(edit log, 2s) }
-    disks.save(edit log, line * 1s + 500ms)
+    disks.now = at(line * 1s)
+    if line == 2 { _ = disks.stall(edit log) }
+    disks.now += 500ms
+    disks.save(edit log)
   }
 
   expect log.acknowledged() == 8 and log.era() == 2
@@ -67,7 +43,7 @@ test "empty disks open with any id" (show: u64) {
 
 fn very_first_writes(show: u64) -> List<Write> {
   var log = captionlog.open([], [], show: show).0
-  writes_of(edit log)
+  Disks {}.stall_all(edit log)
 }
 
 test "a show's very first write can land after another has taken its disks" {
@@ -80,12 +56,12 @@ test "a show's very first write can land after another has taken its disks" {
       for late in very_first_writes(older) { disks.land(late) }
     }
 
-    disks.save(edit log)
+    disks.save_one_round(edit log)
   }
 
   transcript = captionlog.recover(disks.a, disks.b)
   expect transcript.lines() == ["Good evening."] and transcript.show == newer
-  expect disks.open(newer).is_acknowledged(receipt)
+  expect disks.open(show: newer).is_acknowledged(receipt)
   expect captionlog.open(disks.a, disks.b, show: older) fails :wrong_show(_, _)
 }
 
@@ -96,27 +72,27 @@ test "the newer show reopens even if it had no caption yet" {
   }
 
   expect captionlog.open(disks.a, disks.b, show: 9) fails :wrong_show(_, 9)
-  _ = disks.open(8)
+  _ = disks.open(show: 8)
   expect captionlog.recover(disks.a, disks.b).show == 8
 }
 
 // If show 8 could open here, the late caption would leave all of 8's beyond recovery.
 test "a show that has only opened still keeps others off its disks" {
-  var disks = Disks {}, log = disks.open(7)
+  var disks = Disks {}, log = disks.open(show: 7)
   log.add("late")
-  late = writes_of(edit log)[0]
+  late = disks.stall(edit log)
   expect captionlog.open(disks.a, disks.b, show: 8) fails :wrong_show(7, 8)
   disks.land(late)
   expect captionlog.recover(disks.a, disks.b).lines() == ["late"]
 }
 
 test "another show's write acknowledges nothing" {
-  var english_disks = Disks {}, english = english_disks.open(7)
-  var spanish_disks = Disks {}, spanish = spanish_disks.open(8)
+  var english_disks = Disks {}, english = english_disks.open(show: 7)
+  var spanish_disks = Disks {}, spanish = spanish_disks.open(show: 8)
   english.add("Good evening.")
   receipt = spanish.add("Buenas noches.")
-  foreign = writes_of(edit english)[0]
-  own = writes_of(edit spanish)[0]
+  foreign = english_disks.stall(edit english)
+  own = spanish_disks.stall(edit spanish)
 
   spanish.confirm(foreign, at(1ms))
   expect spanish.acknowledged() == 0 and spanish.deadline() == at(10ms)
@@ -137,18 +113,18 @@ unique type Show {
 fn Show.new(id: u64) -> Show { Show { id, log: captionlog.open([], [], show: id).0 } }
 
 fn Show.act(edit self, edit rng: random.Rng, elapsed: Duration) {
+  @disks.now = at(elapsed)
   match rng.below(10) {
     0 => @log = captionlog.open(@disks.a, @disks.b, show: @id).0
     1..=4 => @log.add("{@id}")
     else => if not @under_way.is_empty() {
       write = @under_way.remove(rng.below(@under_way.size))
-      @disks.land(write)
-      @log.confirm(write, at(elapsed))
+      @disks.confirm(edit @log, write)
       if write.bytes != @issued[0].bytes { @is_marked[Int(write.disk)] = true }
     }
   }
 
-  writes = writes_of(edit @log, elapsed)
+  writes = @disks.stall_all(edit @log)
   @issued.extend(writes)
   @under_way.extend(writes)
 }

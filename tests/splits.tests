@@ -2,7 +2,7 @@
 import captionlog { Damaged, Gap }
 import ../format/frame { Link }
 import ./booth { Booth, captions, is_sure_of }
-import ./forecast { Disks, without_counts }
+import ./rig { Disks, without_counts }
 
 fn expect_split(booth: Booth, lines: [Text]) {
   expect booth.recover() fails :split
@@ -88,7 +88,7 @@ test "nor is it if only the opening of a log that died shows the split" {
 
 // Both logs open before either's opening lands, so nothing but Bob's switch makes his the newer.
 test "two logs with one session number are split if the newest write has too few records" {
-  var disks = Disks {}, bob = captionlog.open([], [], show: 7).0, ann = disks.open()
+  var disks = Disks {}, bob = captionlog.open([], [], show: 7).0, ann = disks.open(show: 7)
   for text in ["One.", "Two.", "Three."] {
     ann.add(text)
     disks.save(edit ann)

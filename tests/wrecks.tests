@@ -5,7 +5,7 @@ import captionlog { CaptionLog, DiskId, Gap, Line, Salvage, Write }
 import random
 import ../format/frame { Counts, Link, Stamp, origin }
 import ../format/record
-import ./forecast { without_counts }
+import ./rig { without_counts }
 
 // Each text is unique, so a record that was dropped can't pass for the one that took its number.
 data Typed { line: Size, is_caption: Bool, text: Text }

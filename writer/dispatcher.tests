@@ -1,6 +1,5 @@
 import ../format/frame { origin }
-
-fn at(elapsed: Duration) -> MonotonicTime { MonotonicTime.distant_past() + elapsed }
+import ../tests/rig { at }
 
 fn Dispatcher.poll(edit self, elapsed: Duration) -> Order? {
   @next_order(at(elapsed), @record_count)
