@@ -1,21 +1,11 @@
-// Types a line every so often, and returns the longest that one waited.
-fn Simulation.type_lines(edit self, count: Size, gap: Duration = 1s) -> ignorable Duration {
-  var longest = 0s
-  for _ in 0..count {
-    @log.add("line {@log.line_count}")
-    longest = max(longest, @commit())
-    @run_for(gap)
-  }
-
-  longest
-}
+import ./tests/typist { type_lines }
 
 fn Simulation.active(self) -> DiskId { @log.active_disk() else panic("the log isn't open") }
 
 test "calm disks never cause a switch, and their delay is learned" (seed: u64) {
   profile = DiskProfile { delay: 40ms, jitter: 20ms }
   var studio = Simulation.new(seed, profile, profile)
-  studio.type_lines(100)
+  type_lines(edit studio, 100, 1s)
   expect studio.log.era() == 1
   expect studio.log.usual_delay(studio.active()) is some(usual) and 40ms <= usual <= 60ms
 }
@@ -23,10 +13,10 @@ test "calm disks never cause a switch, and their delay is learned" (seed: u64) {
 // A write takes at most 6 ms. So it's overdue after 12 ms, and its reissue takes 6 more.
 test "a pause of seconds costs a caption milliseconds" (seed: u64) {
   var studio = Simulation.new(seed)
-  studio.type_lines(20)
+  type_lines(edit studio, 20, 1s)
   for pauses in 1..=4 {
     studio.pause(studio.active(), 8s)
-    expect studio.type_lines(20) <= 18ms
+    expect type_lines(edit studio, 20, 1s).all(wait => wait <= 18ms)
     expect studio.log.era() == 1 + pauses
   }
 
@@ -36,42 +26,43 @@ test "a pause of seconds costs a caption milliseconds" (seed: u64) {
 test "a log opens promptly while one disk is paused" {
   var studio = Simulation.new()
   studio.pause(each(DiskId.all), 1h)
-  expect studio.type_lines(5) <= 12ms
+  expect type_lines(edit studio, 5, 1s).all(wait => wait <= 12ms)
 }
 
 test "a disk that was paused as the log opened is left as promptly as any other" {
   var studio = Simulation.new()
   studio.pause(:b, 3s)
-  studio.type_lines(10)
+  type_lines(edit studio, 10, 1s)
   studio.pause(:a, 1s)
-  studio.type_lines(20)
+  type_lines(edit studio, 20, 1s)
   studio.pause(:b, 3s)
   expect studio.active() == :b
-  expect studio.type_lines(1) <= 18ms
+  expect type_lines(edit studio, 1)[0] <= 18ms
 }
 
 test "a disk that always takes two seconds is said to" {
   profile = DiskProfile { delay: 2s, jitter: 0s }
   var studio = Simulation.new(0, profile, profile)
-  studio.type_lines(200, 3s)
+  type_lines(edit studio, 200, 5s)
   usual = studio.log.usual_delay(studio.active()) else panic("it has answered")
   expect 1.9s <= usual <= 2s
 }
 
 test "with both disks paused, a caption waits only for the first to wake" {
   var studio = Simulation.new()
-  studio.type_lines(20)
+  type_lines(edit studio, 20, 1s)
   first = each(DiskId.all)
   studio.pause(first, 2s)
   studio.pause(first.other(), 9s)
-  expect 2s <= studio.type_lines(1) <= 2s + 6ms
-  expect studio.type_lines(5) <= 6ms
+  expect 2s <= type_lines(edit studio, 1)[0] <= 2s + 6ms
+  expect type_lines(edit studio, 5, 1s).all(wait => wait <= 6ms)
 }
 
 test "disks that stall all the time still get only a small share twice" (seed: u64) {
   profile = DiskProfile { stall_chance: 0.5, stall: 800ms }
   var studio = Simulation.new(seed, profile, profile, Options { rewrite_grace: 2 })
-  studio.type_lines(200)
+  type_lines(edit studio, 200, 1s)
+  studio.run_for(1s)  // The last line's second copy may still be stalled.
   copies = DiskId.all.sum(disk => studio.contents(disk).find_all_bytes("line ").size)
   expect copies == 200 + studio.log.rewritten()
   expect 10 <= studio.log.rewritten() <= 20 + 2 + 1
@@ -100,7 +91,7 @@ test "a show goes on through stalls and crashes, and keeps what was acknowledged
 
 test "a pause in the middle of a flood rewrites one batch, and delays it little" {
   var studio = Simulation.new(options: Options { batch_bytes: 1000 })
-  studio.type_lines(20)
+  type_lines(edit studio, 20, 1s)
   for number in 0..10_000 { studio.log.add(number.zero_pad(9)) }
   studio.run_for(250ms)
   studio.pause(studio.active(), 10s)
@@ -115,7 +106,7 @@ test "a pause in the middle of a flood rewrites one batch, and delays it little"
 
 test "a stall during a pasted script rewrites little, and the next stall is bypassed too" {
   var studio = Simulation.new()
-  studio.type_lines(1)
+  type_lines(edit studio, 1)
   studio.pause(studio.active(), 3s)
   for _ in 0..1000 {
     studio.log.add("and the rain should clear by about midnight")
@@ -125,7 +116,7 @@ test "a stall during a pasted script rewrites little, and the next stall is bypa
   expect studio.log.rewritten() <= 100
 
   studio.pause(studio.active(), 20s)
-  expect studio.type_lines(1) <= 18ms
+  expect type_lines(edit studio, 1)[0] <= 18ms
 }
 
 test "bursts and stalls take a log past its share by at most as much again" (seed: u64) {
@@ -149,7 +140,7 @@ test "bursts and stalls take a log past its share by at most as much again" (see
 fn fate_of_a_write(seed: u64) -> Fate {
   profile = DiskProfile { delay: 4ms, jitter: 0s }
   var studio = Simulation.new(seed, profile, profile)
-  studio.type_lines(1)
+  type_lines(edit studio, 1)
   studio.log.add("interrupted ".repeat(20))
   studio.run_for(1ms)
   write = studio.pending[0].write
@@ -187,8 +178,8 @@ test "a profile's delay, jitter and stalls all show in how long a write takes" {
   profile = DiskProfile { delay: 40ms, jitter: 20ms, stall_chance: 0.25, stall: 2s }
   never_switch = Options { min_patience: 1h, max_patience: 1h, give_up_after: 1h }
   var studio = Simulation.new(0, profile, profile, never_switch)
-  studio.type_lines(1)
-  waits = List.filled_by(400, _ => studio.type_lines(1))
+  type_lines(edit studio, 1)
+  waits = type_lines(edit studio, 400, 1s)
   expect waits.all(wait => 40ms <= wait <= 60ms or 2040ms <= wait <= 2060ms)
   expect waits.any(wait => wait < 42ms) and waits.any(wait => 58ms < wait <= 60ms)
   expect 70 <= waits.count(wait => wait > 2s) <= 130
@@ -199,12 +190,12 @@ test "each disk has its own profile, and a crash keeps the options" {
   fast = DiskProfile { delay: 1ms, jitter: 0s }
   var studio = Simulation.new(0, slow, fast, Options { min_patience: 70ms })
   _ = studio.crash()
-  expect studio.type_lines(1) == 2ms and studio.active() == :b
+  expect type_lines(edit studio, 1)[0] == 2ms and studio.active() == :b
 
   // The shorter pause doesn't end the longer one.
   studio.pause(:b, 1h)
   studio.pause(:b, 1ms)
-  expect studio.type_lines(1) == 70ms + 9ms
+  expect type_lines(edit studio, 1)[0] == 70ms + 9ms
 }
 
 expect DiskProfile {} == DiskProfile { delay: 4ms, jitter: 2ms, stall_chance: 0.0, stall: 3s }
@@ -212,7 +203,7 @@ expect DiskProfile {} == DiskProfile { delay: 4ms, jitter: 2ms, stall_chance: 0.
 test "a pause never hastens a write, or holds up the other disk" {
   profile = DiskProfile { delay: 4ms, jitter: 0s }
   var studio = Simulation.new(0, profile, profile)
-  studio.type_lines(1)
+  type_lines(edit studio, 1)
   studio.log.add("under way")
   studio.run_for(1ms)
   studio.pause(studio.active(), 1ms)
@@ -222,7 +213,7 @@ test "a pause never hastens a write, or holds up the other disk" {
 
 test "a run that ends before the deadline doesn't switch disks" {
   var studio = Simulation.new(options: Options { min_patience: 70ms })
-  studio.type_lines(1)
+  type_lines(edit studio, 1)
   studio.pause(studio.active(), 1h)
   studio.log.add("stalled")
   studio.run_for(70ms - 1us)
@@ -243,16 +234,6 @@ test "a crashed log's late write isn't confirmed to the next log" {
 const quick_disk = DiskProfile { delay: 4ms, jitter: 2ms }
 const slow_disk = DiskProfile { delay: 150ms, jitter: 40ms }
 
-// Types a line every two seconds, and returns how long each one waited.
-fn Simulation.broadcast(edit self, count: Size) -> ignorable List<Duration> {
-  List.filled_by(count, _ => {
-    @log.add("line {@log.line_count}")
-    wait = @commit()
-    @run_for(max(2s - wait, 0s))
-    wait
-  })
-}
-
 fn Simulation.recovers_every_line(edit self) -> Bool {
   typed = List.filled_by(@log.line_count, line => "line {line}")
   @crash().lines().join(",") == typed.join(",")
@@ -260,9 +241,9 @@ fn Simulation.recovers_every_line(edit self) -> Bool {
 
 test "after one hiccup, the log goes back to the quicker disk" (seed: u64) {
   var studio = Simulation.new(seed, quick_disk, slow_disk)
-  before = studio.broadcast(30)
+  before = type_lines(edit studio, 30)
   studio.pause(:a, 50ms)
-  waits = before + studio.broadcast(3570)
+  waits = before + type_lines(edit studio, 3570)
   expect waits.count(wait => wait > 100ms) <= 3
   expect studio.log.rewritten() == 1 and studio.active() == :a and studio.log.era() == 3
   expect studio.recovers_every_line()
@@ -270,7 +251,7 @@ test "after one hiccup, the log goes back to the quicker disk" (seed: u64) {
 
 test "a quick disk that often stalls costs little time, and at most half the share" (seed: u64) {
   var studio = Simulation.new(seed, DiskProfile { ..quick_disk, stall_chance: 0.2 }, slow_disk)
-  expect studio.broadcast(3600).all(wait => wait <= 1s)
+  expect type_lines(edit studio, 3600).all(wait => wait <= 1s)
   expect studio.log.rewritten() <= 200
   expect studio.recovers_every_line()
 }
@@ -278,7 +259,7 @@ test "a quick disk that often stalls costs little time, and at most half the sha
 test "a log stays put between like disks, and falls quiet when typing stops" (seed: u64) {
   profile = DiskProfile { delay: 20ms, jitter: 10ms }
   var studio = Simulation.new(seed, profile, profile)
-  studio.broadcast(3600)
+  type_lines(edit studio, 3600)
   expect studio.log.era() == 1 and studio.pending.is_empty() and studio.log.deadline() is none
   expect studio.log.next_write(studio.now() + 1h) is none
 }
@@ -288,23 +269,23 @@ test "if both disks are quick, the spare gets nothing after its opening" (seed: 
   studio.run_for(1s)
   spare = studio.active().other()
   opening = copy studio.contents(spare)
-  studio.broadcast(3600)
+  type_lines(edit studio, 3600)
   expect studio.contents(spare) == opening and not opening.is_empty()
 }
 
 test "a disk that was paused as the log opened isn't written off" (seed: u64) {
   var studio = Simulation.new(seed, quick_disk, slow_disk)
   studio.pause(:a, 3s)
-  waits = studio.broadcast(3600)
+  waits = type_lines(edit studio, 3600)
   expect waits[0] > 100ms and waits[150..].all(wait => wait <= 100ms)
   expect studio.log.rewritten() == 0 and studio.recovers_every_line()
 }
 
 test "a disk that was slow for ten minutes isn't written off" (seed: u64) {
   var studio = Simulation.new(seed, DiskProfile { delay: 3s, jitter: 0s }, slow_disk)
-  expect studio.broadcast(300).all(wait => wait > 100ms)
+  expect type_lines(edit studio, 300).all(wait => wait > 100ms)
   studio.drives[0].profile = quick_disk
-  expect studio.broadcast(3300)[150..].all(wait => wait <= 100ms)
+  expect type_lines(edit studio, 3300)[150..].all(wait => wait <= 100ms)
   expect studio.log.rewritten() == 0 and studio.recovers_every_line()
 }
 
@@ -316,14 +297,14 @@ test "however a disk was slow, the log is back on it within five minutes" (seed:
   slow = DiskProfile { delay: [steady.delay + 1ms, 3s, 1m][rng.below(3)], jitter: 0s }
 
   var studio = Simulation.new(seed, [quick, slow][rng.below(2)], steady)
-  studio.broadcast(rng.between(1, 30))
+  type_lines(edit studio, rng.between(1, 30))
   studio.drives[0].profile = slow
-  studio.broadcast(rng.between(1, 300))
+  type_lines(edit studio, rng.between(1, 300))
   studio.drives[0].profile = quick
 
   // A slow write that's under way takes up to one of the five minutes.
-  studio.broadcast(150)
-  expect studio.broadcast(10).all(wait => wait == quick.delay)
+  type_lines(edit studio, 150)
+  expect type_lines(edit studio, 10).all(wait => wait == quick.delay)
   expect studio.recovers_every_line()
 }
 
@@ -352,7 +333,7 @@ test "moves, probes and crashes lose no caption, and repeat none" (seed: u64) {
 test "a simulation keeps its show's id through a crash" (show: u64) {
   var studio = Simulation.new(show: show)
   expect studio.crash().show == show
-  studio.broadcast(2)
+  type_lines(edit studio, 2)
   expect captionlog.recover(studio.contents(:a), studio.contents(:b)).show == show
   expect studio.recovers_every_line()
 }

@@ -1,6 +1,7 @@
 // A captioner's booth, in which each write takes an exact time. More than one log can use its
 // disks.
 import captionlog { CaptionLog, Salvage, Transcript, Write }
+import ./rig { at }
 
 pub data Pending { write: Write, due: MonotonicTime }
 
@@ -11,9 +12,11 @@ pub data Booth {
   // A write takes this much longer for every 2,000 bytes, and the next one stalls for this long.
   per_2000_bytes: Duration = 0s,
   next_stall: Duration = 0s,
-  // If set, the caller confirms each write before it asks for the next, as README.md's loop does.
+  // If set, the caller confirms each write before it asks for the next.
   is_one_at_a_time: Bool = false,
-  now: MonotonicTime = MonotonicTime.distant_past(),
+  // If set, the next caption is typed on time even if the last isn't acknowledged yet.
+  types_ahead: Bool = false,
+  now: MonotonicTime = at(0s),
   pending: List<Pending> = [],
 }
 
@@ -31,8 +34,9 @@ pub fn Booth.open(edit self) -> CaptionLog {
   log
 }
 
-// Adds a caption every two seconds, and returns how long each one waited.
-pub fn Booth.broadcast(
+// Adds a caption every two seconds, and returns how long each one waited. A typist who types ahead
+// stops counting when the next is due.
+pub fn Booth.type_lines(
   edit self,
   edit log: CaptionLog,
   count: Size,
@@ -40,17 +44,23 @@ pub fn Booth.broadcast(
 ) -> ignorable List<Duration> {
   List.filled_by(count, _ => {
     log.add(caption(speaker, log.line_count))
-    wait = @commit(edit log)
+    wait = if @types_ahead { @wait_up_to(edit log, 2s) } else { @commit(edit log) }
     @run_for(edit log, max(2s - wait, 0s))
     wait
   })
 }
 
 // Runs until every record is acknowledged, and returns how long that took.
-pub fn Booth.commit(edit self, edit log: CaptionLog) -> Duration {
+pub fn Booth.commit(edit self, edit log: CaptionLog) -> ignorable Duration {
+  wait = @wait_up_to(edit log, 1h)
+  if log.acknowledged() < log.record_count() { panic("a record has waited for an hour") }
+  wait
+}
+
+fn Booth.wait_up_to(edit self, edit log: CaptionLog, limit: Duration) -> Duration {
   start = @now
-  while log.acknowledged() < log.record_count() {
-    if not @step(edit log, start + 1h) { panic("a record has waited for an hour") }
+  while log.acknowledged() < log.record_count() and @now < start + limit {
+    if not @step(edit log, start + limit) { @now = start + limit }
   }
 
   @now - start
@@ -101,6 +111,6 @@ pub fn is_sure_of(salvage: Salvage, lines: [Text]) -> Bool {
 test "a calm show goes to disk a" {
   var booth = Booth {}, log = booth.open()
   opening = copy booth.b
-  expect booth.broadcast(edit log, 3600).all(wait => wait == 4ms) and booth.b == opening
+  expect booth.type_lines(edit log, 3600).all(wait => wait == 4ms) and booth.b == opening
   expect booth.recovered_lines() == captions("Ann", 0, 3600)
 }

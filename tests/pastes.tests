@@ -11,12 +11,12 @@ fn paste(edit booth: Booth, edit log: CaptionLog, count: Size) -> Duration {
 
 test "a paste on healthy disks writes nothing twice, and later stalls are still bypassed" {
   var booth = Booth { per_2000_bytes: 1ms }, log = booth.open()
-  booth.broadcast(edit log, 3600)
+  booth.type_lines(edit log, 3600)
   expect paste(edit booth, edit log, 1000) <= 1s and log.rewritten() == 0
 
   for _ in 0..36 {
     booth.next_stall = 3s
-    expect booth.broadcast(edit log, 100).all(wait => wait <= 100ms)
+    expect booth.type_lines(edit log, 100).all(wait => wait <= 100ms)
   }
 
   expect log.rewritten() == 36 and booth.recovered_lines() == captions("Ann", 0, 8200)
@@ -24,7 +24,7 @@ test "a paste on healthy disks writes nothing twice, and later stalls are still 
 
 test "a stall during a paste is bypassed" {
   var booth = Booth { per_2000_bytes: 1ms }, log = booth.open()
-  booth.broadcast(edit log, 3600)
+  booth.type_lines(edit log, 3600)
   booth.next_stall = 3s
   expect paste(edit booth, edit log, 1000) <= 1s and log.active_disk() == :b
 
@@ -39,10 +39,10 @@ test "whatever is pasted, only a stall gets a record written twice" (seed: u64) 
   per_2000_bytes = [0s, 1ms, 2ms, rng.below(2000) * 1us][rng.below(4)]
   var booth = Booth { delays, per_2000_bytes }, log = booth.open()
   for _ in 0..10 {
-    booth.broadcast(edit log, rng.below(60))
+    booth.type_lines(edit log, rng.below(60))
     size = rng.below(1 << rng.below(17))
     for _ in 0..=rng.below(min(1500, 300_000 / (size + 1))) { log.add("x".repeat(size)) }
-    _ = booth.commit(edit log)
+    booth.commit(edit log)
     expect log.rewritten() == 0
   }
 

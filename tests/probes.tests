@@ -1,25 +1,16 @@
 // Rule 8, whether the caller confirms each write at once or takes them all first.
-import captionlog { CaptionLog }
 import random
 import ../format/frame
-import ./booth { Booth, caption, captions }
+import ./booth { Booth, captions }
 
 test "README.md's loop returns to a quick disk" {
   var booth = Booth { delays: [170ms, 3s] }, log = booth.open()
   booth.delays[1] = 5ms
   booth.is_one_at_a_time = true
-  waits = booth.broadcast(edit log, 3600)
+  waits = booth.type_lines(edit log, 3600)
   expect waits[0] == 170ms and waits[150..].all(wait => wait == 5ms)
   expect log.era() == 2 and log.rewritten() == 0
   expect booth.recovered_lines() == captions("Ann", 0, 3600)
-}
-
-// Adds a caption every two seconds, whether or not the last is acknowledged.
-fn keep_typing(edit booth: Booth, edit log: CaptionLog, count: Size) {
-  for _ in 0..count {
-    log.add(caption("Ann", log.line_count))
-    booth.run_for(edit log, 2s)
-  }
 }
 
 fn probes_on(booth: Booth) -> Size {
@@ -40,24 +31,24 @@ test "however a disk was slow, and whenever writes are confirmed, it's found aga
   slow = steady + [1ms, 3s, 20s][rng.below(3)]
   side = rng.below(2)
 
-  var booth = Booth { delays: [steady; 2], is_one_at_a_time }
+  var booth = Booth { delays: [steady; 2], is_one_at_a_time, types_ahead: true }
   booth.delays[side] = slow
   var log = booth.open()
-  keep_typing(edit booth, edit log, rng.between(1, 100))
+  booth.type_lines(edit log, rng.between(1, 100))
   booth.delays[side] = quick
-  keep_typing(edit booth, edit log, 150)
+  booth.type_lines(edit log, 150)
   for _ in 0..10 {
     expect log.active_disk() is some(disk) and Int(disk) == side
-    keep_typing(edit booth, edit log, 1)
+    booth.type_lines(edit log, 1)
   }
 }
 
 test "once typing stops, a log asks for one more probe at most" (count: u8) {
   var booth = Booth { delays: [170ms, 171ms], is_one_at_a_time: each(false, true) }
   var log = booth.open()
-  booth.broadcast(edit log, Int(count) % 10)
+  booth.type_lines(edit log, Int(count) % 10)
   log.add("Good night.")
-  _ = booth.commit(edit log)
+  booth.commit(edit log)
   before = probes_on(booth)
   for _ in 0..10 { booth.run_for(edit log, 1m) }
   expect probes_on(booth) <= before + 1

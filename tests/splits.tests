@@ -13,10 +13,10 @@ fn expect_split(booth: Booth, lines: [Text]) {
 // A second log opens the disks after ten captions, and then each log adds some of its own.
 fn opened_twice(by_first: Size, by_second: Size) -> Booth {
   var booth = Booth {}, first = booth.open()
-  booth.broadcast(edit first, 10)
+  booth.type_lines(edit first, 10)
   var second = booth.open()
-  booth.broadcast(edit first, by_first)
-  booth.broadcast(edit second, by_second, "Bob")
+  booth.type_lines(edit first, by_first)
+  booth.type_lines(edit second, by_second, "Bob")
   booth
 }
 
@@ -26,7 +26,7 @@ test "a second log's opening doesn't hide what the first goes on to save" {
 
 test "opening once with a blank disk doesn't hide what's on the real one" {
   var booth = Booth {}, log = booth.open()
-  booth.broadcast(edit log, 3600)
+  booth.type_lines(edit log, 3600)
   real = replace(edit booth.a, [])
   expect booth.open().line_count == 0
 
@@ -73,12 +73,12 @@ test "a gap in one log's captions isn't filled with the other's" {
 
 test "nor is it if only the opening of a log that died shows the split" {
   var booth = Booth {}, ann = booth.open()
-  booth.broadcast(edit ann, 2)
+  booth.type_lines(edit ann, 2)
   var bob = booth.open(), dead = captionlog.open(booth.a, booth.b, show: 7).0
-  booth.broadcast(edit bob, 2, "Bob")
+  booth.type_lines(edit bob, 2, "Bob")
   bob = booth.open()
-  booth.broadcast(edit bob, 3, "Bob")
-  booth.broadcast(edit ann, 3)
+  booth.type_lines(edit bob, 3, "Bob")
+  booth.type_lines(edit ann, 3)
   booth.run_for(edit dead, 1s)
 
   salvage = captionlog.salvage(only(booth.a, link => link.stamp.session != 2), [])

@@ -5,7 +5,7 @@ import ./forecast
 
 test "a bad last sector brings the warning, and recovery is as it was" {
   var booth = Booth {}, log = booth.open()
-  booth.broadcast(edit log, 3600)
+  booth.type_lines(edit log, 3600)
   expect not booth.salvage().may_end_early
 
   booth.a.truncate(booth.a.size - 4096)
@@ -18,7 +18,7 @@ test "empty disks bring no warning" { expect not captionlog.salvage([], []).may_
 
 test "a torn write brings the warning, until a reopening's whole one follows it" {
   var booth = Booth {}, log = booth.open()
-  booth.broadcast(edit log, 3)
+  booth.type_lines(edit log, 3)
   log.add("Torn.")
   torn = log.next_write(booth.now) else panic("no write")
   booth.a.extend(torn.bytes[..each(1..torn.bytes.size)])

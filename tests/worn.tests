@@ -2,6 +2,7 @@
 import captionlog { DiskId, Options }
 import ../format/frame
 import ../simulation { DiskProfile, Simulation }
+import ./typist { type_lines }
 
 fn unopened(delay_a: Duration, delay_b: Duration, options: Options = Options {}) -> Simulation {
   a = DiskProfile { delay: delay_a, jitter: 0s }
@@ -38,14 +39,10 @@ fn recovered(studio: Simulation) -> Text {
   captionlog.recover(studio.contents(:a), studio.contents(:b)).lines().join(" ")
 }
 
-// Adds a caption every two seconds, and expects each on just this disk.
-fn broadcast(edit studio: Simulation, count: Size, disk: DiskId) {
-  for _ in 0..count {
-    text = "<line {studio.log.line_count}>"
-    studio.log.add(text)
-    studio.run_for(2s)
-    expect studio.log.acknowledged() == studio.log.record_count()
-    expect copies(studio, text) == disk.name
+// Expects each of the next lines to be acknowledged promptly, and to be on just this disk.
+fn expect_lines_on(edit studio: Simulation, count: Size, disk: DiskId) {
+  for line in studio.log.line_count..studio.log.line_count + count {
+    expect type_lines(edit studio, 1)[0] <= 2s and copies(studio, "line {line}") == disk.name
   }
 }
 
@@ -83,7 +80,7 @@ test "marking the spare changes nothing, and marking the other disk moves the ma
   var studio = opened()
   studio.log.mark_worn(:b)
   studio.log.mark_worn(:b)
-  broadcast(edit studio, 100, :a)
+  expect_lines_on(edit studio, 100, :a)
   expect studio.log.worn_disk() == :b and studio.log.era() == 1 and writes_on(studio, :b) == 1
 
   studio.log.mark_worn(:a)
@@ -91,7 +88,7 @@ test "marking the spare changes nothing, and marking the other disk moves the ma
   studio.log.correct(0, "Mended.")
   studio.commit()
   expect copies(studio, "Mended.") == "b" and studio.log.era() == 2
-  expect recovered(studio).starts_with("Mended. <line 1> ")
+  expect recovered(studio).starts_with("Mended. line 1 ")
 }
 
 test "a worn disk gets nothing for being quicker, until its mark is cleared" {
@@ -99,11 +96,11 @@ test "a worn disk gets nothing for being quicker, until its mark is cleared" {
   say(edit studio, "One.")
   studio.log.mark_worn(:a)
   before = copy studio.contents(:a)
-  broadcast(edit studio, 300, :b)
+  expect_lines_on(edit studio, 300, :b)
   expect studio.log.era() == 2 and studio.contents(:a) == before
 
   studio.log.clear_worn()
-  broadcast(edit studio, 1, :a)
+  expect_lines_on(edit studio, 1, :a)
   expect studio.log.era() == 3 and studio.log.rewritten() == 0
 }
 
@@ -154,11 +151,11 @@ test "neither disk is probed while one is marked" {
   studio.log.mark_worn(:a)
   studio.commit()
   expect writes_on(studio, :b) == 1
-  broadcast(edit studio, 20, :b)
+  expect_lines_on(edit studio, 20, :b)
   expect writes_on(studio, :a) == 2
 
   studio.log.clear_worn()
-  broadcast(edit studio, 1, :b)
+  expect_lines_on(edit studio, 1, :b)
   expect writes_on(studio, :a) == 3
 }
 
