@@ -289,25 +289,6 @@ test "a disk that was slow for ten minutes isn't written off" (seed: u64) {
   expect studio.log.rewritten() == 0 and studio.recovers_every_line()
 }
 
-// Disk b is steady, and a ends up clearly quicker, by as little as a microsecond.
-test "however a disk was slow, the log is back on it within five minutes" (seed: u64) {
-  var rng = random.new(seed)
-  steady = DiskProfile { delay: rng.between(21, 400) * 1ms, jitter: 0s }
-  quick = DiskProfile { delay: [1ms, steady.delay / 2 - 1us][rng.below(2)], jitter: 0s }
-  slow = DiskProfile { delay: [steady.delay + 1ms, 3s, 1m][rng.below(3)], jitter: 0s }
-
-  var studio = Simulation.new(seed, [quick, slow][rng.below(2)], steady)
-  type_lines(edit studio, rng.between(1, 30))
-  studio.drives[0].profile = slow
-  type_lines(edit studio, rng.between(1, 300))
-  studio.drives[0].profile = quick
-
-  // A slow write that's under way takes up to one of the five minutes.
-  type_lines(edit studio, 150)
-  expect type_lines(edit studio, 10).all(wait => wait == quick.delay)
-  expect studio.recovers_every_line()
-}
-
 test "moves, probes and crashes lose no caption, and repeat none" (seed: u64) {
   var rng = random.new(seed), studio = Simulation.new(seed), typed = List<Text>(), safe = 0
   for number in 0..400 {

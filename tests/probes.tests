@@ -17,30 +17,42 @@ fn probes_on(booth: Booth) -> Size {
   frame.scan(booth.a + booth.b).count(write => write.link.stamp.session == 0)
 }
 
-// The steady disk may be so slow that a caption is always waiting for it. But not if the caller
-// takes every write first, since the log would then reissue them all, and have no room in its
-// share.
-test "however a disk was slow, and whenever writes are confirmed, it's found again" (seed: u64) {
+// One disk is steady, and the other ends up clearly quicker, by as little as a microsecond.
+test "however a disk was slow, the log is back on it within five minutes" (seed: u64) {
   var rng = random.new(seed)
   is_one_at_a_time = each(false, true)
+  types_ahead = each(false, true)
+
+  // The steady disk may be so slow that a caption is always waiting for it. But not if the caller
+  // takes every write first, since the log would then reissue them all, and use up its share.
   steady = rng.between(21, if is_one_at_a_time and rng.chance(0.5) { 4000 } else { 400 }) * 1ms
 
   // Rule 7 goes by the usual delay, and one of over a second is only approached from below.
   margin = if steady > 1s { 50ms } else { 1us }
   quick = [1ms, steady / 2 - margin][rng.below(2)]
-  slow = steady + [1ms, 3s, 20s][rng.below(3)]
+  slow = [steady + 1ms, steady + 3s, steady + 20s, 1m][rng.below(4)]
   side = rng.below(2)
 
-  var booth = Booth { delays: [steady; 2], is_one_at_a_time, types_ahead: true }
-  booth.delays[side] = slow
+  var booth = Booth { delays: [steady; 2], is_one_at_a_time, types_ahead }
+  booth.delays[side] = [quick, slow][rng.below(2)]
   var log = booth.open()
-  booth.type_lines(edit log, rng.between(1, 100))
+  booth.type_lines(edit log, rng.below(31))
+  booth.delays[side] = slow
+  booth.type_lines(edit log, rng.between(1, 300))
   booth.delays[side] = quick
+
+  // A slow write that's under way takes up to one of the five minutes.
   booth.type_lines(edit log, 150)
   for _ in 0..10 {
     expect log.active_disk() is some(disk) and Int(disk) == side
-    booth.type_lines(edit log, 1)
+    wait = booth.type_lines(edit log, 1)[0]
+
+    // A caller that waits for each write also waits for probes.
+    expect is_one_at_a_time or wait == quick
   }
+
+  booth.commit(edit log)
+  expect booth.recovered_lines() == captions("Ann", 0, log.line_count)
 }
 
 test "once typing stops, a log asks for one more probe at most" (count: u8) {
