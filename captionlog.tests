@@ -287,6 +287,23 @@ test "a lost caption is never acknowledged, though another takes its numbers" {
   expect log.is_acknowledged(other) and not log.is_acknowledged(lost)
 }
 
+test "a lost caption's receipt names the line that another has taken, and can correct it" {
+  var disks = Disks {}, crashed = disks.open(show: 7)
+  crashed.add("One.")
+  disks.save(edit crashed)
+  lost = crashed.add("Wrong.")
+
+  var log = disks.open(show: 7)
+  other = log.add("Two.")
+  disks.save(edit log)
+  expect other.line == 1 and log.is_acknowledged(other)
+  expect lost.line == 1 and not log.is_acknowledged(lost)
+
+  log.correct(lost.line, "Right.")
+  disks.save(edit log)
+  expect recover(disks.a, disks.b).lines() == ["One.", "Right."]
+}
+
 // Types two captions, and then the word "same" as a third or as a correction.
 fn CaptionLog.type_three(edit self, first: Str, corrects: Int?) -> Receipt {
   for text in [first, "second"] { @add(text) }

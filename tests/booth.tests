@@ -27,9 +27,9 @@ pub fn captions(speaker: Str, start: Int, end: Int) -> List<Text> {
   List.filled_by(end - start, index => caption(speaker, start + index))
 }
 
-// Opens show 7, and makes the opening's writes.
-pub fn Booth.open(edit self) -> CaptionLog {
-  var log = captionlog.open(@a, @b, show: 7).0
+// Opens a log, and runs for four seconds, in which it makes the opening's writes.
+pub fn Booth.open(edit self, show: u64 = 7) -> CaptionLog {
+  var log = captionlog.open(@a, @b, show: show).0
   @run_for(edit log, 4s)
   log
 }
@@ -48,6 +48,12 @@ pub fn Booth.type_lines(
     @run_for(edit log, max(2s - wait, 0s))
     wait
   })
+}
+
+// Adds a caption, and returns how long it waited.
+pub fn Booth.say(edit self, edit log: CaptionLog, text: Str) -> ignorable Duration {
+  log.add(text)
+  @commit(edit log)
 }
 
 // Runs until every record is acknowledged, and returns how long that took.

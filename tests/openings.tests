@@ -22,7 +22,7 @@ test "a disk that has every caption is enough, however often the show was opened
   expect sessions_opened_on(booth.a) == [1, 2, 3] and sessions_opened_on(booth.b) == [1, 2, 3]
 }
 
-test "README.md's example leaves its opening on the spare" {
+test "a caller that waits for each write leaves its opening on the spare" {
   var booth = Booth { is_one_at_a_time: true }, log = captionlog.open([], [], show: 7).0
   receipt = log.add("Good evening.")
   booth.run_for(edit log, 2s)

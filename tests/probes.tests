@@ -3,7 +3,7 @@ import random
 import ../format/frame
 import ./booth { Booth, captions }
 
-test "README.md's loop returns to a quick disk" {
+test "a caller that waits for each write returns to a quick disk" {
   var booth = Booth { delays: [170ms, 3s] }, log = booth.open()
   booth.delays[1] = 5ms
   booth.is_one_at_a_time = true
@@ -53,6 +53,35 @@ test "however a disk was slow, the log is back on it within five minutes" (seed:
 
   booth.commit(edit log)
   expect booth.recovered_lines() == captions("Ann", 0, log.line_count)
+}
+
+// The one write that's under way.
+fn under_way(booth: Booth) -> Text {
+  [waiting] = booth.pending else panic("{booth.pending.size} writes are under way")
+  write = frame.scan(waiting.write.bytes)[0]
+  held = if write.link.stamp.session == 0 {
+    "a probe"
+  } else {
+    write.payload.utf8_lossy().first_bytes(4)
+  }
+
+  "{held} to {waiting.write.disk.name}"
+}
+
+test "a probe goes before a waiting caption if the last was acknowledged without one" {
+  var booth = Booth { delays: [20ms, 400ms] }, log = booth.open()
+  booth.run_for(edit log, 6s)
+  booth.is_one_at_a_time = true
+  log.add("One.")
+  booth.run_for(edit log, 1ms)
+  log.add("Two.")
+  for (expected, delay) in [("One. to a", 20ms), ("a probe to b", 400ms), ("Two. to a", 20ms)] {
+    expect under_way(booth) == expected
+    booth.run_for(edit log, delay)
+  }
+
+  expect booth.pending.is_empty() and log.acknowledged() == 2
+  expect log.next_write(booth.now + 1h) is none and log.deadline() is none and log.era() == 1
 }
 
 test "once typing stops, a log asks for one more probe at most" (count: u8) {

@@ -1,7 +1,8 @@
-// The ticket's cases for a salvage, and others that are worked by hand.
+// Salvages of damaged disks, worked by hand. wrecks.tests damages them at random.
 import captionlog { Gap, Salvage, Write }
 import random
 import ../format/frame { Counts, Link, Stamp }
+import ./booth { Booth }
 import ./forecast { forecast_lines, forecast_records }
 import ./rig { Disks, without_counts }
 
@@ -365,4 +366,37 @@ test "an older write whose version is damaged is lost, and isn't taken for show 
   older[older.find_all_bytes("CL2")[2] + 2] = '1'
   shorter = captionlog.salvage(older, [])
   expect lines(shorter) == "One" and shorter.may_end_early
+}
+
+test "a disk that was read while the log ran looks damaged" {
+  var booth = Booth {}, log = booth.open()
+  booth.say(edit log, "One.")
+  early = copy booth.a
+  booth.say(edit log, "Two.")
+  booth.next_stall = 1m
+  booth.say(edit log, "Three.")
+  expect booth.a.contains("Two.") and booth.b.contains("Three.")
+
+  expect captionlog.recover(early, booth.b) fails :missing_write(2)
+  salvage = captionlog.salvage(early, booth.b)
+  expect lines(salvage) == "One. - Three." and not salvage.may_end_early and not salvage.is_split
+  expect salvage.gaps == [Gap { first: 1, size: 1, captions: 1, corrections: 0 }]
+  expect booth.recovered_lines() == ["One.", "Two.", "Three."]
+}
+
+test "a show carries on from its salvage under a new id, and refuses the old disks" {
+  var worn_out = Booth {}, log = worn_out.open()
+  for text in ["One.", "Two.", "Three."] { worn_out.say(edit log, text) }
+  old_a = damaged(worn_out.a, "Two.")
+  expect lines(captionlog.salvage(old_a, none)) == "One. - Three."
+
+  var fresh = Booth {}
+  log = fresh.open(show: 8)
+  for text in ["One.", "[lost]", "Three."] { fresh.say(edit log, text) }
+  log.correct(1, "Two.")
+  fresh.commit(edit log)
+  transcript = fresh.recover()
+  expect transcript.show == 8 and transcript.record_count() == 4
+  expect transcript.lines() == ["One.", "Two.", "Three."]
+  expect captionlog.recover(fresh.a, old_a) fails :mixed_shows(8, 7)
 }

@@ -34,6 +34,22 @@ test "opening once with a blank disk doesn't hide what's on the real one" {
   expect_split(booth, captions("Ann", 0, 3600))
 }
 
+test "the wrong show, or two shows, is reported before a split" {
+  var booth = Booth {}, log = booth.open()
+  for text in ["One.", "Two."] { booth.say(edit log, text) }
+  real = replace(edit booth.a, [])
+  _ = booth.open()
+  booth.a = real
+  expect captionlog.open(booth.a, booth.b, show: 7) fails :split
+  expect captionlog.open(booth.a, booth.b, show: 8) fails :wrong_show(7, 8)
+
+  var golf = Disks {}, other = golf.open(show: 8)
+  other.add("Fore!")
+  booth.b.extend(golf.stall(edit other).bytes)
+  expect booth.recover() fails :mixed_shows(7, 8)
+  expect booth.salvage() fails :mixed_shows(7, 8)
+}
+
 test "one more caption shows no split, and two do" {
   booth = opened_twice(1, 0)
   expect booth.recovered_lines() == captions("Ann", 0, 10)

@@ -1,7 +1,8 @@
-// The ticket's cases for a worn disk, and others that are worked by hand.
+// Rule 12, in cases that are worked by hand.
 import captionlog { DiskId, Options }
 import ../format/frame
 import ../simulation { DiskProfile, Simulation }
+import ./rig { at }
 import ./typist { type_lines }
 
 fn unopened(delay_a: Duration, delay_b: Duration, options: Options = Options {}) -> Simulation {
@@ -182,6 +183,33 @@ test "a worn disk takes captions while the other is stalled, and is left again a
   expect say(edit studio, "Three.") == 5ms and studio.log.era() == 4
   expect ["One.", "Two.", "Three."].map(text => copies(studio, text)) == ["ab", "a", "b"]
   expect recovered(studio) == "One. Two. Three."
+}
+
+test "once the share is used up, a stall is waited out though the worn disk is free" {
+  var studio = opened(options: Options { rewrite_grace: 0 })
+  studio.log.mark_worn(:a)
+  studio.pause(:b, 3s)
+  expect say(edit studio, "One.") == 19ms and copies(studio, "One.") == "a"
+
+  studio.run_for(10s - 19ms)
+  studio.pause(:b, 3s)
+  expect say(edit studio, "Two.") == 3005ms
+  studio.run_for(1m)
+  expect copies(studio, "Two.") == "b" and studio.log.rewritten() == 1
+}
+
+test "a large write gets its extra time before it's reissued on a worn disk" {
+  var studio = opened()
+  text = "<{"x".repeat(19_998)}>"
+  studio.log.mark_worn(:a)
+  studio.pause(:b, 3s)
+  studio.log.add(text)
+  studio.run_for(0s)
+  expect studio.log.deadline() == at(studio.elapsed + 35ms)
+  expect studio.commit() == 39ms and copies(studio, text) == "a"
+
+  studio.run_for(3s)
+  expect copies(studio, text) == "ab" and studio.log.rewritten() == 1
 }
 
 test "a write that stalls on a worn disk is reissued as usual" {
