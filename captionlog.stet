@@ -20,6 +20,7 @@ import ./writer/backlog { Backlog }
 import ./writer/dispatcher { Dispatcher, Flight, Order }
 import ./writer/fingerprint
 import ./writer/options as tuning
+import ./writer/prober { is_probe }
 
 pub type Damaged = recovery.Damaged
 pub type DiskId = dispatcher.DiskId
@@ -191,9 +192,9 @@ pub fn CaptionLog.next_write(edit self, now: MonotonicTime) -> Write? {
 
   // After those, a log whose records are all acknowledged asks for one probe at most.
   claim if (old @dispatcher).ordered.size >= 2 and @acknowledged() == @record_count() {
-    @dispatcher.has_had_its_chance()
+    @dispatcher.has_considered_probe()
       and if result is some(write) {
-        dispatcher.is_probe(write.link) and not (old @dispatcher).has_had_its_chance()
+        is_probe(write.link) and not (old @dispatcher).has_considered_probe()
       }
   }
 
@@ -226,11 +227,10 @@ pub fn CaptionLog.next_write(edit self, now: MonotonicTime) -> Write? {
   // Its counts are true. A probe stands before the first record of all.
   claim if result is some(write) {
     write.counts.lines == record.captions_in(@records()[..write.link.previous.end])
-      and write.counts.recovered
-        == if dispatcher.is_probe(write.link) { 0 } else { @dispatcher.opening.end }
+      and write.counts.recovered == if is_probe(write.link) { 0 } else { @dispatcher.opening.end }
   }
 
-  next = if @dispatcher.owes_probe(now) {
+  next = if @dispatcher.should_probe_first(now) {
     none
   } else {
     @dispatcher.next_order(now, @backlog.reach())

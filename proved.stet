@@ -17,7 +17,7 @@ import ./recovery/ledger { Issued, Ledger }
 import ./recovery/merge
 import ./recovery/splits
 import ./salvage/lineage
-import ./writer/dispatcher { is_probe }
+import ./writer/prober { is_probe }
 
 pub unique type Studio {
   log: CaptionLog,

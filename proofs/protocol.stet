@@ -5,7 +5,8 @@ import ../format/frame { Link, Stamp, origin }
 import ../format/record { Record }
 import ../recovery/ledger { Issued, Ledger }
 import ../recovery/transcript
-import ../writer/dispatcher { is_opening, is_probe }
+import ../writer/dispatcher { is_opening }
+import ../writer/prober { is_probe }
 
 // All that matters here of the log that's running. It's open once its opening write is confirmed.
 pub spec data Session {

@@ -7,7 +7,7 @@ import ../recovery/ledger { Issued, Ledger }
 import ../recovery/shows
 import ../recovery/splits
 import ../salvage/lineage { acknowledged_by, agree }
-import ../writer/dispatcher { is_probe }
+import ../writer/prober { is_probe }
 import ./protocol { Session }
 
 // True if whatever a session writes next will fit the lineage. `safe` is all that was acknowledged.

@@ -8,15 +8,14 @@
 
 must only panic explicitly
 
-import ../format/frame { Link, Stamp, origin }
+import ../format/frame { Link, Stamp }
 import ./copies { copies_of }
 import ./options { Options }
 import ./pace { Pace }
+import ./prober { Prober, is_probe }
 
 // However small the share, this many records can go in one write, so that a backlog still drains.
 const min_batch_records = 32
-
-const probe_interval = 5s
 
 // A large write gets more time, as if a disk wrote only 1 MB/s.
 const step_bytes = 2000
@@ -50,18 +49,14 @@ pub type Dispatcher {
   pub readonly newest: Stamp,
   // How many records this session has sent to both disks.
   pub readonly rewritten: Size,
-  // When the last empty write began, and how many records there were at the last probe.
-  last_empty_write: MonotonicTime?,
-  probed_count: Size,
-  // How many records there were when the log last had the chance to probe.
-  count_at_last_chance: Size,
+  prober: Prober,
   // The stamp of this session's first write, all that it has started, and those that have finished.
   pub readonly opening: ProofOnly<Stamp>,
   pub readonly ordered: ProofOnly<List<Link>>,
   finished: ProofOnly<List<Link>>,
 }
   claim @recovered <= @durable.end <= @newest.end <= @record_count
-  claim @recovered <= @count_at_last_chance <= @record_count
+  claim @recovered <= @prober.considered <= @record_count
   claim every lane in @lanes {
     if lane.flight is some(flight) {
       flight.link.show == @show
@@ -124,7 +119,7 @@ pub type Dispatcher {
   }
 
   claim every method except [set_worn] { @worn == old @worn }
-  claim every method except [next_probe] { @count_at_last_chance == old @count_at_last_chance }
+  claim every method except [next_probe] { @prober.considered == old @prober.considered }
 
 spec fn Lane.copies_of(self, number: Int) -> Int {
   if @flight is some(flight) and number < flight.link.stamp.end { 1 } else { 0 }
@@ -157,9 +152,7 @@ pub fn Dispatcher.new(show: u64, tip: Stamp, limits: Options) -> Dispatcher {
     durable: tip,
     newest: opening,
     rewritten: 0,
-    last_empty_write: none,
-    probed_count: 0,
-    count_at_last_chance: tip.end,
+    prober: Prober.new(tip.end),
     opening: proof_only(opening),
     ordered: proof_only([]),
     finished: proof_only([]),
@@ -276,7 +269,7 @@ pub fn Dispatcher.next_order(edit self, now: MonotonicTime, reach: Size) -> Orde
     @newest.end = reach
   } else {
     @unasked = DiskId.all.get(Int(disk) + 1)
-    @last_empty_write = now
+    @prober.note_opening(now)
   }
 
   link = Link { show: @show, previous: @durable, stamp: @newest }
@@ -336,7 +329,7 @@ fn Dispatcher.is_clearly_quicker(self, disk: DiskId) -> Bool {
 }
 
 // Returns a probe to start now, if one is due. Records come first, so call `next_order` before it,
-// unless one is owed.
+// unless this should go first.
 pub fn Dispatcher.next_probe(edit self, now: MonotonicTime) -> Order? {
   proved require @unasked is none
 
@@ -353,33 +346,25 @@ pub fn Dispatcher.next_probe(edit self, now: MonotonicTime) -> Order? {
     @is_as_before(old self)
   }
 
-  claim if (old self).owes_probe(now) { result is not none }
+  claim if (old self).should_probe_first(now) { result is not none }
 
-  // An idle log has one more chance at most.
-  claim @has_had_its_chance()
-  claim if (old self).has_had_its_chance() and @durable.end == @record_count { result is none }
+  // An idle log probes once more at most.
+  claim @has_considered_probe()
+  claim if (old self).has_considered_probe() and @durable.end == @record_count { result is none }
 
-  has_new_record = @has_missed_a_chance() or @record_count > max(@durable.end, @probed_count)
-  @count_at_last_chance = @record_count
-  if not has_new_record { return none }
+  if not @prober.consider(@durable.end, @record_count) { return none }
   spare = try @disk_to_probe(now)
 
-  link = probe_link(@show, @record_count)
-  @last_empty_write = now
-  @probed_count = @record_count
+  link = @prober.start(@show, now)
   @lanes[Int(spare)].flight = Flight { link, started: now }
   @ordered = proof_only(@ordered + [link])
   Order { disk: spare, link }
 }
 
-// A caller that confirms each write before it asks for the next gives the log no chance to probe
-// while that write's records are waiting.
-fn Dispatcher.has_missed_a_chance(self) -> Bool { @durable.end > @count_at_last_chance }
-
-// Such a caller may always have more records waiting, so the probe goes before them. But not if
-// they might need the spare.
-pub fn Dispatcher.owes_probe(self, now: MonotonicTime) -> Bool {
-  @has_missed_a_chance() and @disk_to_probe(now) is some(spare) and @is_idle(spare.other())
+// A caller that confirms each write before it asks for the next may always have more records
+// waiting, so the probe goes before them. But not if they might need the spare.
+pub fn Dispatcher.should_probe_first(self, now: MonotonicTime) -> Bool {
+  @prober.is_behind(@durable.end) and @disk_to_probe(now) is some(spare) and @is_idle(spare.other())
 }
 
 fn Dispatcher.disk_to_probe(self, now: MonotonicTime) -> DiskId? {
@@ -389,28 +374,18 @@ fn Dispatcher.disk_to_probe(self, now: MonotonicTime) -> DiskId? {
   active = try @active
   spare = active.other()
   if @usual_delay(active) is some(usual) and usual <= @limits.min_patience { return none }
-  if @last_empty_write is some(last) and now < last + probe_interval { return none }
+  if @prober.is_too_soon(now) { return none }
 
   // A spare that's known to be quicker is kept free for records.
   if @is_idle(spare) and not @is_clearly_quicker(spare) { spare } else { none }
 }
 
-// True if the log has had the chance to probe since the last record was added.
-pub spec fn Dispatcher.has_had_its_chance(self) -> Bool { @count_at_last_chance == @record_count }
+// True if the log has considered a probe since the last record was added.
+pub spec fn Dispatcher.has_considered_probe(self) -> Bool { @prober.considered == @record_count }
 
-// True if nothing has changed, except that a chance to probe has passed.
+// True if nothing has changed, except that a probe was considered.
 pub spec fn Dispatcher.is_as_before(self, before: Dispatcher) -> Bool {
-  identical(self, Dispatcher { ..before, count_at_last_chance: @count_at_last_chance })
-}
-
-// No log has session 0, so a probe is older than any other write, and recovery passes it by. Its
-// number keeps a second confirmation of one probe from being taken for the next one's.
-fn probe_link(show: u64, number: Size) -> Link {
-  Link { show, previous: origin, stamp: Stamp { session: 0, era: number, end: 0 } }
-}
-
-pub fn is_probe(link: Link) -> Bool {
-  link.stamp.era > 0 and link == probe_link(link.show, link.stamp.era)
+  identical(self, Dispatcher { ..before, prober: @prober }) and @prober.is_as_before(before.prober)
 }
 
 // When to bypass a stalled disk, unless a write finishes first. It's none if that wouldn't help.
