@@ -181,7 +181,7 @@ pub fn CaptionLog.next_write(edit self, now: MonotonicTime) -> Write? {
   }
 
   // Rule 14: the first two writes are the opening, one for each disk, and no later one is.
-  claim if DiskId.all.get((old @dispatcher).ordered.size) is some(disk) {
+  claim if old @dispatcher.next_to_ask is some(disk) {
     result is some(write)
       and write.disk == disk
       and dispatcher.is_opening(write.link)
@@ -191,7 +191,7 @@ pub fn CaptionLog.next_write(edit self, now: MonotonicTime) -> Write? {
   }
 
   // After those, a log whose records are all acknowledged asks for one probe at most.
-  claim if (old @dispatcher).ordered.size >= 2 and @acknowledged() == @record_count() {
+  claim if not (old @dispatcher).is_asking_for_opening() and @acknowledged() == @record_count() {
     @dispatcher.has_considered_probe()
       and if result is some(write) {
         is_probe(write.link) and not (old @dispatcher).has_considered_probe()
@@ -200,7 +200,7 @@ pub fn CaptionLog.next_write(edit self, now: MonotonicTime) -> Write? {
 
   // Rule 12. A worn disk gets the empty opening, and after that only what a stall would hold up.
   claim if result is some(write) and write.disk == @worn_disk() {
-    if (old @dispatcher).ordered.size < 2 {
+    if (old @dispatcher).is_asking_for_opening() {
       dispatcher.is_opening(write.link)
     } else {
       (old @dispatcher).is_stalled_at(write.disk.other(), now)
@@ -230,14 +230,16 @@ pub fn CaptionLog.next_write(edit self, now: MonotonicTime) -> Write? {
       and write.counts.recovered == if is_probe(write.link) { 0 } else { @dispatcher.opening.end }
   }
 
-  next = if @dispatcher.should_probe_first(now) {
+  next = if @dispatcher.next_to_ask is some(disk) {
+    some(@dispatcher.order_opening(disk, now))
+  } else if @dispatcher.should_probe_first(now) {
     none
   } else {
-    @dispatcher.next_order(now, @backlog.reach())
+    @dispatcher.order_records(now, @backlog.reach())
   }
 
   order = next else {
-    probe = try @dispatcher.next_probe(now)
+    probe = try @dispatcher.order_probe(now)
     return write_for(probe, Counts { lines: 0, recovered: 0 }, [])
   }
 

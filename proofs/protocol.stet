@@ -8,7 +8,8 @@ import ../recovery/transcript
 import ../writer/dispatcher { is_opening }
 import ../writer/prober { is_probe }
 
-// All that matters here of the log that's running. It's open once its opening write is confirmed.
+// All that matters here of the log that's running. It's open once either disk has confirmed its
+// opening, which can be before the other has been asked.
 pub spec data Session {
   show: u64,
   records: List<Record>,

@@ -36,7 +36,7 @@ pub type Dispatcher {
   limits: Options,
   lanes: [Lane; 2],
   // The next disk to ask for the opening. It's none once both have been asked.
-  pub readonly unasked: DiskId?,
+  pub readonly next_to_ask: DiskId?,
   // This is none until the session's opening write is durable.
   pub readonly active: DiskId?,
   // The disk that the caller wants new records kept off.
@@ -69,15 +69,16 @@ pub type Dispatcher {
   claim @durable <= @newest and @opening <= @newest and 0 < @opening.session == @newest.session
   claim @opening.end == @recovered and (@durable >= @opening or @durable.end == @recovered)
 
-  // Only the opening is written until both disks have been asked for it, and one has finished it.
-  claim @unasked == DiskId.all.get(@ordered.size)
+  // The first two writes are the opening, for disk a and then for disk b.
+  claim @next_to_ask == DiskId.all.get(@ordered.size)
   claim every disk: DiskId {
     if Int(disk) >= @ordered.size { @lanes[Int(disk)].flight is none and @active != disk }
   }
 
-  claim if @active is none and @unasked != :a { @lanes[0].flight is not none }
-  claim if @active is none and @unasked is none { @lanes[1].flight is not none }
-  claim if @active is none or @unasked is not none {
+  // Nothing else is written until both have been asked for it, and one has finished it.
+  claim if @active is none and @next_to_ask != :a { @lanes[0].flight is not none }
+  claim if @active is none and not @is_asking_for_opening() { @lanes[1].flight is not none }
+  claim if @active is none or @is_asking_for_opening() {
     opening = Link { show: @show, previous: @durable, stamp: @opening }
     is_opening(opening)
       and @newest == @opening
@@ -119,7 +120,7 @@ pub type Dispatcher {
   }
 
   claim every method except [set_worn] { @worn == old @worn }
-  claim every method except [next_probe] { @prober.considered == old @prober.considered }
+  claim every method except [order_probe] { @prober.considered == old @prober.considered }
 
 spec fn Lane.copies_of(self, number: Int) -> Int {
   if @flight is some(flight) and number < flight.link.stamp.end { 1 } else { 0 }
@@ -144,7 +145,7 @@ pub fn Dispatcher.new(show: u64, tip: Stamp, limits: Options) -> Dispatcher {
     show,
     limits,
     lanes: [Lane {}, Lane {}],
-    unasked: :a,
+    next_to_ask: :a,
     active: none,
     worn: none,
     recovered: tip.end,
@@ -190,8 +191,32 @@ pub fn Dispatcher.set_worn(edit self, disk: DiskId?) {
 
 pub fn Dispatcher.usual_delay(self, disk: DiskId) -> Duration? { @lanes[Int(disk)].pace.usual }
 
-// Returns the write to start now, if there is one. It ends after `reach` records.
-pub fn Dispatcher.next_order(edit self, now: MonotonicTime, reach: Size) -> Order? {
+// True until each disk has been asked for the opening, even if one has already confirmed it.
+pub spec fn Dispatcher.is_asking_for_opening(self) -> Bool { @next_to_ask is not none }
+
+// A session opens with one empty write, which goes to both disks, and the first to finish it
+// becomes the active disk. No record may go out before then: only a durable write makes sure that
+// no later session will get the same number.
+pub fn Dispatcher.order_opening(edit self, disk: DiskId, now: MonotonicTime) -> Order {
+  proved require @next_to_ask == disk
+
+  claim @durable == old @durable and @newest == old @newest and @active == old @active
+  claim @rewritten == old @rewritten and @ordered == old @ordered + [result.link]
+  claim result == Order { disk, link: Link { show: @show, previous: @durable, stamp: @opening } }
+  claim (old self).is_idle(disk)
+
+  link = Link { show: @show, previous: @durable, stamp: @newest }
+  @next_to_ask = if disk == :a { :b } else { none }
+  @prober.note_opening(now)
+  @lanes[Int(disk)].flight = Flight { link, started: now }
+  proof copies.one_more_write(@ordered, link, @newest.end, @newest.end)
+  @ordered = proof_only(@ordered + [link])
+  Order { disk, link }
+}
+
+// Returns a write of records to start now, if one is due. It ends after `reach` records.
+pub fn Dispatcher.order_records(edit self, now: MonotonicTime, reach: Size) -> Order? {
+  proved require not @is_asking_for_opening()
   require @newest.end <= reach <= @record_count
   proved require @newest.end < reach <= @record_count or reach == @record_count
   proved require reach - @newest.end <= @batch_records()
@@ -205,16 +230,11 @@ pub fn Dispatcher.next_order(edit self, now: MonotonicTime, reach: Size) -> Orde
 
   claim @ordered == old @ordered + if result is some(order) { [order.link] } else { [] }
 
-  // The opening's two copies come first, and only they share a stamp.
-  spec is_opened = old @unasked is none
-  claim if not is_opened { result?.disk == old @unasked }
-  claim (@newest > old @newest) == (result is not none and is_opened)
+  // Each has a stamp of its own.
+  claim (@newest > old @newest) == (result is not none)
 
   // No record waits while the active disk is free, unless that's worn and the other is busy.
-  claim if is_opened
-      and @durable.end < @record_count
-      and @active is some(active)
-      and @is_idle(active) {
+  claim if @durable.end < @record_count and @active is some(active) and @is_idle(active) {
     @worn == active and not @is_idle(active.other())
   }
 
@@ -223,8 +243,7 @@ pub fn Dispatcher.next_order(edit self, now: MonotonicTime, reach: Size) -> Orde
   spec is_free_and_worn =
     old @worn is some(worn) and old @active == worn and (old self).is_idle(worn)
   claim (@active != old @active)
-    == (is_opened
-      and ((old self).is_overdue(now) and not is_free_and_worn or (old self).should_move()))
+    == ((old self).is_overdue(now) and not is_free_and_worn or (old self).should_move())
   claim @newest.era == old @newest.era + Int(@active != old @active)
   claim if @active != old @active {
     result is some(order) and order.disk == @active and order.link.stamp.end == reach
@@ -248,7 +267,7 @@ pub fn Dispatcher.next_order(edit self, now: MonotonicTime, reach: Size) -> Orde
   }
 
   // Rule 12.
-  claim if result is some(order) and order.disk == @worn and is_opened {
+  claim if result is some(order) and order.disk == @worn {
     (old self).is_stalled_at(order.disk.other(), now)
   }
 
@@ -257,21 +276,15 @@ pub fn Dispatcher.next_order(edit self, now: MonotonicTime, reach: Size) -> Orde
   // No one stall rewrites a large part of the log.
   claim @rewritten - old @rewritten <= max(@share(), 32)
 
-  disk = try @next_disk(now)
-  if @unasked is none {
-    if disk != @active {
-      @active = disk
-      @newest.era = successor(@newest.era)
-      reissued = @newest.end - @durable.end
-      @rewritten = Size.of(@rewritten + reissued) else panic("no record is reissued twice")
-    }
-
-    @newest.end = reach
-  } else {
-    @unasked = DiskId.all.get(Int(disk) + 1)
-    @prober.note_opening(now)
+  disk = try @disk_for_records(now)
+  if disk != @active {
+    @active = disk
+    @newest.era = successor(@newest.era)
+    reissued = @newest.end - @durable.end
+    @rewritten = Size.of(@rewritten + reissued) else panic("no record is reissued twice")
   }
 
+  @newest.end = reach
   link = Link { show: @show, previous: @durable, stamp: @newest }
   @lanes[Int(disk)].flight = Flight { link, started: now }
   proof copies.one_more_write(@ordered, link, old @newest.end, @newest.end)
@@ -285,11 +298,7 @@ pub fn Dispatcher.allow_for(edit self, disk: DiskId, bytes: Size) {
   flight.extra = step_time * (bytes / step_bytes)
 }
 
-// A session opens with one empty write, which goes to both disks, and the first to finish it
-// becomes the active disk. No record may go out before then: only a durable write makes sure that
-// no later session will get the same number.
-fn Dispatcher.next_disk(self, now: MonotonicTime) -> DiskId? {
-  if @unasked is some(disk) { return disk }
+fn Dispatcher.disk_for_records(self, now: MonotonicTime) -> DiskId? {
   active = try @active
   if @should_move() { return active.other() }
   awaited = @awaited_disk(active)
@@ -328,10 +337,10 @@ fn Dispatcher.is_clearly_quicker(self, disk: DiskId) -> Bool {
   usual * 2 < rival and rival - usual > @limits.min_patience
 }
 
-// Returns a probe to start now, if one is due. Records come first, so call `next_order` before it,
-// unless this should go first.
-pub fn Dispatcher.next_probe(edit self, now: MonotonicTime) -> Order? {
-  proved require @unasked is none
+// Returns a probe to start now, if one is due. Records come first, so call `order_records` before
+// it, unless this should go first.
+pub fn Dispatcher.order_probe(edit self, now: MonotonicTime) -> Order? {
+  proved require not @is_asking_for_opening()
 
   claim @durable == old @durable and @newest == old @newest and @active == old @active
   claim @rewritten == old @rewritten
@@ -468,7 +477,7 @@ pub spec fn Dispatcher.is_stalled_at(self, disk: DiskId, now: MonotonicTime) -> 
 pub spec fn Dispatcher.can_leave_worn(self) -> Bool {
   @worn is some(worn)
     and @active == worn
-    and @unasked is none
+    and not @is_asking_for_opening()
     and @durable.end == @newest.end < @record_count
     and @flight_on(worn.other()) is none
 }

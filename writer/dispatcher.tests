@@ -2,7 +2,8 @@ import ../format/frame { origin }
 import ../tests/rig { at }
 
 fn Dispatcher.poll(edit self, elapsed: Duration) -> Order? {
-  @next_order(at(elapsed), @record_count)
+  if @next_to_ask is some(disk) { return @order_opening(disk, at(elapsed)) }
+  @order_records(at(elapsed), @record_count)
 }
 
 fn Dispatcher.order(edit self, elapsed: Duration) -> Order { @poll(elapsed) else panic("no order") }
@@ -143,7 +144,7 @@ test "a log moves while half its share is used, but not past that" {
   expect summary(dispatcher.order(2s)) == expected and dispatcher.rewritten == 1
 }
 
-fn Dispatcher.probe(edit self, elapsed: Duration) -> Order? { @next_probe(at(elapsed)) }
+fn Dispatcher.probe(edit self, elapsed: Duration) -> Order? { @order_probe(at(elapsed)) }
 
 test "the spare is probed only if the active disk takes over 10 ms, and it isn't known to be quicker" {
   (delay_a, delay_b, is_probed) = each((1s, 10ms, false), (1s, 10ms + 1us, true), (5ms, 1s, false))
