@@ -17,8 +17,9 @@ import ./recovery/recovery
 import ./recovery/transcript
 import ./salvage/salvage as salvaging
 import ./writer/backlog { Backlog }
-import ./writer/dispatcher { Dispatcher, Flight, Order }
+import ./writer/dispatcher { Dispatcher, Order }
 import ./writer/fingerprint
+import ./writer/lane { Flight }
 import ./writer/options as tuning
 import ./writer/prober { is_probe }
 
@@ -162,8 +163,9 @@ pub fn CaptionLog.clear_worn(edit self) {
 }
 
 // Returns a write to start now. Call it until it returns none: after `open`, `add`, `correct`,
-// `confirm`, `mark_worn` and `clear_worn`, and when the deadline comes. It may hold no records, and
-// only time the spare disk.
+// `confirm`, `mark_worn` and `clear_worn`, and when the deadline comes. Not every write holds
+// records: the first two are the opening, one for each disk, and a later one may be a probe of the
+// spare.
 pub fn CaptionLog.next_write(edit self, now: MonotonicTime) -> Write? {
   claim @acknowledged() == (old self).acknowledged()
   claim if result is some(write) { write.link.show == @dispatcher.show }
@@ -230,26 +232,16 @@ pub fn CaptionLog.next_write(edit self, now: MonotonicTime) -> Write? {
       and write.counts.recovered == if is_probe(write.link) { 0 } else { @dispatcher.opening.end }
   }
 
-  next = if @dispatcher.next_to_ask is some(disk) {
-    some(@dispatcher.order_opening(disk, now))
-  } else if @dispatcher.should_probe_first(now) {
-    none
-  } else {
-    @dispatcher.order_records(now, @backlog.reach())
-  }
-
-  order = next else {
-    probe = try @dispatcher.order_probe(now)
-    return write_for(probe, Counts { lines: 0, recovered: 0 }, [])
+  order = try @dispatcher.next_order(now, @backlog.reach())
+  if is_probe(order.link) {
+    return write_for(order, Counts { lines: 0, recovered: 0 }, [])
   }
 
   @backlog.mark_sent(order.link.stamp.end)
   proof record.payload_has_no_marks(@backlog.records[@backlog.released()..@backlog.sent])
   lines = @backlog.lines_released() else @line_count
   counts = Counts { lines, recovered: @dispatcher.recovered }
-  write = write_for(order, counts, zeros.hide(@backlog.outstanding()))
-  @dispatcher.allow_for(write.disk, write.bytes.size)
-  write
+  write_for(order, counts, zeros.hide(@backlog.outstanding()))
 }
 
 fn write_for(order: Order, counts: Counts, payload: [u8]) -> Write {

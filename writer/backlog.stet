@@ -108,12 +108,19 @@ pub fn Backlog.push(
   @batches.push(Batch { end, stop: @bytes.size, lines_before })
 }
 
-// Where the next write should end.
-pub fn Backlog.reach(self) -> Size {
-  claim @is_boundary(result) and @sent <= result <= @records.size
-  claim if @sent < @records.size { @sent < result <= @sent + @widest }
+// Where a write would end, in records since the log began, and how many bytes of them it would
+// hold.
+pub data Reach { end: Size, bytes: Size }
 
-  @batches.get(@first_unsent())?.end else @sent
+// The next write holds all the records that are outstanding, and one more batch if there is one.
+pub fn Backlog.reach(self) -> Reach {
+  claim @is_boundary(result.end) and @sent <= result.end <= @records.size
+  claim if @sent < @records.size { @sent < result.end <= @sent + @widest }
+  claim result.bytes == record.payload_of(@records[@released()..result.end]).size
+
+  start = @start_of(@spent)
+  next = @batches.get(@first_unsent()) else return Reach { end: @sent, bytes: @bytes.size - start }
+  Reach { end: next.end, bytes: next.stop - start }
 }
 
 // Notes that a write ends after `end` records. Its last batch takes no more records.

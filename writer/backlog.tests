@@ -3,7 +3,7 @@ test "a backlog that never empties still gives its memory back" {
   backlog.push(:caption("0"), 1, 0, 0, 1)
   for number in 1..1000 {
     backlog.push(:caption("{number}"), number + 1, number, 0, 1)
-    backlog.mark_sent(backlog.reach())
+    backlog.mark_sent(backlog.reach().end)
     expect backlog.outstanding() == concat(["{number - 1}", [0xfe]])
     backlog.release(number)
     expect backlog.bytes.size <= 8 and backlog.batches.size <= 2

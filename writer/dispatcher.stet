@@ -9,27 +9,19 @@
 must only panic explicitly
 
 import ../format/frame { Link, Stamp }
+import ./backlog { Reach }
 import ./copies { copies_of }
+import ./lane { Flight, Lane }
 import ./options { Options }
-import ./pace { Pace }
 import ./prober { Prober, is_probe }
 
 // However small the share, this many records can go in one write, so that a backlog still drains.
 const min_batch_records = 32
 
-// A large write gets more time, as if a disk wrote only 1 MB/s.
-const step_bytes = 2000
-const step_time = 2ms
-
 pub type DiskId = a | b
 
 // A write that the caller has to make.
 pub data Order { disk: DiskId, link: Link }
-
-// A write that has been asked for, and not yet confirmed. It gets `extra` time for its size.
-pub data Flight { link: Link, started: MonotonicTime, extra: Duration = 0s } where extra >= 0s
-
-type Lane { flight: Flight? = none, pace: Pace = Pace.new() }
 
 pub type Dispatcher {
   pub readonly show: u64,
@@ -120,11 +112,9 @@ pub type Dispatcher {
   }
 
   claim every method except [set_worn] { @worn == old @worn }
-  claim every method except [order_probe] { @prober.considered == old @prober.considered }
-
-spec fn Lane.copies_of(self, number: Int) -> Int {
-  if @flight is some(flight) and number < flight.link.stamp.end { 1 } else { 0 }
-}
+  claim every method except [next_order, order_probe] {
+    @prober.considered == old @prober.considered
+  }
 
 spec fn is_held(number: Int, writes: [Link]) -> Bool {
   any write in writes { write.previous.end <= number < write.stamp.end }
@@ -194,10 +184,26 @@ pub fn Dispatcher.usual_delay(self, disk: DiskId) -> Duration? { @lanes[Int(disk
 // True until each disk has been asked for the opening, even if one has already confirmed it.
 pub spec fn Dispatcher.is_asking_for_opening(self) -> Bool { @next_to_ask is not none }
 
+// Returns the write to start now, if there is one. The opening comes first, then records, and then
+// a probe. A write of records ends at `reach`.
+pub fn Dispatcher.next_order(edit self, now: MonotonicTime, reach: Reach) -> Order? {
+  proved require @can_reach(reach.end)
+
+  if @next_to_ask is some(disk) { return @order_opening(disk, now) }
+  if @should_probe_first(now) { return @order_probe(now) }
+  @order_records(now, reach) else @order_probe(now)
+}
+
+// True if a write that ends here brings one batch of new records, or none because there are none.
+pub spec fn Dispatcher.can_reach(self, end: Size) -> Bool {
+  (@newest.end < end <= @record_count or end == @record_count)
+    and end - @newest.end <= @batch_records()
+}
+
 // A session opens with one empty write, which goes to both disks, and the first to finish it
 // becomes the active disk. No record may go out before then: only a durable write makes sure that
 // no later session will get the same number.
-pub fn Dispatcher.order_opening(edit self, disk: DiskId, now: MonotonicTime) -> Order {
+fn Dispatcher.order_opening(edit self, disk: DiskId, now: MonotonicTime) -> Order {
   proved require @next_to_ask == disk
 
   claim @durable == old @durable and @newest == old @newest and @active == old @active
@@ -208,18 +214,15 @@ pub fn Dispatcher.order_opening(edit self, disk: DiskId, now: MonotonicTime) -> 
   link = Link { show: @show, previous: @durable, stamp: @newest }
   @next_to_ask = if disk == :a { :b } else { none }
   @prober.note_opening(now)
-  @lanes[Int(disk)].flight = Flight { link, started: now }
+  @lanes[Int(disk)].start(link, now)
   proof copies.one_more_write(@ordered, link, @newest.end, @newest.end)
   @ordered = proof_only(@ordered + [link])
   Order { disk, link }
 }
 
-// Returns a write of records to start now, if one is due. It ends after `reach` records.
-pub fn Dispatcher.order_records(edit self, now: MonotonicTime, reach: Size) -> Order? {
-  proved require not @is_asking_for_opening()
-  require @newest.end <= reach <= @record_count
-  proved require @newest.end < reach <= @record_count or reach == @record_count
-  proved require reach - @newest.end <= @batch_records()
+// Returns a write of records to start now, if one is due.
+fn Dispatcher.order_records(edit self, now: MonotonicTime, reach: Reach) -> Order? {
+  proved require not @is_asking_for_opening() and @can_reach(reach.end)
 
   claim @durable == old @durable
   claim @newest >= old @newest and @newest.session == old @newest.session
@@ -246,7 +249,7 @@ pub fn Dispatcher.order_records(edit self, now: MonotonicTime, reach: Size) -> O
     == ((old self).is_overdue(now) and not is_free_and_worn or (old self).should_move())
   claim @newest.era == old @newest.era + Int(@active != old @active)
   claim if @active != old @active {
-    result is some(order) and order.disk == @active and order.link.stamp.end == reach
+    result is some(order) and order.disk == @active and order.link.stamp.end == reach.end
   }
 
   // Each record that's sent again is counted, and that needs room in the share, or a dead disk.
@@ -284,18 +287,12 @@ pub fn Dispatcher.order_records(edit self, now: MonotonicTime, reach: Size) -> O
     @rewritten = Size.of(@rewritten + reissued) else panic("no record is reissued twice")
   }
 
-  @newest.end = reach
+  @newest.end = reach.end
   link = Link { show: @show, previous: @durable, stamp: @newest }
-  @lanes[Int(disk)].flight = Flight { link, started: now }
+  @lanes[Int(disk)].start(link, now, reach.bytes)
   proof copies.one_more_write(@ordered, link, old @newest.end, @newest.end)
   @ordered = proof_only(@ordered + [link])
   Order { disk, link }
-}
-
-// Gives the write that was just ordered the time that its size calls for.
-pub fn Dispatcher.allow_for(edit self, disk: DiskId, bytes: Size) {
-  edit flight = @lanes[Int(disk)].flight else panic("a write was just ordered")
-  flight.extra = step_time * (bytes / step_bytes)
 }
 
 fn Dispatcher.disk_for_records(self, now: MonotonicTime) -> DiskId? {
@@ -337,9 +334,8 @@ fn Dispatcher.is_clearly_quicker(self, disk: DiskId) -> Bool {
   usual * 2 < rival and rival - usual > @limits.min_patience
 }
 
-// Returns a probe to start now, if one is due. Records come first, so call `order_records` before
-// it, unless this should go first.
-pub fn Dispatcher.order_probe(edit self, now: MonotonicTime) -> Order? {
+// Returns a probe to start now, if one is due.
+fn Dispatcher.order_probe(edit self, now: MonotonicTime) -> Order? {
   proved require not @is_asking_for_opening()
 
   claim @durable == old @durable and @newest == old @newest and @active == old @active
@@ -365,14 +361,14 @@ pub fn Dispatcher.order_probe(edit self, now: MonotonicTime) -> Order? {
   spare = try @disk_to_probe(now)
 
   link = @prober.start(@show, now)
-  @lanes[Int(spare)].flight = Flight { link, started: now }
+  @lanes[Int(spare)].start(link, now)
   @ordered = proof_only(@ordered + [link])
   Order { disk: spare, link }
 }
 
 // A caller that confirms each write before it asks for the next may always have more records
 // waiting, so the probe goes before them. But not if they might need the spare.
-pub fn Dispatcher.should_probe_first(self, now: MonotonicTime) -> Bool {
+fn Dispatcher.should_probe_first(self, now: MonotonicTime) -> Bool {
   @prober.is_behind(@durable.end) and @disk_to_probe(now) is some(spare) and @is_idle(spare.other())
 }
 
@@ -439,16 +435,7 @@ pub fn Dispatcher.finish(edit self, order: Order, now: MonotonicTime) {
     identical(self, old self)
   }
 
-  edit lane = @lanes[Int(order.disk)]
-  flight = lane.flight else return
-  if flight.link != order.link { return }
-  if is_probe(order.link) {
-    lane.pace.learn_from_probe(now - flight.started, @limits)
-  } else {
-    lane.pace.learn(now - flight.started, @limits)
-  }
-
-  lane.flight = none
+  if not @lanes[Int(order.disk)].finish(order.link, now, @limits) { return }
   if @active is none { @active = order.disk }
   if order.link.stamp.end > @durable.end { @durable = order.link.stamp }
   @finished = proof_only(@finished + [order.link])

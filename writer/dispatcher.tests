@@ -2,8 +2,7 @@ import ../format/frame { origin }
 import ../tests/rig { at }
 
 fn Dispatcher.poll(edit self, elapsed: Duration) -> Order? {
-  if @next_to_ask is some(disk) { return @order_opening(disk, at(elapsed)) }
-  @order_records(at(elapsed), @record_count)
+  @next_order(at(elapsed), Reach { end: @record_count, bytes: 0 })
 }
 
 fn Dispatcher.order(edit self, elapsed: Duration) -> Order { @poll(elapsed) else panic("no order") }
