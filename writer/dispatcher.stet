@@ -1,10 +1,15 @@
 // Decides which records go to which disk and when, and which are acknowledged. It sees only their
-// numbers.
+// numbers and sizes.
 //
 // A disk has at most one write under way, and records that arrive meanwhile share the next one.
 // Every write starts at the first record that isn't acknowledged. So whichever write finishes, even
 // a stalled one from an earlier era, it leaves no gap. The exception is a probe, an empty write
 // that only finds out how quick the spare disk is.
+//
+// This file has the state and what's always true of it. choices.stet decides from that state, and
+// orders.stet acts on those decisions.
+
+part choices, orders
 
 must only panic explicitly
 
@@ -14,9 +19,6 @@ import ./copies { copies_of }
 import ./lane { Flight, Lane }
 import ./options { Options }
 import ./prober { Prober, is_probe }
-
-// However small the share, this many records can go in one write, so that a backlog still drains.
-const min_batch_records = 32
 
 pub type DiskId = a | b
 
@@ -181,251 +183,6 @@ pub fn Dispatcher.set_worn(edit self, disk: DiskId?) {
 
 pub fn Dispatcher.usual_delay(self, disk: DiskId) -> Duration? { @lanes[Int(disk)].pace.usual }
 
-// True until each disk has been asked for the opening, even if one has already confirmed it.
-pub spec fn Dispatcher.is_asking_for_opening(self) -> Bool { @next_to_ask is not none }
-
-// Returns the write to start now, if there is one. The opening comes first, then records, and then
-// a probe. A write of records ends at `reach`.
-pub fn Dispatcher.next_order(edit self, now: MonotonicTime, reach: Reach) -> Order? {
-  proved require @can_reach(reach.end)
-
-  if @next_to_ask is some(disk) { return @order_opening(disk, now) }
-  if @should_probe_first(now) { return @order_probe(now) }
-  @order_records(now, reach) else @order_probe(now)
-}
-
-// True if a write that ends here brings one batch of new records, or none because there are none.
-pub spec fn Dispatcher.can_reach(self, end: Size) -> Bool {
-  (@newest.end < end <= @record_count or end == @record_count)
-    and end - @newest.end <= @batch_records()
-}
-
-// A session opens with one empty write, which goes to both disks, and the first to finish it
-// becomes the active disk. No record may go out before then: only a durable write makes sure that
-// no later session will get the same number.
-fn Dispatcher.order_opening(edit self, disk: DiskId, now: MonotonicTime) -> Order {
-  proved require @next_to_ask == disk
-
-  claim @durable == old @durable and @newest == old @newest and @active == old @active
-  claim @rewritten == old @rewritten and @ordered == old @ordered + [result.link]
-  claim result == Order { disk, link: Link { show: @show, previous: @durable, stamp: @opening } }
-  claim (old self).is_idle(disk)
-
-  link = Link { show: @show, previous: @durable, stamp: @newest }
-  @next_to_ask = if disk == :a { :b } else { none }
-  @prober.note_opening(now)
-  @lanes[Int(disk)].start(link, now)
-  proof copies.one_more_write(@ordered, link, @newest.end, @newest.end)
-  @ordered = proof_only(@ordered + [link])
-  Order { disk, link }
-}
-
-// Returns a write of records to start now, if one is due.
-fn Dispatcher.order_records(edit self, now: MonotonicTime, reach: Reach) -> Order? {
-  proved require not @is_asking_for_opening() and @can_reach(reach.end)
-
-  claim @durable == old @durable
-  claim @newest >= old @newest and @newest.session == old @newest.session
-  claim if result is some(order) {
-    order.link == Link { show: @show, previous: @durable, stamp: @newest }
-      and (old self).is_idle(order.disk)
-  }
-
-  claim @ordered == old @ordered + if result is some(order) { [order.link] } else { [] }
-
-  // Each has a stamp of its own.
-  claim (@newest > old @newest) == (result is not none)
-
-  // No record waits while the active disk is free, unless that's worn and the other is busy.
-  claim if @durable.end < @record_count and @active is some(active) and @is_idle(active) {
-    @worn == active and not @is_idle(active.other())
-  }
-
-  // Each switch starts an era, and happens exactly when a write is overdue or a move is called for.
-  // But if a worn disk is active and free, the overdue write is the other's, and the log stays.
-  spec is_free_and_worn =
-    old @worn is some(worn) and old @active == worn and (old self).is_idle(worn)
-  claim (@active != old @active)
-    == ((old self).is_overdue(now) and not is_free_and_worn or (old self).should_move())
-  claim @newest.era == old @newest.era + Int(@active != old @active)
-  claim if @active != old @active {
-    result is some(order) and order.disk == @active and order.link.stamp.end == reach.end
-  }
-
-  // Each record that's sent again is counted, and that needs room in the share, or a dead disk.
-  spec outstanding = old @newest.end - old @durable.end
-  claim @rewritten == old @rewritten + if result is none { 0 } else { outstanding }
-  claim if @rewritten > old @rewritten and not (old self).is_within_share() {
-    (old self).blocked_since() is some(since) and now >= since + @limits.give_up_after
-  }
-
-  // Going back to a quicker disk writes nothing twice, and nor does leaving a worn one. Only a
-  // stall does.
-  claim if @rewritten > old @rewritten {
-    not (old self).should_move()
-      and old @active is some(left)
-      and (old self).is_stalled_at(left, now)
-      and (old self).blocked_since() is some(since)
-      and now >= since + @limits.min_patience
-  }
-
-  // Rule 12.
-  claim if result is some(order) and order.disk == @worn {
-    (old self).is_stalled_at(order.disk.other(), now)
-  }
-
-  claim if (old self).can_leave_worn() { result is some(order) and order.disk != @worn }
-
-  // No one stall rewrites a large part of the log.
-  claim @rewritten - old @rewritten <= max(@share(), 32)
-
-  disk = try @disk_for_records(now)
-  if disk != @active {
-    @active = disk
-    @newest.era = successor(@newest.era)
-    reissued = @newest.end - @durable.end
-    @rewritten = Size.of(@rewritten + reissued) else panic("no record is reissued twice")
-  }
-
-  @newest.end = reach.end
-  link = Link { show: @show, previous: @durable, stamp: @newest }
-  @lanes[Int(disk)].start(link, now, reach.bytes)
-  proof copies.one_more_write(@ordered, link, old @newest.end, @newest.end)
-  @ordered = proof_only(@ordered + [link])
-  Order { disk, link }
-}
-
-fn Dispatcher.disk_for_records(self, now: MonotonicTime) -> DiskId? {
-  active = try @active
-  if @should_move() { return active.other() }
-  awaited = @awaited_disk(active)
-  if @is_overdue(now) { return awaited.other() }
-  if @durable.end < @record_count and @is_idle(awaited) { awaited } else { none }
-}
-
-// The disk that records wait for until its write is overdue. A worn disk doesn't get them just for
-// being free first (rule 12).
-fn Dispatcher.awaited_disk(self, active: DiskId) -> DiskId {
-  if @worn == active and @is_idle(active) { active.other() } else { active }
-}
-
-fn Dispatcher.is_overdue(self, now: MonotonicTime) -> Bool {
-  @deadline() is some(due) and now >= due
-}
-
-// A move waits until all that was sent is acknowledged, so that it writes nothing twice.
-fn Dispatcher.should_move(self) -> Bool {
-  active = @active else return false
-  @durable.end == @newest.end < @record_count
-    and @is_preferred(active.other())
-    and @is_idle(active.other())
-}
-
-// Rules 7 and 12. A disk that's quick may also stall often, so half the share is kept for real
-// stalls.
-fn Dispatcher.is_preferred(self, spare: DiskId) -> Bool {
-  if @worn is some(worn) { return spare != worn }
-  @is_clearly_quicker(spare) and @rewritten <= @share() / 2
-}
-
-fn Dispatcher.is_clearly_quicker(self, disk: DiskId) -> Bool {
-  usual = @usual_delay(disk) else return false
-  rival = @usual_delay(disk.other()) else return false
-  usual * 2 < rival and rival - usual > @limits.min_patience
-}
-
-// Returns a probe to start now, if one is due.
-fn Dispatcher.order_probe(edit self, now: MonotonicTime) -> Order? {
-  proved require not @is_asking_for_opening()
-
-  claim @durable == old @durable and @newest == old @newest and @active == old @active
-  claim @rewritten == old @rewritten
-  claim if result is some(order) {
-    is_probe(order.link)
-      and order.link.show == @show
-      and (old self).is_idle(order.disk)
-      and @active == order.disk.other()
-      and @worn is none
-      and @ordered == old @ordered + [order.link]
-  } else {
-    @is_as_before(old self)
-  }
-
-  claim if (old self).should_probe_first(now) { result is not none }
-
-  // An idle log probes once more at most.
-  claim @has_considered_probe()
-  claim if (old self).has_considered_probe() and @durable.end == @record_count { result is none }
-
-  if not @prober.consider(@durable.end, @record_count) { return none }
-  spare = try @disk_to_probe(now)
-
-  link = @prober.start(@show, now)
-  @lanes[Int(spare)].start(link, now)
-  @ordered = proof_only(@ordered + [link])
-  Order { disk: spare, link }
-}
-
-// A caller that confirms each write before it asks for the next may always have more records
-// waiting, so the probe goes before them. But not if they might need the spare.
-fn Dispatcher.should_probe_first(self, now: MonotonicTime) -> Bool {
-  @prober.is_behind(@durable.end) and @disk_to_probe(now) is some(spare) and @is_idle(spare.other())
-}
-
-fn Dispatcher.disk_to_probe(self, now: MonotonicTime) -> DiskId? {
-  // A worn spare isn't worth timing, and a worn disk's spare is kept free for records.
-  if @worn is not none { return none }
-
-  active = try @active
-  spare = active.other()
-  if @usual_delay(active) is some(usual) and usual <= @limits.min_patience { return none }
-  if @prober.is_too_soon(now) { return none }
-
-  // A spare that's known to be quicker is kept free for records.
-  if @is_idle(spare) and not @is_clearly_quicker(spare) { spare } else { none }
-}
-
-// True if the log has considered a probe since the last record was added.
-pub spec fn Dispatcher.has_considered_probe(self) -> Bool { @prober.considered == @record_count }
-
-// True if nothing has changed, except that a probe was considered.
-pub spec fn Dispatcher.is_as_before(self, before: Dispatcher) -> Bool {
-  identical(self, Dispatcher { ..before, prober: @prober }) and @prober.is_as_before(before.prober)
-}
-
-// When to bypass a stalled disk, unless a write finishes first. It's none if that wouldn't help.
-pub fn Dispatcher.deadline(self) -> MonotonicTime? {
-  // While the other disk is free, no record waits on a stalled one for long.
-  claim if @blocked_since() is some(since) and (@is_idle(:a) or @is_idle(:b)) {
-    result is some(due) and since + @limits.min_patience <= due <= since + @longest_wait()
-  }
-
-  awaited = @awaited_disk(try @active)
-  lane = @lanes[Int(awaited)]
-  flight = try lane.flight
-  if @durable.end == @record_count or not @is_idle(awaited.other()) { return none }
-  is_affordable = @durable.end == @newest.end or @is_within_share()
-  patience = min(lane.pace.patience(@limits) + flight.extra, @limits.max_patience)
-  flight.started + if is_affordable { patience } else { @limits.give_up_after }
-}
-
-// This looks only at past reissues, so that a stall in a first burst is bypassed like any other.
-// The share can therefore be exceeded by one batch.
-fn Dispatcher.is_within_share(self) -> Bool {
-  spec added = @record_count - @recovered
-  claim result == ((@rewritten - @limits.rewrite_grace) * 100 <= @limits.rewrite_percent * added)
-
-  @rewritten <= @share()
-}
-
-// How many records may have been written twice by now.
-fn Dispatcher.share(self) -> Int {
-  @limits.rewrite_grace + (@record_count - @recovered) * @limits.rewrite_percent / 100
-}
-
-// The most new records that one write may bring, since a stall would have them all written twice.
-pub fn Dispatcher.batch_records(self) -> Int { max(@share(), min_batch_records) }
-
 // Notes that a write is durable. An order that isn't under way is ignored.
 pub fn Dispatcher.finish(edit self, order: Order, now: MonotonicTime) {
   claim if (old self).is_under_way(order) {
@@ -442,6 +199,17 @@ pub fn Dispatcher.finish(edit self, order: Order, now: MonotonicTime) {
 }
 
 fn Dispatcher.is_idle(self, disk: DiskId) -> Bool { @lanes[Int(disk)].flight is none }
+
+// True until each disk has been asked for the opening, even if one has already confirmed it.
+pub spec fn Dispatcher.is_asking_for_opening(self) -> Bool { @next_to_ask is not none }
+
+// True if the log has considered a probe since the last record was added.
+pub spec fn Dispatcher.has_considered_probe(self) -> Bool { @prober.considered == @record_count }
+
+// True if nothing has changed, except that a probe was considered.
+pub spec fn Dispatcher.is_as_before(self, before: Dispatcher) -> Bool {
+  identical(self, Dispatcher { ..before, prober: @prober }) and @prober.is_as_before(before.prober)
+}
 
 // The write that a disk has under way.
 pub spec fn Dispatcher.flight_on(self, disk: DiskId) -> Flight? { @lanes[Int(disk)].flight }
