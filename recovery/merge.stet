@@ -11,23 +11,15 @@ import ../format/frame { Frame, Stamp, origin }
 // A write that was once durable, since a later one follows it, is on neither disk.
 pub data Missing { stamp: Stamp }
 
-// Returns the history's frames, oldest first.
-pub fn stitch(take frames: List<Frame>) -> List<Frame> fails Missing {
-  claim if is_intact(old frames) { succeeds }
-  claim if succeeds { is_unbroken(result) }
-  claim if succeeds {
-    every kept in result { (old frames).has(kept) }
-  }
-
-  claim if succeeds {
-    every found in old frames { found.link.stamp <= tip(result) }
-  }
+// Puts frames in the order of their stamps. Those that share one keep their order.
+pub fn oldest_first(take frames: List<Frame>) -> List<Frame> {
+  claim is_oldest_first(result) and is_permutation(result, old frames)
 
   frames.sort_with((a, b) => a.link.stamp < b.link.stamp)
-  path_to_last(frames)
+  frames
 }
 
-// The same, for frames that are already in order.
+// Returns the history's frames, oldest first.
 pub fn path_to_last(sorted: [Frame]) -> List<Frame> fails Missing {
   proved require is_oldest_first(sorted)
 

@@ -6,8 +6,10 @@ fn write(previous: Stamp, own: Stamp, name: Str) -> Frame {
   Frame { link: Link { show: 0, previous, stamp: own }, counts: none, payload: name.bytes }
 }
 
+fn history_of(take frames: List<Frame>) -> List<Frame> { path_to_last(oldest_first(frames)) }
+
 fn stitched(take frames: List<Frame>) -> Text {
-  stitch(frames).map(kept => kept.payload.utf8_lossy()).join(" ")
+  history_of(frames).map(kept => kept.payload.utf8_lossy()).join(" ")
 }
 
 expect stitched([]) == ""
@@ -40,5 +42,5 @@ test "any tree in any order gives the path to its newest frame" (picks: List<(u8
     paths.push(path + [own])
   }
 
-  expect stitch(frames).map(kept => kept.link.stamp) == paths[paths.size - 1]
+  expect history_of(frames).map(kept => kept.link.stamp) == paths[paths.size - 1]
 }

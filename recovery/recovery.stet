@@ -93,9 +93,9 @@ fn history_in(take frames: List<Frame>) -> List<Frame> fails Damaged {
       and every found in old frames { found.link.stamp <= merge.tip(result) }
   }
 
-  frames.sort_with((a, b) => a.link.stamp < b.link.stamp)
-  if splits.are_split(frames) { fail Damaged.split }
-  merge.path_to_last(frames) catch missing { fail Damaged.missing_write(missing.stamp.end) }
+  sorted = merge.oldest_first(frames)
+  if splits.are_split(sorted) { fail Damaged.split }
+  merge.path_to_last(sorted) catch missing { fail Damaged.missing_write(missing.stamp.end) }
 }
 
 fn transcribe(show: u64, history: [Frame]) -> Transcript fails Damaged {

@@ -59,7 +59,7 @@ pub fn choose(sorted: [Frame]) -> List<Piece> {
   }
 
   // A history that has no hole is read just as recovery reads it.
-  history = merge.stitch(sorted) catch _ { return around_holes(sorted) }
+  history = merge.path_to_last(sorted) catch _ { return around_holes(sorted) }
   prove every issued: Ledger {
     if vouches_for(issued, sorted) {
       merge.tip(history) == merge.tip(sorted) and issued.explains(history)

@@ -131,7 +131,7 @@ pub fn of(disk_a: [u8]?, disk_b: [u8]?) -> Salvage fails Damaged {
     shows.identify(writes, none)
   }
 
-  (chosen, lines_before, is_split) = numbered_pieces(valid_among(writes))
+  (chosen, lines_before, is_split) = numbered_pieces(merge.oldest_first(valid_among(writes)))
   may_end_early = may_lack_its_end(disk_a, show) or may_lack_its_end(disk_b, show)
   assemble(show, may_end_early, is_split, chosen, lines_before)
 }
@@ -204,6 +204,7 @@ fn assemble(
 // A write whose lines contradict those before it is invalid too, so this starts again without it.
 // No log makes such a write.
 fn numbered_pieces(take writes: List<Frame>) -> (List<Piece>, List<Bounds>, Bool) {
+  proved require merge.is_oldest_first(writes)
   proved require every write in writes { write.link.previous.end <= write.link.stamp.end }
 
   claim pieces.are_in_order(result.0) and result.1.size == result.0.size
@@ -218,6 +219,7 @@ fn numbered_pieces(take writes: List<Frame>) -> (List<Piece>, List<Bounds>, Bool
   }
 
   loop {
+    invariant merge.is_oldest_first(writes)
     invariant every write in writes {
       write.link.previous.end <= write.link.stamp.end and (old writes).has(write)
     }
@@ -225,8 +227,6 @@ fn numbered_pieces(take writes: List<Frame>) -> (List<Piece>, List<Bounds>, Bool
     invariant every issued: Ledger {
       if vouches_for(issued, old writes) { writes == old writes }
     }
-
-    writes.sort_with((a, b) => a.link.stamp < b.link.stamp)
 
     is_split = splits.are_split(writes)
     prove every issued: Ledger {
