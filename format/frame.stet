@@ -17,7 +17,7 @@ must only panic explicitly
 
 import crc
 
-pub const start_byte: u8 = 0xff
+const start_byte: u8 = 0xff
 const checksum_at = 4
 const stamp_at = 8
 const previous_at = 32
@@ -141,8 +141,25 @@ pub fn scan(disk: [u8]) -> List<Frame> {
   frames
 }
 
+// True if a disk's last bytes are a whole frame that passes the test.
+pub fn ends_in(disk: [u8], is_wanted: pure fn(Frame) -> Bool) -> Bool {
+  claim result == any start in 0..disk.size {
+    any last: Frame { lies_last(disk, start, last) and is_wanted(last) }
+  }
+
+  for start in reverse 0..disk.size {
+    if disk[start] != start_byte { continue }
+    last = decode(disk[start..]) else continue
+    if start + last.header_size() + last.payload.size == disk.size and is_wanted(last) {
+      return true
+    }
+  }
+
+  false
+}
+
 // Returns the frame that these bytes begin with, if it's whole.
-pub fn decode(bytes: [u8]) -> Frame? {
+fn decode(bytes: [u8]) -> Frame? {
   claim if result is some(frame) { lies_at(bytes, 0, frame) }
   claim every frame: Frame {
     if lies_at(bytes, 0, frame) { result == frame }
@@ -229,6 +246,10 @@ pub spec fn lies_at(disk: [u8], start: Int, frame: Frame) -> Bool {
   end = start + frame.header_size() + frame.payload.size
   0 <= start <= end <= disk.size
     and spells(disk[start..end], frame.link, frame.counts, frame.payload)
+}
+
+pub spec fn lies_last(disk: [u8], start: Int, frame: Frame) -> Bool {
+  lies_at(disk, start, frame) and start + frame.header_size() + frame.payload.size == disk.size
 }
 
 // True if this position is inside a frame. Since no write lands over another, a write can only

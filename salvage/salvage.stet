@@ -13,6 +13,7 @@ import ../recovery/transcript { is_coherent, lines_after }
 import ./lineage { vouches_for }
 import ./numbering { Bounds }
 import ./pieces { Piece }
+import ./survivors { ends_well }
 import ./typed { Typed }
 
 // A run of `size` records that can't be given, and how many of each kind it lost. Those are both
@@ -88,21 +89,6 @@ pub spec fn line_of(records: [Record], number: Size) -> Int {
   }
 }
 
-// True if a disk can be read, and is empty or ends in a whole write.
-spec fn ends_well(disk: [u8]?, show: u64) -> Bool {
-  disk is some(bytes)
-    and (bytes.is_empty() or any start in 0..bytes.size { ends_from(bytes, start, show) })
-}
-
-// A write that only passes for show 0's, because its version is damaged, isn't whole.
-spec fn ends_from(disk: [u8], start: Int, show: u64) -> Bool {
-  any last: Frame {
-    frame.lies_at(disk, start, last)
-      and start + last.header_size() + last.payload.size == disk.size
-      and (show == 0 or not last.may_have_lost_its_id())
-  }
-}
-
 pub fn of(disk_a: [u8]?, disk_b: [u8]?) -> Salvage fails Damaged {
   spec frames = frame.scan(disk_a else []) + frame.scan(disk_b else [])
   claim if shows.admit(frames, none) { succeeds and shows.belong_to(frames, result.show) }
@@ -125,42 +111,12 @@ pub fn of(disk_a: [u8]?, disk_b: [u8]?) -> Salvage fails Damaged {
   }
 
   var writes = frame.scan(disk_a else []) + frame.scan(disk_b else [])
-  show = shows.identify(writes, none) catch _ {
-    // A damaged write mustn't pass for a second show's.
-    writes.retain(write => not write.may_have_lost_its_id())
-    shows.identify(writes, none)
-  }
-
-  (chosen, lines_before, is_split) = numbered_pieces(merge.oldest_first(valid_among(writes)))
-  may_end_early = may_lack_its_end(disk_a, show) or may_lack_its_end(disk_b, show)
+  show = survivors.identify_show(edit writes)
+  (chosen, lines_before, is_split) =
+    numbered_pieces(merge.oldest_first(survivors.valid_among(writes)))
+  may_end_early =
+    survivors.may_lack_its_end(disk_a, show) or survivors.may_lack_its_end(disk_b, show)
   assemble(show, may_end_early, is_split, chosen, lines_before)
-}
-
-fn may_lack_its_end(disk: [u8]?, show: u64) -> Bool {
-  claim result == not ends_well(disk, show)
-
-  bytes = disk else return true
-  for start in reverse 0..bytes.size {
-    if bytes[start] != frame.start_byte { continue }
-    last = frame.decode(bytes[start..]) else continue
-    is_at_end = start + last.header_size() + last.payload.size == bytes.size
-    if is_at_end and (show == 0 or not last.may_have_lost_its_id()) { return false }
-  }
-
-  not bytes.is_empty()
-}
-
-fn valid_among(take writes: List<Frame>) -> List<Frame> {
-  claim every write in result {
-    write.link.previous.end <= write.link.stamp.end and (old writes).has(write)
-  }
-
-  claim every issued: Ledger {
-    if vouches_for(issued, old writes) { result == old writes }
-  }
-
-  writes.retain(write => typed.all_in(write) is not none)
-  writes
 }
 
 fn assemble(
