@@ -7,7 +7,8 @@
 // - those that the next session recovered, as far as that session's were kept in turn
 // - those before the start of one of its own writes of records, since they were acknowledged
 //
-// On split disks a reopening has dropped acknowledged records too, so only the first kind counts.
+// If the writes are split, a reopening has dropped acknowledged records too, so only the first kind
+// counts.
 
 must only panic explicitly
 
@@ -101,7 +102,10 @@ fn around_holes(sorted: [Frame]) -> List<Piece> {
   }
 
   newest = merge.tip(sorted)
-  is_split = splits.are_split(sorted)
+
+  // This isn't the salvage's `is_split`, since these writes stop at its end. If only a newer write
+  // shows the split, these still count as keeping what was acknowledged, and more can be given.
+  are_acknowledged_kept = not splits.are_split(sorted)
   var pieces = List<Piece>(), session = newest.session
 
   // This session's first `kept` records are the newest write's too, and it recovered at least
@@ -150,7 +154,7 @@ fn around_holes(sorted: [Frame]) -> List<Piece> {
     // A log that died while opening shares its number with the next, and may have recovered less.
     if start < (recovered else 0) { continue }
     recovered = recovered_by(write)
-    if start < stamp.end and not is_split { kept = max(kept, start) }
+    if start < stamp.end and are_acknowledged_kept { kept = max(kept, start) }
 
     prove every issued: Ledger {
       if vouches_for(issued, sorted) { is_kept(issued, session, kept, issued.records_at(newest)) }
