@@ -237,8 +237,8 @@ pub fn CaptionLog.next_write(edit self, now: MonotonicTime) -> Write? {
     return write_for(order, Counts { lines: 0, recovered: 0 }, [])
   }
 
-  @backlog.mark_sent(order.link.stamp.end)
-  proof record.payload_has_no_marks(@backlog.records[@backlog.released()..@backlog.sent])
+  @backlog.note_sent(order.link.stamp.end)
+  proof record.payload_has_no_reserved_bytes(@backlog.records[@backlog.released()..@backlog.sent])
   lines = @backlog.lines_released() else @line_count
   counts = Counts { lines, recovered: @dispatcher.recovered }
   write_for(order, counts, zeros.hide(@backlog.outstanding()))

@@ -12,7 +12,7 @@ import ./format/frame { Frame, Stamp }
 import ./format/record { Record }
 import ./proofs/disks { Disks }
 import ./proofs/protocol { Session }
-import ./proofs/sessions
+import ./proofs/salvageable
 import ./recovery/ledger { Issued, Ledger }
 import ./recovery/merge
 import ./recovery/splits
@@ -49,7 +49,7 @@ pub unique type Studio {
   }
 
   claim every write in @writes { @issued.lists(disks.frame_of(write)) }
-  claim sessions.carries_on(session_of(@log), @issued, @acknowledged)
+  claim salvageable.carries_on(session_of(@log), @issued, @acknowledged)
   claim every write in @writes {
     any issued in @issued.writes { lineage.is_copy_of(disks.frame_of(write), issued) }
   }
@@ -94,10 +94,10 @@ pub fn Studio.crash(edit self, options: Options, show: u64) -> Transcript fails 
 
   spec before = session_of(@log)
   proof disks.scan_is_intact(@disks, @writes, @issued)
-  proof sessions.one_show(before, @issued, @acknowledged, frames)
+  proof salvageable.one_show(before, @issued, @acknowledged, frames)
   (log, recovered) = captionlog.open(@disks.a, @disks.b, options, show)
   proof protocol.reopening(before, session_of(log), @issued, @acknowledged)
-  proof sessions.reopening(before, session_of(log), @issued, @acknowledged)
+  proof salvageable.reopening(before, session_of(log), @issued, @acknowledged)
   @log = log
   recovered
 }
@@ -135,7 +135,7 @@ pub fn Studio.salvage(self, disk_a: [u8]?, disk_b: [u8]?) -> Salvage fails Damag
     }
   }
 
-  proof sessions.one_show(session_of(@log), @issued, @acknowledged, frames)
+  proof salvageable.one_show(session_of(@log), @issued, @acknowledged, frames)
   captionlog.salvage(disk_a, disk_b)
 }
 
@@ -175,7 +175,7 @@ pub fn Studio.add(edit self, text: Str) {
   @log.add(text)
   @typed = proof_only(@typed + [:caption(text)])
   proof protocol.adding(before, session_of(@log), :caption(text), @issued, @acknowledged)
-  proof sessions.adding(before, session_of(@log), :caption(text), @issued, @acknowledged)
+  proof salvageable.adding(before, session_of(@log), :caption(text), @issued, @acknowledged)
 }
 
 pub fn Studio.correct(edit self, line: Int, text: Str) fails NoSuchLine {
@@ -184,7 +184,7 @@ pub fn Studio.correct(edit self, line: Int, text: Str) fails NoSuchLine {
   spec next = Record.correction(_receipt.line, text)
   @typed = proof_only(@typed + [next])
   proof protocol.adding(before, session_of(@log), next, @issued, @acknowledged)
-  proof sessions.adding(before, session_of(@log), next, @issued, @acknowledged)
+  proof salvageable.adding(before, session_of(@log), next, @issued, @acknowledged)
 }
 
 pub fn Studio.mark_worn(edit self, disk: DiskId) { @log.mark_worn(disk) }
@@ -204,13 +204,13 @@ pub fn Studio.next_write(edit self, now: MonotonicTime) -> Write? {
   @writes = proof_only(@writes + [write])
   if is_probe(write.link) {
     proof protocol.probing(before, write.link, @issued, @acknowledged)
-    proof sessions.probing(before, write.link, @issued, @acknowledged)
+    proof salvageable.probing(before, write.link, @issued, @acknowledged)
     @issued = proof_only(@issued.with_write(Issued { link: write.link, records: [], recovered: 0 }))
     return write
   }
 
   proof protocol.writing(before, session_of(@log), @issued, @acknowledged)
-  proof sessions.writing(before, session_of(@log), @issued, @acknowledged)
+  proof salvageable.writing(before, session_of(@log), @issued, @acknowledged)
   prove ledger.carries(disks.frame_of(write), session_of(@log).newest_write().records)
   @issued = proof_only(@issued.with_write(session_of(@log).newest_write()))
   write

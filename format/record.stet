@@ -69,7 +69,7 @@ fn decode(bytes: [u8]) -> Record? {
   claim every record: Record {
     if bytes + [end_byte] == bytes_of(record) { result == record }
   } by {
-    if record is :caption(typed) { text_has_no_marks(typed) }
+    if record is :caption(typed) { text_has_no_reserved_bytes(typed) }
     if record is :correction(number, _) { number_reads_back(number, 0) }
   }
 
@@ -90,28 +90,28 @@ pub proof fn payload_splits(records: [Record], start: Int, middle: Int, end: Int
 }
 
 // No text can pass for the start of a frame, or for a hidden zero.
-pub proof fn payload_has_no_marks(records: [Record]) {
+pub proof fn payload_has_no_reserved_bytes(records: [Record]) {
   claim not payload_of(records).has(0xff) and not payload_of(records).has(0xfc)
 
   if records.last() is some(last) {
-    payload_has_no_marks(records[..records.size - 1])
-    text_has_no_marks(text_of(last))
+    payload_has_no_reserved_bytes(records[..records.size - 1])
+    text_has_no_reserved_bytes(text_of(last))
   }
 }
 
-proof fn text_has_no_marks(text: [u8]) {
+proof fn text_has_no_reserved_bytes(text: [u8]) {
   require is_utf8(text)
 
   claim every byte in text { byte < 0xfc }
   decreases text.size
 
-  if text.size > 0 { text_has_no_marks(text[utf8_width(text[0])..]) }
+  if text.size > 0 { text_has_no_reserved_bytes(text[utf8_width(text[0])..]) }
 }
 
 proof fn ends_at_its_end_byte(record: Record) {
   claim bytes_of(record).find(end_byte) == bytes_of(record).size - 1
 
-  text_has_no_marks(text_of(record))
+  text_has_no_reserved_bytes(text_of(record))
 }
 
 pub proof fn captions_between(records: [Record], start: Int, end: Int) {

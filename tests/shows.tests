@@ -107,7 +107,7 @@ unique type Show {
   issued: List<Write> = [],
   under_way: List<Write> = [],
   // Whether each disk has more than the show's very first write.
-  is_marked: [Bool; 2] = [false, false],
+  has_later_writes: [Bool; 2] = [false, false],
 }
 
 fn Show.new(id: u64) -> Show { Show { id, log: captionlog.open([], [], show: id).0 } }
@@ -120,7 +120,7 @@ fn Show.act(edit self, edit rng: random.Rng, elapsed: Duration) {
     else => if not @under_way.is_empty() {
       write = @under_way.remove(rng.below(@under_way.size))
       @disks.confirm(edit @log, write)
-      if write.bytes != @issued[0].bytes { @is_marked[Int(write.disk)] = true }
+      if write.bytes != @issued[0].bytes { @has_later_writes[Int(write.disk)] = true }
     }
   }
 
@@ -155,7 +155,7 @@ test "no write of another show changes a log" (ids: TwoIds, seed: u64, steps: u8
 
 test "no pair of disks recovers as two shows" (ids: TwoIds, seed: u64, steps: u8) {
   shows = two_shows([ids.one, ids.other], [seed, seed +% u64(each(0, 1))], steps)
-  is_mixed = shows[0].is_marked[0] and shows[1].is_marked[1]
+  is_mixed = shows[0].has_later_writes[0] and shows[1].has_later_writes[1]
   transcript = captionlog.recover(shows[0].disks.a, shows[1].disks.b) catch e {
     if is_mixed {
       expect "{e}".contains("{ids.one}") and "{e}".contains("{ids.other}")

@@ -124,7 +124,7 @@ pub fn Backlog.reach(self) -> Reach {
 }
 
 // Notes that a write ends after `end` records. Its last batch takes no more records.
-pub fn Backlog.mark_sent(edit self, end: Size) {
+pub fn Backlog.note_sent(edit self, end: Size) {
   proved require @is_boundary(end)
 
   @sent = end

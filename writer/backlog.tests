@@ -3,7 +3,7 @@ test "a backlog that never empties still gives its memory back" {
   backlog.push(:caption("0"), 1, 0, 0, 1)
   for number in 1..1000 {
     backlog.push(:caption("{number}"), number + 1, number, 0, 1)
-    backlog.mark_sent(backlog.reach().end)
+    backlog.note_sent(backlog.reach().end)
     expect backlog.outstanding() == concat(["{number - 1}", [0xfe]])
     backlog.release(number)
     expect backlog.bytes.size <= 8 and backlog.batches.size <= 2
@@ -16,7 +16,7 @@ test "draining a long backlog moves no more bytes than it held" {
   for end in 1..=1000 { backlog.push(:caption("123456789"), end, end - 1, 0, 1) }
   for end in 1..=1000 {
     size = backlog.bytes.size
-    backlog.mark_sent(end)
+    backlog.note_sent(end)
     backlog.release(end)
     if backlog.bytes.size < size { moved += backlog.bytes.size }
   }
