@@ -116,7 +116,8 @@ pub proof fn confirming(before: Session, after: Session, issued: Ledger, safe: [
   claim after.leads(issued), after.secures(issued, acknowledged), safe.is_prefix_of(acknowledged)
 }
 
-// The new session's `durable` is recovery's tip.
+// The new session's `durable` is recovery's tip. It leads, so its opening outranks both kinds of
+// late write: any from a session that it has seen, and the opening of one that it hasn't.
 pub proof fn reopening(before: Session, after: Session, issued: Ledger, safe: [Record]) {
   require before.leads(issued), before.secures(issued, safe)
   require after.durable >= before.anchor(), after.durable == origin or issued.has(after.durable)

@@ -164,15 +164,6 @@ pub spec fn is_opening(link: Link) -> Bool {
     and link.stamp.end == link.previous.end
 }
 
-// A new session outranks both kinds of late write: any from a session that it has seen, and the
-// opening of one that it hasn't, which must have recovered no more than this one did.
-pub proof fn late_writes_are_older(tip: Stamp, other: Stamp) {
-  require tip.is_plausible(), other.is_plausible()
-
-  claim if other.session <= tip.session { other < opening_after(tip) }
-  claim if other < tip { opening_after(other) < opening_after(tip) }
-}
-
 pub fn Dispatcher.add_record(edit self) { @record_count += 1 }
 
 pub fn Dispatcher.set_worn(edit self, disk: DiskId?) {
