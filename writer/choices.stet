@@ -6,12 +6,14 @@ part of dispatcher
 // However small the share, this many records can go in one write, so that a backlog still drains.
 const min_batch_records = 32
 
+// The disk to write the waiting records to now, if there is one.
 fn Dispatcher.disk_for_records(self, now: MonotonicTime) -> DiskId? {
+  if @durable.end == @record_count { return none }
   active = try @active
   if @should_move() { return active.other() }
   awaited = @awaited_disk(active)
   if @is_overdue(now) { return awaited.other() }
-  if @durable.end < @record_count and @is_idle(awaited) { awaited } else { none }
+  if @is_idle(awaited) { awaited } else { none }
 }
 
 // The disk that records wait for until its write is overdue. A worn disk doesn't get them just for

@@ -8,8 +8,8 @@ pub fn Dispatcher.next_order(edit self, now: MonotonicTime, reach: Reach) -> Ord
   proved require @can_reach(reach.end)
 
   if @next_to_ask is some(disk) { return @order_opening(disk, now) }
-  if @should_probe_first(now) { return @order_probe(now) }
-  @order_records(now, reach) else @order_probe(now)
+  if not @should_probe_first(now) and @order_records(now, reach) is some(order) { return order }
+  @order_probe(now)
 }
 
 // True if a write that ends here brings one batch of new records, or none because there are none.
