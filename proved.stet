@@ -209,6 +209,7 @@ pub fn Studio.next_write(edit self, now: MonotonicTime) -> Write? {
     return write
   }
 
+  prove write.link == session_of(@log).newest_write().link
   proof protocol.writing(before, session_of(@log), @issued, @acknowledged)
   proof salvageable.writing(before, session_of(@log), @issued, @acknowledged)
   prove ledger.carries(disks.frame_of(write), session_of(@log).newest_write().records)

@@ -7,6 +7,15 @@ part of dispatcher
 pub fn Dispatcher.next_order(edit self, now: MonotonicTime, reach: Reach) -> Order? {
   proved require @can_reach(reach.end)
 
+  // A write takes a disk that's free, and any but a probe is the newest.
+  claim @durable == old @durable
+  claim if result is some(order) { (old self).is_idle(order.disk) }
+  claim if result is some(order) and not is_probe(order.link) {
+    order.link == Link { show: @show, previous: @durable, stamp: @newest }
+  } else {
+    @newest == old @newest
+  }
+
   if @next_to_ask is some(disk) { return @order_opening(disk, now) }
   if not @should_probe_first(now) and @order_records(now, reach) is some(order) { return order }
   @order_probe(now)
@@ -27,7 +36,6 @@ fn Dispatcher.order_opening(edit self, disk: DiskId, now: MonotonicTime) -> Orde
   claim @durable == old @durable and @newest == old @newest and @active == old @active
   claim @rewritten == old @rewritten and @ordered == old @ordered + [result.link]
   claim result == Order { disk, link: Link { show: @show, previous: @durable, stamp: @opening } }
-  claim (old self).is_idle(disk)
 
   link = Link { show: @show, previous: @durable, stamp: @newest }
   @next_to_ask = if disk == :a { :b } else { none }
