@@ -42,40 +42,20 @@ None.
     pass for a stall, unless it takes `max_patience`. Every write is overdue after that.
 
 ## Other rules
-- Captions come from trusted staff, so a 32-bit checksum is enough to spot a torn write.
-- The share is 10%, with 32 records of grace, which each opening renews. A log that has passed it
-  waits a stall out, but after 30 seconds it takes the disk for dead and switches anyway. All three
-  are options. So every record can be written twice if each meets such a stall, or if each stalls and
-  the log is reopened every 32 records.
-- A stalled write can land after a crash and a restart. That is why a disk only appends.
-- Recovery fails on a damaged history, so that a transcript never has a silent hole.
-- Any write of a later log can show a split, even if its opening is lost. Two logs that took the same
-  session number are split if a newer write ends before what an older one shows was acknowledged.
-- Disks that are both split and damaged are refused as split. Two shows, or the wrong one, come first.
-- A correction replaces a whole line, and the last one wins. One for a line that doesn't exist is refused.
+
+### Records and receipts
 - A caption is any text, even an empty one or one with line breaks. The log limits neither its size
   nor how many records wait while both disks are stalled.
-- A caption that wasn't acknowledged may or may not be recovered, but never without those before it.
-- A receipt still works after a reopening. A lost record's is never acknowledged, unless that record
-  and all the lost ones before it are typed again just as they were. For this a log keeps 8 bytes of
-  memory for each record.
-- Opening a log starts a new era, and appends an empty write to both disks. Until one is confirmed,
-  no caption is written and `acknowledged()` is 0. From then on, all that was recovered is there to stay.
-- That era follows the last one on the disks. If a crash lost some switches' writes, `era()` repeats or
-  goes back. Those writes still lose to the new log's, if they land.
-- A disk's usual delay is learned from all its writes, large ones too, so a paste raises it for a while.
-- Disks that always take longer than `max_patience` are always overdue, so they use up the share.
-- A probe needs a record that was added since the last probe. That has to be still waiting, or have been
-  acknowledged before `next_write` next returned none. In that case the probe goes before any new
-  records, if the active disk is free. None comes within five seconds of an opening, or while the spare
-  is already known to be clearly quicker.
-- A probe keeps the spare busy like any write, so a stall that meets one is reissued when it ends.
-- If the disk that isn't worn is busy, new records wait for it until its write is overdue, even though
-  the worn one is free. That takes `max_patience` if it hasn't yet answered the opening.
-- While a disk is marked, neither is probed, so that the other is kept free for records. Once the mark
-  is cleared, the log goes by the delays that it last learned, however old they are.
-- A worn disk that answers an opening first is the active disk until the first write of records, which
-  leaves it and starts another era.
+- A correction of a line that doesn't exist is refused.
+- A lost record's receipt is good again if that record, and all the lost ones before it, are typed again
+  just as they were. For this a log keeps 8 bytes of memory for each record. A receipt is the same
+  whatever the show's id.
+
+### Opening
+- Until a disk confirms the opening, no caption is written and `acknowledged()` is 0. From then on, all
+  that was recovered is there to stay.
+- Opening starts the era after the last one on the disks. If a crash lost some switches' writes, `era()`
+  repeats or goes back. Those writes still lose to the new log's, if they land.
 - `recover` tells id 0 for empty disks, and `open` tells the id that it was given.
 - Disks that hold nothing but one show's very first write are that show's, and another id is refused.
   That includes a newer show that opened them while they looked empty, and crashed before any write of
@@ -83,21 +63,31 @@ None.
 - Disks that hold nothing but the very first writes of two shows open with either id, and `recover`
   tells the first that it finds. Opening the older id is the caller's mistake: if a write of the newer
   show then lands, the disks hold two shows, and are refused.
-- Disks from before there were ids are show 0's. Disks of every earlier format recover, open and
-  salvage, also once new writes follow theirs. A write is 16 bytes longer than before there was a salvage.
-- A receipt's fingerprint never changes with the code, and is the same whatever the show's id.
-- A salvage tells the id, and refuses two shows, as recovery does. Nothing else makes it fail, and a
-  damaged or invalid write counts as lost. It warns that it may end early if either disk is unreadable,
-  or ends in bytes that aren't a whole write, even after an ordinary tear. An invalid write with a good
-  checksum is whole.
+- Any write of a later log can show a split, even if its opening is lost. Two logs that took the same
+  session number are split if a newer write ends before what an older one shows was acknowledged.
+- Disks that are both split and damaged are refused as split. Two shows, or the wrong one, come first.
+
+### Choosing a disk
+- Every record can be written twice if each meets a stall of 30 seconds, or if each stalls and the log
+  is reopened every 32 records, since that renews the share.
+- Disks that always take longer than `max_patience` are always overdue, so they use up the share.
+- A disk's usual delay is learned from all its writes, large ones too, so a paste raises it for a while.
+- A probe needs a record that was added since the last probe. That has to be still waiting, or have been
+  acknowledged before `next_write` next returned none. In that case the probe goes before any new
+  records, if the active disk is free. None comes within five seconds of an opening, or while the spare
+  is already known to be clearly quicker.
+- A probe keeps the spare busy like any write, so a stall that meets one is reissued when it ends.
+- A disk that hasn't yet answered the opening is only overdue after `max_patience`, so records can wait
+  that long for it while a worn disk is free.
+- A worn disk that answers an opening first is the active disk until the first write of records, which
+  leaves it and starts another era.
+- Once a mark is cleared, the log goes by the delays that it last learned, however old they are.
+
+### Salvaging
 - A reopening's empty write can be a salvage's end, but a probe can't.
 - Any whole copy of a record will do. But one from before a reopening is in a gap unless what's left
   shows that it was kept. If the writes up to the salvage's end are split, having been acknowledged
   doesn't show that.
-- Gaps are in order and never touch. Each tells how many captions and corrections it lost. If older
-  disks can't tell, both are unknown, and it's taken to have lost a correction.
-- A salvaged line keeps its number, and its last given record wins. It's lost if it has none, and
-  doubtful if a gap that lost a correction comes after that record. A caption whose line can't be
-  told is given only as a record, and that line counts as lost unless a correction of it is given.
 - If older disks can't tell how many lines there were, a salvage counts the fewest there can have been.
-- An invalid write with a good checksum still names its show, so it can make a salvage refuse two shows.
+- A write that contradicts itself but has a good checksum is lost, and yet whole. So it brings no warning
+  at a disk's end, and it still names its show, which can make a salvage refuse two shows.
