@@ -46,7 +46,11 @@ pub fn are_split(sorted: [Frame]) -> Bool {
     }
 
     invariant shown_earlier <= shown
+
+    // Some write really showed each of the two, so a split that's found is real.
     invariant shown == 0 or any i in 0..at { shown_by(sorted[i]) == shown }
+
+    // For this one, that write was in an earlier session.
     invariant shown_earlier == 0 or any i in 0..at {
       shown_by(sorted[i]) == shown_earlier and sorted[i].link.stamp.session < session
     }

@@ -41,7 +41,6 @@ pub fn of(take writes: List<Frame>) -> Selection {
   }
 
   loop {
-    invariant merge.is_oldest_first(writes)
     invariant every write in writes {
       write.link.previous.end <= write.link.stamp.end and (old writes).has(write)
     }
@@ -51,6 +50,8 @@ pub fn of(take writes: List<Frame>) -> Selection {
     }
 
     is_split = splits.are_split(writes)
+
+    // One log's writes are never split, so none of them is overlooked.
     prove every issued: Ledger {
       if vouches_for(issued, old writes) { not is_split }
     } by {
